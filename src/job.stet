@@ -1,0 +1,92 @@
+// One item in one floor plan, and how much room it has as it moves.
+import ./geometry { Point, Polygon, Segment, touching }
+import ./motion { Pose, Stance, Sweep, full_turn }
+import ./survey { Item, Survey }
+
+// The space that an item takes up: an outline on the floor, and all that's above it to a height.
+pub data Body { outline: Polygon, height: F64 }
+
+pub data LowCeiling { height: F64, area: Polygon }
+
+pub data Job {
+  walls: List<Segment>,
+  ceiling: F64,
+  low_ceilings: List<LowCeiling>,
+  corridor_centers: List<Point>,
+  start: Pose,
+  destination: Polygon,
+  is_upright: Bool,
+  flat: Body,
+  on_end: Body,
+  tipping: Body,
+}
+
+pub fn Job.new(surveyed: Survey, item: Item) -> Job {
+  claim result.is_upright == item.upright
+
+  outline = item.footprint()
+  size = outline.bounds().high - outline.bounds().low
+  height = F64(item.height)
+
+  // The item is tipped along its length, with its middle kept over one spot. On the way, the
+  // diagonal of its side is once level and once vertical.
+  diagonal = size.x.hypot(height)
+  start = surveyed.start
+  Job {
+    walls: surveyed.wall_segments(),
+    ceiling: F64(surveyed.ceiling),
+    low_ceilings: surveyed.low_ceilings.map(low => {
+      LowCeiling { height: F64(low.height), area: survey.polygon(low.area) }
+    }),
+    corridor_centers: surveyed.corridor_centers.map(spot => survey.point(spot)),
+    start: Pose { x: start.x, y: start.y, angle: start.angle.units.floor_mod(full_turn) },
+    destination: survey.polygon(surveyed.destination),
+    is_upright: item.upright,
+    flat: Body { outline, height },
+    on_end: Body { outline: Polygon.rectangle(height, size.y), height: size.x },
+    tipping: Body { outline: Polygon.rectangle(diagonal, size.y), height: diagonal },
+  }
+}
+
+// The body that has to be clear during a step from one stance to another.
+pub fn Job.body(self, from: Stance, to: Stance) -> read Body {
+  if from != to { @tipping } else if from == :flat { @flat } else { @on_end }
+}
+
+pub fn Body.fits_under(self, ceiling: F64) -> Bool { ceiling - @height >= touching }
+
+// The least distance during a step to a wall, or to an area whose ceiling is too low for the item.
+// It's infinite if there's neither.
+pub fn Job.clearance(self, from: Pose, to: Pose) -> F64 {
+  body = @body(from.stance, to.stance)
+  sweep = Sweep(body.outline, from, to)
+  var nearest = sweep.distance_to(@walls)
+  for low in @low_ceilings {
+    if not body.fits_under(low.height) { nearest = min(nearest, sweep.distance_to_area(low.area)) }
+  }
+
+  nearest
+}
+
+// The least distance during a step to a ceiling that the item is under. It's negative if the item
+// is taller than that.
+pub fn Job.headroom(self, from: Pose, to: Pose) -> F64 {
+  body = @body(from.stance, to.stance)
+  sweep = Sweep(body.outline, from, to)
+  var lowest = @ceiling
+  for low in @low_ceilings {
+    if sweep.distance_to_area(low.area) < touching { lowest = min(lowest, low.height) }
+  }
+
+  lowest - body.height
+}
+
+// Whether the item is set down with all of it inside the destination.
+pub fn Job.is_delivered(self, pose: Pose) -> Bool {
+  claim if result { pose.stance == :flat }
+
+  placed = pose.place(@flat.outline)
+  pose.stance == :flat
+    and @destination.contains(placed.corners[0])
+    and @destination.edges().all(edge => placed.distance_to(edge) >= touching)
+}

@@ -1,0 +1,84 @@
+// The check that every route has to pass, whichever version proposed it.
+import ./geometry { touching }
+import ./job { Job }
+import ./motion { Pose }
+
+// Step n leads from pose n - 1 to pose n. Step 0 is the item standing at the start.
+pub type Flaw =
+  | wrong_start
+  | tips_upright_item(step: Size)
+  | tips_while_moving(step: Size)
+  | hits_ceiling(step: Size)
+  | hits_wall(step: Size)
+  | not_delivered
+
+pub spec fn is_safe_step(work: Job, from: Pose, to: Pose) -> Bool {
+  work.clearance(from, to) >= touching
+    and work.headroom(from, to) >= touching
+    and (to.stance == :flat or not work.is_upright)
+    and (to.stance == from.stance or (to.x == from.x and to.y == from.y and to.angle == from.angle))
+}
+
+pub spec fn is_safe(work: Job, poses: [Pose]) -> Bool {
+  poses.size > 0
+    and poses[0] == work.start
+    and every step in 0..poses.size { is_safe_step(work, poses[max(step - 1, 0)], poses[step]) }
+    and work.is_delivered(poses[poses.size - 1])
+}
+
+pub fn step_flaw(work: Job, step: Size, from: Pose, to: Pose) -> Flaw? {
+  claim (result is none) == is_safe_step(work, from, to)
+
+  if work.is_upright and to.stance != :flat { return :tips_upright_item(step) }
+  if to.stance != from.stance and to != (Pose { ..from, stance: to.stance }) {
+    return :tips_while_moving(step)
+  }
+
+  // These are written so that a NaN fails them.
+  if not (work.headroom(from, to) >= touching) { return :hits_ceiling(step) }
+  if not (work.clearance(from, to) >= touching) { return :hits_wall(step) }
+  none
+}
+
+pub data Tightest { millimeters: F64, step: Size }
+
+// Only `Route.checked` makes one of these, so nothing else can be printed as a route.
+pub type Route {
+  pub readonly poses: List<Pose>,
+  pub readonly clearance: Tightest,
+  pub readonly headroom: Tightest,
+}
+
+// Fails with the first flaw.
+pub fn Route.checked(work: Job, poses: [Pose]) -> Route {
+  claim succeeds == is_safe(work, poses)
+  claim if succeeds { result.poses == poses }
+  claim if succeeds and work.is_upright {
+    every pose in result.poses { pose.stance == :flat }
+  }
+
+  claim if succeeds {
+    every step in 0..poses.size {
+      result.clearance.millimeters <= work.clearance(poses[max(step - 1, 0)], poses[step])
+        and result.headroom.millimeters <= work.headroom(poses[max(step - 1, 0)], poses[step])
+    }
+  }
+
+  if poses.first() != work.start { fail Flaw.wrong_start }
+  var clearance = Tightest { millimeters: F64.infinity(), step: 0 }, headroom = clearance
+  for step, to in poses {
+    from = poses[max(step - 1, 0)]
+    if step_flaw(work, step, from, to) is some(flaw) { fail flaw }
+    clearance = clearance.including(work.clearance(from, to), step)
+    headroom = headroom.including(work.headroom(from, to), step)
+  }
+
+  if not work.is_delivered(poses[poses.size - 1]) { fail Flaw.not_delivered }
+  Route { poses: copy poses, clearance, headroom }
+}
+
+// Of steps that are equally tight but for rounding, this names the first.
+fn Tightest.including(self, millimeters: F64, step: Size) -> Tightest {
+  if millimeters >= @millimeters { return self }
+  Tightest { millimeters, step: if @millimeters - millimeters < touching { @step } else { step } }
+}

@@ -1,0 +1,72 @@
+import ./samples { at, bend, box, item, on_end, sofa_in }
+import ./survey { LowCeiling }
+
+fn tipped_round_the_bend() -> List<Pose> {
+  [
+    at(1500, 500),
+    on_end(1500, 500),
+    on_end(4500, 500),
+    on_end(4500, 500, 900),
+    on_end(4500, 3500, 900),
+    at(4500, 3500, 900),
+  ]
+}
+
+test "a safe route is accepted, with its tightest steps" {
+  checked = Route.checked(sofa_in(bend()), tipped_round_the_bend())
+
+  // Turning on end sweeps a circle of 700 by 600's diagonal, and tipping rises to 2000 by 600's.
+  expect checked.clearance.step == 3 and checked.clearance.millimeters.is_near(39.0228, 0.001)
+  expect checked.headroom.step == 1 and checked.headroom.millimeters.is_near(311.9387, 0.001)
+}
+
+test "an upright item can't be tipped" {
+  expect Route.checked(
+    sofa_in(bend(), upright: true),
+    tipped_round_the_bend(),
+  ) fails :tips_upright_item(1)
+}
+
+test "tipping needs a ceiling above the diagonal, and not just above the length" {
+  expect Route.checked(sofa_in(bend(2088)), tipped_round_the_bend()) fails :hits_ceiling(1)
+  expect Route.checked(sofa_in(bend(2089)), tipped_round_the_bend()) succeeds
+}
+
+test "a low ceiling stops what's as tall as it, whether it's crossed or is overhead" {
+  lintel = LowCeiling { height: 2000, area: box(3000, 0, 3010, 1000) }
+  expect Route.checked(sofa_in(bend(2400, [lintel])), tipped_round_the_bend()) fails :hits_ceiling(
+    2
+  )
+
+  all_over = LowCeiling { height: 2050, area: box(-100, -100, 5100, 5100) }
+  expect Route.checked(
+    sofa_in(bend(2400, [all_over])),
+    tipped_round_the_bend(),
+  ) fails :hits_ceiling(1)
+
+  higher = LowCeiling { ..lintel, height: 2001 }
+  expect Route.checked(sofa_in(bend(2400, [higher])), tipped_round_the_bend()).headroom
+    == Tightest { millimeters: 1.0, step: 2 }
+}
+
+test "tipping needs floor for the diagonal, and is done on the spot" {
+  work = sofa_in(bend())
+  expect Route.checked(work, [at(1500, 500), at(1040, 500), on_end(1040, 500)]) fails :hits_wall(2)
+  expect Route.checked(work, [at(1500, 500), on_end(1600, 500)]) fails :tips_while_moving(1)
+}
+
+test "a step whose ends are clear can still hit a wall, and touching counts" {
+  work = Job(bend(), item(800, 400, 500))
+  expect Route.checked(work, [at(1500, 500), at(4500, 3000)]) fails :hits_wall(1)
+  expect Route.checked(work, [at(1500, 500), at(1500, 200)]) fails :hits_wall(1)
+  expect Route.checked(Job(bend(), item(800, 1000, 500)), [at(1500, 500)]) fails :hits_wall(0)
+}
+
+test "a route has to lead from the start to wholly inside the destination, lying flat" {
+  work = Job(bend(), item(800, 400, 500))
+  expect Route.checked(work, []) fails :wrong_start
+  expect Route.checked(work, [at(4500, 3000)]) fails :wrong_start
+  expect Route.checked(work, [at(1500, 500), at(4500, 500), at(4500, 2199)]) fails :not_delivered
+  expect Route.checked(work, [at(1500, 500), at(4500, 500), at(4500, 2201)]) succeeds
+  expect Route.checked(sofa_in(bend()), tipped_round_the_bend()[..5]) fails :not_delivered
+}

@@ -1,0 +1,34 @@
+// Floor plans and items that several modules' tests use.
+import ./job { Job }
+import ./motion { Angle, Pose }
+import ./survey { Item, LowCeiling, Shape, Start, Survey }
+
+pub fn box(left: Int, bottom: Int, right: Int, top: Int) -> Shape {
+  [(left, bottom), (right, bottom), (right, top), (left, top)]
+}
+
+pub fn item(length: Int, depth: Int, height: Int, upright: Bool = false) -> Item {
+  Item { name: "sofa", length, depth, height, upright }
+}
+
+pub fn at(x: Int, y: Int, angle: Angle = 0) -> Pose { Pose { x, y, angle } }
+
+pub fn on_end(x: Int, y: Int, angle: Angle = 0) -> Pose { Pose { x, y, angle, stance: :on_end } }
+
+// A corridor 1000 wide, which runs east to x = 5000 and then north to y = 5000.
+pub fn bend(ceiling: Int = 2400, low_ceilings: List<LowCeiling> = []) -> Survey {
+  Survey {
+    ceiling,
+    walls: [[(0, 0), (5000, 0), (5000, 5000), (4000, 5000), (4000, 1000), (0, 1000), (0, 0)]],
+    low_ceilings,
+    corridor_centers: [(4500, 500)],
+    start: Start { x: 1500, y: 500 },
+    destination: box(4000, 2000, 5000, 5000),
+    items: [item(800, 400, 500)],
+  }
+}
+
+// A sofa that only gets round the bend on its end.
+pub fn sofa_in(plan: Survey, upright: Bool = false) -> Job {
+  Job(plan, item(2000, 700, 600, upright))
+}
