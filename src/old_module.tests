@@ -1,0 +1,53 @@
+import vectors { vec2 }
+import ./motion { Angle, Sweep, radians, reach }
+import ./samples { at }
+
+fn wall(x1: Int, y1: Int, x2: Int, y2: Int) -> Segment {
+  Segment { from: vec2(F64(x1), F64(y1)), to: vec2(F64(x2), F64(y2)) }
+}
+
+test "the collision test measures a gap, or an overlap" {
+  table_top = Polygon.rectangle(200.0, 100.0)
+  expect gaps(table_top, [wall(-900, 0, 900, 0)], [at(0, 80), at(0, 50), at(0, 20)])
+    == [30.0, 0.0, -30.0]
+  expect gaps(table_top, [wall(-1, 0, 1, 0)], [at(0, 0)]) == [-50.0]
+  expect gaps(table_top, [], [at(0, 0)]) == [F64.infinity()]
+}
+
+type Near = Int where -25 <= it <= 25
+type Nudge = Int where -8 <= it <= 8
+
+fn notched() -> Polygon {
+  Polygon {
+    corners: [
+      vec2(-19.0, -12.0),
+      vec2(19.0, -12.0),
+      vec2(19.0, 0.0),
+      vec2(0.0, 0.0),
+      vec2(-19.0, 12.0),
+    ],
+  }
+}
+
+test "the collision test agrees with the route check" (
+  place: (Near, Near, Angle),
+  ends: List<(Near, Near, Near, Near)>,
+) {
+  pose = at(place.0, place.1, place.2)
+  walls = [wall(40, 0, 40, 9)] + ends.first_items(3).map(((a, b, c, d)) => wall(a, b, c, d))
+  gap = gaps(notched(), walls, [pose])[0]
+  expect max(gap, 0.0).is_near(Sweep(notched(), pose, pose).distance_to(walls), 1e-6)
+}
+
+test "an overlap is never overstated, since the search discards the poses around it" (
+  place: (Near, Near, Angle),
+  ends: (Near, Near, Near, Near),
+  nudge: (Nudge, Nudge, Nudge),
+) {
+  walls = [wall(ends.0, ends.1, ends.2, ends.3)]
+  pose = at(place.0, place.1, place.2)
+  nudged = at(pose.x + nudge.0, pose.y + nudge.1, (pose.angle + 20 * nudge.2).floor_mod(3600))
+  moved = F64(nudge.0).hypot(F64(nudge.1)) + reach(notched()) * radians(20 * nudge.2).abs()
+  both = gaps(notched(), walls, [pose, nudged])
+  expect both[1] <= 0.0 or both[1] <= both[0] + moved + 1e-6
+}
