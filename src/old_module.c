@@ -1,8 +1,9 @@
 // The C side of old_module.stet, which only passes lists on to the old module.
 // files: legacy
-// cc: -Ilegacy legacy/collision.c -lm
+// cc: -Ilegacy legacy/collision.c legacy/pivots.c -lm
 #include "stet.h"
 #include "collision.h"
+#include "pivots.h"
 
 // The old module's structs hold only doubles, so they can lie over the flat lists.
 _Static_assert(sizeof(vec) == 2 * sizeof(double), "a point is two numbers");
@@ -18,4 +19,16 @@ static F64List old_module_outline_gaps(F64Slice shape, F64Slice walls, F64Slice 
     stet_push(&gaps, outline_gap(as_outline(shape), as_placement(poses.data + at), as_walls(walls)));
   }
   return gaps;
+}
+
+static StopList old_module_pivot_route(F64Slice shape, F64Slice walls, F64Slice centers, Stop start, F64Slice room) {
+  size_t center_count = centers.size / 2;
+  placement *route = stet_allocate((2 * center_count + 1) * sizeof *route);
+  size_t size = pivot_route(as_outline(shape), as_walls(walls), (const vec *)centers.data, center_count,
+                            (placement){start.x, start.y, start.angle}, as_outline(room), route);
+  StopList stops = {0};
+  for (size_t i = 0; i < size; i++) {
+    stet_push(&stops, (Stop){.x = route[i].x, .y = route[i].y, .angle = route[i].angle});
+  }
+  return stops;
 }

@@ -1,6 +1,8 @@
 import vectors { vec2 }
 import ./motion { Angle, Sweep, radians, reach }
-import ./samples { at }
+import ./route { Route }
+import ./samples { at, bend, item, post_by_the_bend, sofa_in }
+import ./survey { Survey }
 
 fn wall(x1: Int, y1: Int, x2: Int, y2: Int) -> Segment {
   Segment { from: vec2(F64(x1), F64(y1)), to: vec2(F64(x2), F64(y2)) }
@@ -50,4 +52,21 @@ test "an overlap is never overstated, since the search discards the poses around
   moved = F64(nudge.0).hypot(F64(nudge.1)) + reach(notched()) * radians(20 * nudge.2).abs()
   both = gaps(notched(), walls, [pose, nudged])
   expect both[1] <= 0.0 or both[1] <= both[0] + moved + 1e-6
+}
+
+test "the old planner pushes to a corridor center, turns there and pushes on" {
+  expect propose_route(Job(bend(), item(800, 400, 500)))
+    == [at(1500, 500), at(4500, 500), at(4500, 500, 900), at(4500, 3500, 900)]
+}
+
+test "the old planner finds nothing without a center to turn at, or room to turn there" {
+  expect propose_route(Job(Survey { ..bend(), corridor_centers: [] }, item(800, 400, 500))) is none
+  expect propose_route(Job(bend(), item(1400, 400, 500))) is none
+  expect propose_route(sofa_in(bend())) is none
+}
+
+test "the old planner can miss a wall between two of its tests" {
+  work = Job(post_by_the_bend(), item(800, 400, 500))
+  poses = propose_route(work) else panic("it has a route")
+  expect Route.checked(work, poses) fails :hits_wall(2)
 }

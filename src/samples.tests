@@ -32,3 +32,8 @@ pub fn bend(ceiling: Int = 2400, low_ceilings: List<LowCeiling> = []) -> Survey 
 pub fn sofa_in(plan: Survey, upright: Bool = false) -> Job {
   Job(plan, item(2000, 700, 600, upright))
 }
+
+// The post is just inside the circle that a corner of an 800 by 400 item sweeps at the bend.
+pub fn post_by_the_bend() -> Survey {
+  Survey { ..bend(), walls: bend().walls + [[(4728, 882), (4728, 882)]] }
+}
