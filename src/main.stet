@@ -3,7 +3,11 @@
 // Says whether each item of a survey can be carried to its destination, and how.
 import cli
 import io
+import ./job { Job }
+import ./old_module
+import ./report
 import ./survey
+import ./verdict
 
 // Finds a way to carry furniture through a floor plan.
 data Options {
@@ -20,7 +24,9 @@ fn main() -> u8 {
 
   surveyed = survey.parse(source) catch e { return io.report(2, "sofa-fit: {options.file}: {e}") }
   for item in surveyed.items {
-    io.write_stdout("{item.name}\n") catch e {
+    work = Job(surveyed, item)
+    old_verdict = verdict.judge_old(work, old_module.propose_route(work))
+    io.write_stdout(report.item_text(item.name, old_verdict)) catch e {
       return io.report(3, "sofa-fit: output was lost: {e}")
     }
   }

@@ -16,10 +16,31 @@ fn with_tool(scene: fn()) {
   scenarios.run(main, autostart: false, files: [("hall.json", hall)], scene)
 }
 
+const chest_report = """
+  chest
+    Old module: route found
+    Start at (1000, 500) pointing at 0°
+    1. Slide it 2500 mm to (3500, 500)
+    2. Turn it 90° left on the spot, to point at 90°
+    3. Slide it 2500 mm to (3500, 3000)
+    Tightest clearance: 52 mm, in step 2
+    Least headroom: 1900 mm, at the start
+
+  """
+
 test "a survey comes from a file or from standard input" with scenarios {
   with_tool(() => {
-    expect run_command("hall.json") == CommandResult { stdout: "chest\n" }
-    expect run_command("-", input: hall) == CommandResult { stdout: "chest\n" }
+    expect run_command("hall.json") == CommandResult { stdout: chest_report }
+    expect run_command("-", input: hall) == CommandResult { stdout: chest_report }
+  })
+}
+
+test "the old module's route is called unsafe if it ignores a low ceiling" with scenarios {
+  hatch =
+    `"low_ceilings": [{"height": 450, "area": [[2000, 0], [2100, 0], [2100, 1000], [2000, 1000]]}],`
+  with_tool(() => {
+    expect run_command("-", input: hall.replace(`"start"`, hatch + `"start"`)).stdout
+      == "chest\n  Old module: unsafe route (it touches a ceiling in step 1)\n"
   })
 }
 

@@ -1,0 +1,81 @@
+// The text that the surveyor reads.
+import ./motion { Motion, Pose }
+import ./route { Flaw, Route, Tightest }
+import ./verdict { OldVerdict }
+
+fn degrees(tenths: Int) -> Text { "{F64(tenths) / 10.0}°" }
+
+// Adding 0 turns a negative zero into a plain one.
+fn to_a_tenth(millimeters: F64) -> F64 { millimeters.round_to(1) + 0.0 }
+
+fn place(pose: Pose) -> Text { "({pose.x}, {pose.y})" }
+
+fn step_text(from: Pose, to: Pose) -> Text {
+  if from.stance != to.stance {
+    return match to.stance {
+      :on_end => "Stand it on end, keeping its middle over {place(to)}"
+      :flat => "Set it back down, keeping its middle over {place(to)}"
+    }
+  }
+
+  match Motion.between(from, to) {
+    :slide(offset) => "Slide it {offset.length().round()} mm to {place(to)}"
+    :turn(pivot, tenths) => {
+      amount = "{degrees(tenths.abs())} {if tenths > 0 { "left" } else { "right" }}"
+      if from.x == to.x and from.y == to.y {
+        return "Turn it {amount} on the spot, to point at {degrees(to.angle)}"
+      }
+
+      about = "({to_a_tenth(pivot.x)}, {to_a_tenth(pivot.y)})"
+      "Swing it {amount} about {about}, to {place(to)} pointing at {degrees(to.angle)}"
+    }
+  }
+}
+
+fn moment(step: Size) -> Text {
+  if step == 0 { "at the start" } else { "in step {step}" }
+}
+
+// This rounds down, but not so as to turn a 50 that was computed as 49.9999999 into 49.
+fn tightest_text(tightest: Tightest) -> Text {
+  if not tightest.millimeters.is_finite() { return "nothing is in the way" }
+  whole = (tightest.millimeters + 1e-6).floor()
+  "{if whole < 1.0 { "under 1" } else { "{whole}" }} mm, {moment(tightest.step)}"
+}
+
+fn flaw_text(flaw: Flaw) -> Text {
+  match flaw {
+    :wrong_start => "it doesn't begin at the start"
+    :tips_upright_item(step) => "it tips an upright item {moment(step)}"
+    :tips_while_moving(step) => "it tips the item on the move {moment(step)}"
+    :hits_ceiling(step) => "it touches a ceiling {moment(step)}"
+    :hits_wall(step) => "it touches a wall {moment(step)}"
+    :not_delivered => "it doesn't end in the destination"
+  }
+}
+
+fn route_lines(found: Route) -> List<Text> {
+  poses = found.poses
+  var lines: List<Text> = ["Start at {place(poses[0])} pointing at {degrees(poses[0].angle)}"]
+  for step in 1..poses.size {
+    lines.push("{step}. {step_text(poses[step - 1], poses[step])}")
+  }
+
+  lines.push("Tightest clearance: {tightest_text(found.clearance)}")
+  lines.push("Least headroom: {tightest_text(found.headroom)}")
+  lines
+}
+
+fn old_text(old_verdict: OldVerdict) -> Text {
+  match old_verdict {
+    :safe(_) => "route found"
+    :unsafe(flaw) => "unsafe route ({flaw_text(flaw)})"
+    :no_route => "no route found"
+  }
+}
+
+pub fn item_text(name: Str, old_verdict: OldVerdict) -> Text {
+  var lines: List<Text> = ["Old module: {old_text(old_verdict)}"]
+  if old_verdict is :safe(found) { lines.append(route_lines(found)) }
+  "{name}\n  {lines.join("\n  ")}\n"
+}

@@ -1,0 +1,17 @@
+import ./samples { at, on_end }
+
+test step_text {
+  at(0, 0), at(-300, 400)       => "Slide it 500 mm to (-300, 400)"
+  at(5, 5, 100), at(5, 5, 3475) => "Turn it 22.5° right on the spot, to point at 347.5°"
+  at(0, -100), at(100, 0, 900)  => "Swing it 90° left about (0, 0), to (100, 0) pointing at 90°"
+  at(0, 0), at(101, 0, 2700)    => "Swing it 90° right about (50.5, -50.5), to (101, 0) pointing at 270°"
+  at(1, 2), on_end(1, 2)        => "Stand it on end, keeping its middle over (1, 2)"
+  on_end(1, 2), at(1, 2)        => "Set it back down, keeping its middle over (1, 2)"
+}
+
+test tightest_text {
+  Tightest { millimeters: 12.99, step: 3 }          => "12 mm, in step 3"
+  Tightest { millimeters: 49.999999999, step: 0 }   => "50 mm, at the start"
+  Tightest { millimeters: 0.5, step: 1 }            => "under 1 mm, in step 1"
+  Tightest { millimeters: F64.infinity(), step: 0 } => "nothing is in the way"
+}
