@@ -42,10 +42,6 @@ pub fn Cell.radius(self, reach: F64) -> F64 {
   F64(@x.half()).hypot(F64(@y.half())) + reach * radians(@angle.half())
 }
 
-pub fn Cell.is_single_pose(self) -> Bool {
-  @x.half() == 0 and @y.half() == 0 and @angle.half() == 0
-}
-
 fn Cell.shares_face(self, other: Cell) -> Bool {
   if @angle.overlaps(other.angle) {
     return (@x.adjoins(other.x) and @y.overlaps(other.y))

@@ -40,5 +40,5 @@ test "each pose is in one cell, and the cells of poses next to each other are ne
 test "splitting ends at a single pose" {
   var partition = Partition(Pose { x: 0, y: 0, angle: 0 }, 1_000_000)
   for _ in 0..40 { partition.split(0, 1.0) }
-  expect partition.cells[0].is_single_pose() and partition.cells[0].radius(1.0) == 0.0
+  expect partition.cells[0].radius(1.0) == 0.0
 }

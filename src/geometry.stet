@@ -99,6 +99,16 @@ pub fn Polygon.contains(self, point: Point) -> Bool {
   is_inside
 }
 
+// How far inside the boundary a point is, which is negative if it's outside.
+pub fn Polygon.depth_of(self, point: Point) -> F64 {
+  var nearest = F64.infinity()
+  for index in 0..@corners.size {
+    nearest = min(nearest, @edge(index).distance_to_point(point))
+  }
+
+  if @contains(point) { nearest } else { -nearest }
+}
+
 // The distance from a segment to the filled polygon, which is 0 if the segment is inside it.
 pub fn Polygon.distance_to(self, segment: Segment) -> F64 {
   if @contains(segment.from) { return 0.0 }
@@ -129,6 +139,10 @@ pub fn Bounds.including(self, point: Point) -> Bounds {
 }
 
 pub fn Bounds.middle(self) -> Point { (@low + @high) / 2.0 }
+
+pub fn Bounds.distance_to(self, point: Point) -> F64 {
+  (point.max(@low).min(@high) - point).length()
+}
 
 pub fn Polygon.bounds(self) -> Bounds {
   var bounds = Bounds { low: @corners[0], high: @corners[0] }

@@ -19,6 +19,9 @@ fn direction(tenths: Int) -> Point { vec2(radians(tenths).cos(), radians(tenths)
 
 pub fn Pose.position(self) -> Point { vec2(F64(@x), F64(@y)) }
 
+// Where a point of the item is on the floor.
+pub fn Pose.locate(self, point: Point) -> Point { @position() + point.rotate(direction(@angle)) }
+
 // Puts an outline that's drawn around the origin at this pose.
 pub fn Pose.place(self, outline: Polygon) -> Polygon {
   facing = direction(@angle)
@@ -31,6 +34,12 @@ pub fn turn_between(from: Angle, to: Angle) -> Int {
 
   left = (to - from).floor_mod(full_turn)
   if left > half_turn { left - full_turn } else { left }
+}
+
+// Roughly how far a point that's `reach` from the item's middle travels between two poses.
+pub fn Pose.travel_to(self, other: Pose, reach: F64) -> F64 {
+  (other.position() - @position()).length()
+    + reach * radians(turn_between(@angle, other.angle)).abs()
 }
 
 // Any two poses are joined by either one straight slide or one turn about a fixed point.

@@ -37,3 +37,17 @@ pub fn sofa_in(plan: Survey, upright: Bool = false) -> Job {
 pub fn post_by_the_bend() -> Survey {
   Survey { ..bend(), walls: bend().walls + [[(4728, 882), (4728, 882)]] }
 }
+
+// Two rooms with a door between them. The start is askew, and isn't in line with the door.
+pub fn doorway(width: Int) -> Survey {
+  Survey {
+    ceiling: 2400,
+    walls: [
+      [(2000, 437), (2000, 0), (0, 0), (0, 2000), (2000, 2000), (2000, 437 + width)],
+      [(2000, 0), (4000, 0), (4000, 2000), (2000, 2000)],
+    ],
+    start: Start { x: 900, y: 1200, angle: 33 },
+    destination: box(2000, 0, 4000, 2000),
+    items: [item(800, 400, 500)],
+  }
+}
