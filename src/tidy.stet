@@ -1,0 +1,143 @@
+// Turns the search's many small moves into a few that people can follow, with more room to spare.
+import ./geometry { touching }
+import ./job { Job }
+import ./motion { Pose, full_turn, radians, reach }
+
+// More clearance than this isn't worth an extra step.
+const ample = 100.0
+
+// The share of the tightest clearance that may be given up for fewer and plainer steps.
+const give = 0.15
+
+// The poses have to be a safe route, and so is the result.
+pub fn tidied(work: Job, poses: [Pose]) -> List<Pose> {
+  var stops = copy poses
+  for _ in 0..3 {
+    stops = shortened(work, stops, tightest(work, stops))
+    widen(work, edit stops)
+  }
+
+  least = max(tightest(work, stops) * (1.0 - give), touching)
+  stops = shortened(work, stops, least)
+  merge(work, edit stops, least)
+  widen(work, edit stops)
+  straighten(work, edit stops, least)
+  shortened(work, stops, tightest(work, stops))
+}
+
+fn tightest(work: Job, stops: [Pose]) -> F64 {
+  var least = ample
+  for at in 1..stops.size { least = min(least, work.clearance(stops[at - 1], stops[at])) }
+  least
+}
+
+// Skips ahead wherever one move has the clearance, and ends as soon as the item is delivered.
+fn shortened(work: Job, stops: [Pose], least: F64) -> List<Pose> {
+  last = stops.find_where(stop => work.is_delivered(stop)) else panic("a route ends delivered")
+  var kept: List<Pose> = [stops[0]], at = 0
+  while at < last {
+    var stride = last - at
+    while stride > 1 and not is_shortcut(work, stops[at], stops[at + stride], least) {
+      stride = stride * 7 / 8
+    }
+
+    at += stride
+    kept.push(stops[at])
+  }
+
+  kept
+}
+
+fn is_shortcut(work: Job, from: Pose, to: Pose, least: F64) -> Bool {
+  from.stance == to.stance and work.clearance(from, to) >= least
+}
+
+// Puts a stop somewhere else, if the steps on both sides then have more than `least` clearance.
+// Returns that clearance. The two poses of a tip move together, and the start never moves.
+fn try_moving(work: Job, edit stops: [Pose], at: Size, to: Pose, least: F64) -> F64? {
+  (first, end) = spot_of(stops, at)
+  if first == 0 { return none }
+  var moved = copy stops[first - 1..min(end + 1, stops.size)]
+  for edit stop in moved[1..1 + end - first] { stop = Pose { ..to, stance: stop.stance } }
+  if end == stops.size and not work.is_delivered(moved[moved.size - 1]) { return none }
+  clearance = tightest(work, moved)
+  if not (clearance > least) { return none }
+  stops[first - 1..first - 1 + moved.size].copy_from(moved)
+  clearance
+}
+
+// The range of stops that are joined to this one by tips.
+fn spot_of(stops: [Pose], at: Size) -> (Size, Size) {
+  var first = at, end = at + 1
+  while first > 0 and stops[first - 1].stance != stops[first].stance { first -= 1 }
+  while end < stops.size and stops[end - 1].stance != stops[end].stance { end += 1 }
+  (first, end)
+}
+
+fn tightest_around(work: Job, stops: [Pose], at: Size) -> F64 {
+  (first, end) = spot_of(stops, at)
+  tightest(work, stops[max(first - 1, 0)..min(end + 1, stops.size)])
+}
+
+fn widen(work: Job, edit stops: [Pose]) {
+  for at in 1..stops.size { widen_stop(work, edit stops, at) }
+}
+
+// Nudges a stop for as long as that gains clearance, by ever smaller amounts.
+fn widen_stop(work: Job, edit stops: [Pose], at: Size) {
+  millimeters_per_tenth = reach(work.flat.outline) * radians(1)
+  var clearance = tightest_around(work, stops, at), size = 128
+  while size > 0 and clearance < ample {
+    before = clearance
+    tenths = (F64(size) / millimeters_per_tenth).to_int_clamped(1, full_turn / 8)
+    for nudged in nudges(stops[at], size, tenths) {
+      clearance = try_moving(work, edit stops, at, nudged, clearance + 0.01) else continue
+    }
+
+    if clearance == before { size /= 2 }
+  }
+}
+
+fn nudges(pose: Pose, millimeters: Int, tenths: Int) -> List<Pose> {
+  var poses = List<Pose>()
+  for angle in [pose.angle, pose.angle - tenths, pose.angle + tenths] {
+    for x in [pose.x, pose.x - millimeters, pose.x + millimeters] {
+      for y in [pose.y, pose.y - millimeters, pose.y + millimeters] {
+        poses.push(Pose { ..pose, x, y, angle: angle.floor_mod(full_turn) })
+      }
+    }
+  }
+
+  poses
+}
+
+// Drops each stop that isn't needed once the stops beside it have been nudged.
+fn merge(work: Job, edit stops: List<Pose>, least: F64) {
+  var at = 1
+  while at + 1 < stops.size {
+    if spot_of(stops, at) == (at, at + 1) {
+      var fewer = copy stops
+      fewer.remove(at)
+      for beside in [at - 1, at, at - 1, at] { widen_stop(work, edit fewer, beside) }
+      if min(tightest_around(work, fewer, at - 1), tightest_around(work, fewer, at)) >= least {
+        stops = fewer
+        continue
+      }
+    }
+
+    at += 1
+  }
+}
+
+// Makes a swing into a plain slide where that costs little, or else rounds its angle.
+fn straighten(work: Job, edit stops: [Pose], least: F64) {
+  for at in 1..stops.size {
+    stop = stops[at]
+    if stop.stance != stops[at - 1].stance { continue }
+    enough = max(least, tightest_around(work, stops, at) * (1.0 - give))
+    rounded = [900, 50, 10].map(unit => ((stop.angle + unit / 2) / unit * unit) % full_turn)
+    for angle in [stops[at - 1].angle] + rounded {
+      if try_moving(work, edit stops, at, Pose { ..stop, angle }, enough) is not none { break }
+    }
+  }
+}
