@@ -4,17 +4,18 @@
 import cli
 import io
 import ./job { Job }
-import ./old_module
 import ./report
+import ./search { Effort }
 import ./survey
 import ./verdict
 
 // Finds a way to carry furniture through a floor plan.
 data Options {
   file: cli.FileOrDash,  // the floor plan and the items, as JSON, or - for standard input
+  effort: Effort = 10,   // give up on each pass of the search after roughly N seconds
 }
 
-Options is cli.Cli { file as "SURVEY" }
+Options is cli.Cli { file as "SURVEY", effort as "--effort N" }
 
 fn main() -> u8 {
   options = cli.read<Options>("sofa-fit") catch e { return cli.report(e) }
@@ -23,13 +24,15 @@ fn main() -> u8 {
   }
 
   surveyed = survey.parse(source) catch e { return io.report(2, "sofa-fit: {options.file}: {e}") }
-  for item in surveyed.items {
-    work = Job(surveyed, item)
-    old_verdict = verdict.judge_old(work, old_module.propose_route(work))
-    io.write_stdout(report.item_text(item.name, old_verdict)) catch e {
+  var exit_code: u8 = 0
+  for index, item in surveyed.items {
+    verdicts = verdict.assess(Job(surveyed, item), options.effort)
+    if verdicts.new_search is :no_route(_) { exit_code = 1 }
+    separator = if index == 0 { "" } else { "\n" }
+    io.write_stdout(separator + report.item_text(item.name, verdicts)) catch e {
       return io.report(3, "sofa-fit: output was lost: {e}")
     }
   }
 
-  0
+  exit_code
 }

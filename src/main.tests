@@ -8,7 +8,7 @@ const hall = """
     "corridor_centers": [[3500, 500]],
     "start": \{"x": 1000, "y": 500},
     "destination": [[3000, 2000], [4000, 2000], [4000, 4000], [3000, 4000]],
-    "items": [\{"name": "chest", "length": 800, "depth": 400, "height": 500}]
+    "items": [\{"name": "chest", "length": 600, "depth": 400, "height": 500}]
   }
   """
 
@@ -19,11 +19,12 @@ fn with_tool(scene: fn()) {
 const chest_report = """
   chest
     Old module: route found
+    New search: route found
     Start at (1000, 500) pointing at 0°
     1. Slide it 2500 mm to (3500, 500)
     2. Turn it 90° left on the spot, to point at 90°
     3. Slide it 2500 mm to (3500, 3000)
-    Tightest clearance: 52 mm, in step 2
+    Tightest clearance: 139 mm, in step 2
     Least headroom: 1900 mm, at the start
 
   """
@@ -39,8 +40,11 @@ test "the old module's route is called unsafe if it ignores a low ceiling" with 
   hatch =
     `"low_ceilings": [{"height": 450, "area": [[2000, 0], [2100, 0], [2100, 1000], [2000, 1000]]}],`
   with_tool(() => {
-    expect run_command("-", input: hall.replace(`"start"`, hatch + `"start"`)).stdout
-      == "chest\n  Old module: unsafe route (it touches a ceiling in step 1)\n"
+    expect run_command("-", input: hall.replace(`"start"`, hatch + `"start"`)) == CommandResult {
+      exit_code: 1,
+      stdout: "chest\n  Old module: unsafe route (it touches a ceiling in step 1)\n"
+        + "  New search: no route found\n",
+    }
   })
 }
 
@@ -48,7 +52,7 @@ test "a survey that can't be used ends the command with 2" with scenarios {
   with_tool(() => {
     expect run_command("x")
       == CommandResult { exit_code: 2, stderr: "sofa-fit: \"x\": no such file or folder\n" }
-    expect run_command("-", input: hall.replace("800", "-800")) == CommandResult {
+    expect run_command("-", input: hall.replace("600", "-600")) == CommandResult {
       exit_code: 2,
       stderr: "sofa-fit: -: \"items[0].length\": must be 1 to 1000000\n",
     }

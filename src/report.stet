@@ -1,7 +1,8 @@
 // The text that the surveyor reads.
 import ./motion { Motion, Pose }
 import ./route { Flaw, Route, Tightest }
-import ./verdict { OldVerdict }
+import ./search { Miss }
+import ./verdict { NewVerdict, OldVerdict, Verdicts }
 
 fn degrees(tenths: Int) -> Text { "{F64(tenths) / 10.0}°" }
 
@@ -74,8 +75,28 @@ fn old_text(old_verdict: OldVerdict) -> Text {
   }
 }
 
-pub fn item_text(name: Str, old_verdict: OldVerdict) -> Text {
-  var lines: List<Text> = ["Old module: {old_text(old_verdict)}"]
-  if old_verdict is :safe(found) { lines.append(route_lines(found)) }
+fn miss_text(miss: Miss) -> Text {
+  match miss {
+    :blocked_start(flaw) => " ({flaw_text(flaw)})"
+    :no_way_seen => ""
+    :out_of_effort => " (the search stopped early, and a higher --effort may find one)"
+  }
+}
+
+fn new_text(new_verdict: NewVerdict) -> Text {
+  claim result.starts_with("no route found") == (new_verdict is :no_route(_))
+
+  match new_verdict {
+    :found(_) => "route found"
+    :no_route(miss) => "no route found" + miss_text(miss)
+  }
+}
+
+pub fn item_text(name: Str, verdicts: Verdicts) -> Text {
+  var lines: List<Text> = [
+    "Old module: {old_text(verdicts.old_module)}",
+    "New search: {new_text(verdicts.new_search)}",
+  ]
+  if verdicts.new_search is :found(found) { lines.append(route_lines(found)) }
   "{name}\n  {lines.join("\n  ")}\n"
 }

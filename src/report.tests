@@ -15,3 +15,9 @@ test tightest_text {
   Tightest { millimeters: 0.5, step: 1 }            => "under 1 mm, in step 1"
   Tightest { millimeters: F64.infinity(), step: 0 } => "nothing is in the way"
 }
+
+test new_text {
+  :no_route(:no_way_seen)                  => "no route found"
+  :no_route(:blocked_start(:hits_wall(0))) => "no route found (it touches a wall at the start)"
+  :no_route(:out_of_effort)                => "no route found (the search stopped early, and a higher --effort may find one)"
+}

@@ -4,7 +4,7 @@ import ./job { Job }
 import ./motion { Pose, full_turn, radians, reach }
 
 // More clearance than this isn't worth an extra step.
-const ample = 100.0
+pub const ample = 100.0
 
 // The share of the tightest clearance that may be given up for fewer and plainer steps.
 const give = 0.15

@@ -1,14 +1,63 @@
-// What each version says about an item.
+// What each version says about an item, and which route the surveyor gets.
 import ./job { Job }
 import ./motion { Pose }
+import ./old_module
 import ./route { Flaw, Route, is_safe }
+import ./search { Effort, Miss, Outcome }
+import ./tidy
 
 pub type OldVerdict = safe(Route) | unsafe(Flaw) | no_route
 
-pub fn judge_old(work: Job, proposal: List<Pose>?) -> OldVerdict {
-  claim (result is :safe(_)) == (proposal is some(poses) and is_safe(work, poses))
-  claim if result is :safe(checked) { proposal == checked.poses }
+// There's no case for "impossible", since a search that fails hasn't shown that.
+pub type NewVerdict = found(Route) | no_route(Miss)
 
+pub data Verdicts { old_module: OldVerdict, new_search: NewVerdict }
+
+pub fn assess(work: Job, effort: Effort) -> Verdicts {
+  claim if result.new_search is :found(chosen) { is_safe(work, chosen.poses) }
+  claim if result.old_module is :safe(_) { result.new_search is :found(_) }
+
+  var searched = search.find_route(work, effort)
+  if searched is :found(poses) { searched = :found(tidy.tidied(work, poses)) }
+  decide(work, old_module.propose_route(work), searched)
+}
+
+fn decide(work: Job, old_proposal: List<Pose>?, searched: Outcome) -> Verdicts {
+  claim (result.old_module is :safe(_)) == (old_proposal is some(poses) and is_safe(work, poses))
+  claim (result.new_search is :found(_)) == (result.old_module is :safe(_) or searched is :found(_))
+  claim if result.new_search is :found(chosen) { is_safe(work, chosen.poses) }
+
+  // A piano is never tipped, and nobody is left with less room than the old module gave them.
+  claim if work.is_upright and result.new_search is :found(chosen) {
+    every pose in chosen.poses { pose.stance == :flat }
+  }
+
+  claim if result.old_module is :safe(known) and result.new_search is :found(chosen) {
+    not (chosen.clearance.millimeters < known.clearance.millimeters)
+  }
+
+  old_verdict = judge_old(work, old_proposal)
+  var new_verdict: NewVerdict = match searched {
+    :found(poses) =>
+      :found(Route.checked(work, poses) catch _ { panic("the search's route is unsafe") })
+    :missed(miss) => :no_route(miss)
+  }
+
+  // The old module's pushes and turns are the easier to follow, so they win unless they're tighter.
+  if old_verdict is :safe(known)
+      and not (new_verdict is :found(fresh) and is_roomier(fresh, known)) {
+    new_verdict = :found(known)
+  }
+
+  Verdicts { old_module: old_verdict, new_search: new_verdict }
+}
+
+fn judge_old(work: Job, proposal: List<Pose>?) -> OldVerdict {
   poses = proposal else return :no_route
   :safe(Route.checked(work, poses) catch flaw { return :unsafe(flaw) })
+}
+
+fn is_roomier(fresh: Route, known: Route) -> Bool {
+  known.clearance.millimeters < tidy.ample
+    and fresh.clearance.millimeters > known.clearance.millimeters + 1.0
 }

@@ -1,0 +1,37 @@
+import ./samples { at, bend, box, item, post_by_the_bend }
+import ./survey { Start, Survey }
+
+test "the old module's route is kept when it's too tight for the search" {
+  // The corridor is 601 wide and slightly askew, which leaves less than half a millimeter.
+  plan = Survey {
+    ..bend(),
+    walls: [[(0, -1), (9000, 0), (9000, 601), (0, 600), (0, -1)]],
+    corridor_centers: [],
+    start: Start { x: 3600, y: 300 },
+    destination: box(4000, -100, 5600, 700),
+  }
+
+  work = Job(plan, item(800, 600, 500, upright: true))
+  expect search.find_route(work, 10) == :missed(:no_way_seen)
+  expect assess(work, 10).new_search is :found(chosen)
+    and chosen.poses == [at(3600, 300), at(4800, 300)]
+}
+
+test "the old module's route is kept when the search runs out of effort" {
+  work = Job(bend(), item(800, 400, 500))
+  verdicts = decide(work, old_module.propose_route(work), :missed(:out_of_effort))
+  expect verdicts.new_search is :found(_)
+}
+
+test "the old module's unsafe route is never passed on" {
+  work = Job(post_by_the_bend(), item(800, 400, 500))
+  verdicts = decide(work, old_module.propose_route(work), :missed(:no_way_seen))
+  expect verdicts.old_module is :unsafe(:hits_wall(2)) and verdicts.new_search is :no_route(_)
+  expect assess(work, 10).new_search is :found(_)
+}
+
+test "a roomier route replaces the old module's" {
+  verdicts = assess(Job(bend(), item(800, 580, 500, upright: true)), 10)
+  expect verdicts.old_module is :safe(known) and known.clearance.millimeters < 6.0
+  expect verdicts.new_search is :found(chosen) and chosen.clearance.millimeters > 50.0
+}
