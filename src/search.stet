@@ -5,8 +5,8 @@
 // that failed are split, and the smaller cells either rule the spot out or show a way through it.
 import ./cells { Partition }
 import ./gaps
-import ./job { Job }
-import ./motion { Pose, reach }
+import ./job { Body, Job }
+import ./motion { Pose, Stance, reach }
 import ./route { Flaw }
 
 pub type Outcome = found(List<Pose>) | missed(Miss)
@@ -17,21 +17,39 @@ pub type Effort = Int where 1 <= it <= 1_000_000
 const work_per_effort = 10_000_000
 const work_per_new_cell = 100
 
-// An attempt gives up only where no route has this much clearance, and it settles for half of it.
-// The gap between the two is what lets it stop splitting.
-const wanted_clearances = [64.0, 16.0, 4.0, 1.0]
+// An attempt gives up only where no route has the wanted clearance, and it settles for half of it.
+// The gap between the two is what lets it stop splitting. Tipping is hard work, so it's only tried
+// once the item can't go flat with room to spare.
+table Attempt | wanted: F64 | may_tip: Bool {
+  roomy       | 64.0        | false
+  snug        | 16.0        | false
+  tipped      | 16.0        | true
+  tight       | 4.0         | true
+  last        | 1.0         | true
+}
 
-// What's known about a cell's own pose.
-data Probe { pose: Pose, gap: F64, inside: F64 }
+// A tip costs as much as carrying the item this many millimeters.
+const tip_cost = 2000.0
+
+// The item moves from cell to cell while it's flat or on end, and tips within a cell.
+type Phase = flat | tipping | on_end
+
+data Node { cell: Size, phase: Phase }
+
+const start_node = Node { cell: 0, phase: :flat }
+
+// What's known about a cell's own pose. There's a gap for each phase.
+data Probe { pose: Pose, gaps: [F64; 3], inside: F64 }
 
 type Search {
   work: read Job,
-  reach: F64,
+  reaches: List<F64>,  // for each phase
   partition: Partition,
   probes: List<Probe> = [],
   wanted: F64 = 0.0,
+  phases: List<Phase> = [],
   // Moves that failed in this attempt, between cells that are too small to split.
-  barred: Set<(Size, Size)> = Set(),
+  barred: Set<(Node, Node)> = Set(),
 }
 
 pub fn find_route(work: Job, effort: Effort) -> Outcome {
@@ -40,12 +58,27 @@ pub fn find_route(work: Job, effort: Effort) -> Outcome {
   }
 
   var search = Search(work), outcome = Outcome.missed(:no_way_seen)
-  for wanted in wanted_clearances {
-    outcome = search.attempt(wanted, effort)
+  for attempt in Attempt.all {
+    outcome = search.run(attempt, effort)
     if outcome is :found(_) { break }
   }
 
   outcome
+}
+
+fn body_in(work: Job, phase: Phase) -> read Body {
+  match phase {
+    :flat => work.flat
+    :tipping => work.tipping
+    :on_end => work.on_end
+  }
+}
+
+fn phases_for(work: Job, may_tip: Bool) -> List<Phase> {
+  claim if work.is_upright { result == [Phase.flat] }
+
+  can_tip = not work.is_upright and work.tipping.fits_under(work.ceiling)
+  if may_tip and can_tip { [:flat, :tipping, :on_end] } else { [:flat] }
 }
 
 fn Search.new(work: Job) -> Search {
@@ -58,21 +91,25 @@ fn Search.new(work: Job) -> Search {
 
   // Beyond the plan, leave room to carry the item around the outside.
   farthest = (start - bounds.low).max(bounds.high - start).max_abs_component()
-  range = farthest + reach(work.tipping.outline) + 2.0 * wanted_clearances[0]
+  range = farthest + reach(work.tipping.outline) + 2.0 * Attempt.roomy.wanted
   partition = Partition(work.start, range.ceil().to_int() else panic("a plan's size is limited"))
-  Search { work, reach: reach(work.flat.outline), partition }
+  Search { work, reaches: Phase.all.map(phase => reach(body_in(work, phase).outline)), partition }
 }
 
 // The cells stay split from one attempt to the next.
-fn Search.attempt(edit self, wanted: F64, effort: Effort) -> Outcome {
-  @wanted = wanted
+fn Search.run(edit self, attempt: Attempt, effort: Effort) -> Outcome {
+  @wanted = attempt.wanted
+  @phases = phases_for(@work, attempt.may_tip)
   @barred.clear()
   var work_left = effort * work_per_effort
   while work_left > 0 {
-    work_left -= @partition.cells.size + work_per_new_cell * (@partition.cells.size - @probes.size)
+    new_cells = @partition.cells.size - @probes.size
+    work_left -= @partition.cells.size * @phases.size + new_cells * work_per_new_cell
     @probe_new_cells()
     chain = @cheapest_chain() else return :missed(:no_way_seen)
-    tight = @try_chain(chain.ids) else return :found(chain.ids.map(id => @probes[id].pose))
+    tight = @try_chain(chain.nodes) else return :found(
+      chain.nodes.filter(node => node.phase != :tipping).map(node => @pose(node))
+    )
 
     // Splitting in proportion to what a round costs keeps the number of rounds small.
     @refine(tight, chain.visited / 16)
@@ -83,107 +120,148 @@ fn Search.attempt(edit self, wanted: F64, effort: Effort) -> Outcome {
 
 fn Search.probe_new_cells(edit self) {
   poses = @partition.cells[@probes.size..].map(cell => cell.pose())
-  to_obstacles = gaps.to_obstacles(@work, @work.flat, poses)
   inside = gaps.inside_destination(@work, poses)
+  first = @probes.size
   for index, pose in poses {
-    @probes.push(Probe { pose, gap: to_obstacles[index], inside: inside[index] })
+    @probes.push(Probe { pose, gaps: [-F64.infinity(); 3], inside: inside[index] })
+  }
+
+  for phase in phases_for(@work, may_tip: true) {
+    for index, gap in gaps.to_obstacles(@work, body_in(@work, phase), poses) {
+      @probes[first + index].gaps[Int(phase)] = gap
+    }
   }
 }
 
-fn Search.radius(self, id: Size) -> F64 { @partition.cells[id].radius(@reach) }
+// A tipping node has no stance of its own, so it's given the one that `beside` doesn't have.
+fn Search.pose(self, node: Node, beside: Phase = :flat) -> Pose {
+  is_flat = node.phase == :flat or (node.phase == :tipping and beside == :on_end)
+  Pose { ..@probes[node.cell].pose, stance: if is_flat { Stance.flat } else { :on_end } }
+}
+
+fn Search.gap(self, node: Node) -> F64 { @probes[node.cell].gaps[Int(node.phase)] }
+
+fn Search.reach(self, node: Node) -> F64 { @reaches[Int(node.phase)] }
+
+fn Search.radius(self, node: Node) -> F64 { @partition.cells[node.cell].radius(@reach(node)) }
 
 fn Search.enough(self) -> F64 { @wanted / 2.0 }
 
 // The cost of each millimeter through a cell, or none if no pose in it has the wanted clearance.
 // It rises near walls, and steeply as the cell becomes less likely to have a way through.
-fn Search.toll(self, gap: F64, radius: F64) -> F64? {
+fn Search.toll(self, node: Node) -> F64? {
+  (gap, radius) = (@gap(node), @radius(node))
   if gap + radius < @wanted { return none }
   doubt = if gap < @wanted { (@wanted - gap) / radius } else { 0.0 }
   1.0 + 64.0 / (max(gap, @wanted) + 16.0) + 20.0 * doubt
 }
 
-data Chain { ids: List<Size>, visited: Size }
-data Lead { id: Size, previous: Size, cost: F64, estimate: F64 }
+// Calls `visit` with each node that's one move away, and the length of that move.
+fn Search.each_move(self, from: Node, visit: fn(Node, F64)) {
+  if from.phase == :tipping {
+    visit(Node { ..from, phase: :flat }, tip_cost / 2.0)
+    visit(Node { ..from, phase: :on_end }, tip_cost / 2.0)
+    return
+  }
+
+  if @phases.has(:tipping) { visit(Node { ..from, phase: :tipping }, tip_cost / 2.0) }
+  for cell in @partition.neighbors[from.cell] {
+    visit(
+      Node { ..from, cell },
+      @probes[from.cell].pose.travel_to(@probes[cell].pose, @reach(from)),
+    )
+  }
+}
+
+// A node's place in the lists that a round keeps.
+fn Search.slot(self, node: Node) -> Size { node.cell * @phases.size + Int(node.phase) }
+
+data Chain { nodes: List<Node>, visited: Size }
+data Lead { node: Node, estimate: F64 }
+
+data Visit {
+  toll: F64?,
+  cost: F64 = F64.infinity(),
+  previous: Node = start_node,
+  is_done: Bool = false,
+}
 
 fn is_better(a: Lead, b: Lead) -> Bool { a.estimate < b.estimate }
 
 // An A* search from the start to any cell that might be in the destination. Its estimate is on the
 // high side, since a chain that's found soon is worth more than the very cheapest.
 fn Search.cheapest_chain(self) -> Chain? {
-  if @probes[0].gap < @enough() { return none }
+  if @gap(start_node) < @enough() { return none }
   goal = @work.destination.bounds()
-  tolls = List.filled_by(@probes.size, id => @toll(@probes[id].gap, @radius(id)))
-  var costs = List.filled(tolls.size, F64.infinity())
-  var came_from: List<Size?> = List.filled(tolls.size, none)
-  var leads = Heap<Lead>(), visited = 0
-  leads.push(Lead { id: 0, previous: 0, cost: 0.0, estimate: 0.0 }, is_better)
-  while leads.pop(is_better) is some(lead) {
-    id = lead.id
-    if came_from[id] is not none { continue }
-    came_from[id] = lead.previous
+  var visits = List<Visit>(), leads = Heap<Lead>(), visited = 0
+  for cell in 0..@probes.size {
+    for phase in @phases { visits.push(Visit { toll: @toll(Node { cell, phase }) }) }
+  }
+
+  visits[@slot(start_node)].cost = 0.0
+  leads.push(Lead { node: start_node, estimate: 0.0 }, is_better)
+  while leads.pop(is_better) is some(Lead { node, .. }) {
+    here = visits[@slot(node)]
+    if here.is_done { continue }
+    visits[@slot(node)].is_done = true
     visited += 1
-    own_toll = tolls[id] else continue
-    if @probes[id].inside + @radius(id) >= @wanted {
-      return Chain { ids: trace_back(came_from, id), visited }
+    own_toll = here.toll else continue
+    if node.phase == :flat and @probes[node.cell].inside + @radius(node) >= @wanted {
+      var nodes: List<Node> = [node]
+      while nodes[nodes.size - 1] != start_node {
+        nodes.push(visits[@slot(nodes[nodes.size - 1])].previous)
+      }
+
+      return Chain { nodes: nodes.reversed(), visited }
     }
 
-    for next in @partition.neighbors[id] {
-      next_toll = tolls[next] else continue
-      if came_from[next] is not none or @barred.has((id, next)) { continue }
-      pose = @probes[next].pose
-      cost = lead.cost + @probes[id].pose.travel_to(pose, @reach) * (own_toll + next_toll) / 2.0
-      if cost >= costs[next] { continue }
-      costs[next] = cost
-      estimate = cost + 2.0 * goal.distance_to(pose.position())
-      leads.push(Lead { id: next, previous: id, cost, estimate }, is_better)
-    }
+    @each_move(node, (next, length) => {
+      edit there = visits[@slot(next)]
+      next_toll = there.toll else return
+      cost = here.cost + length * (own_toll + next_toll) / 2.0
+      if there.is_done or cost >= there.cost or @barred.has((node, next)) { return }
+      (there.cost, there.previous) = (cost, node)
+      estimate = cost + 2.0 * goal.distance_to(@probes[next.cell].pose.position())
+      leads.push(Lead { node: next, estimate }, is_better)
+    })
   }
 
   none
 }
 
-fn trace_back(came_from: [Size?], last: Size) -> List<Size> {
-  var ids: List<Size> = [last], id = last
-  while id != 0 {
-    id = came_from[id] else panic("a visited cell was reached from another")
-    ids.push(id)
-  }
-
-  ids.reversed()
-}
-
-// Returns the cells to split, or none if the chain is a route as it stands.
-fn Search.try_chain(edit self, ids: [Size]) -> List<Size>? {
-  var tight = List<Size>(), is_route = true
-  for at in 1..ids.size {
-    (from, to) = (ids[at - 1], ids[at])
+// Returns the nodes whose cells need splitting, or none if the chain is a route as it stands.
+fn Search.try_chain(edit self, nodes: [Node]) -> List<Node>? {
+  var tight = List<Node>(), is_route = true
+  for at in 1..nodes.size {
+    (from, to) = (nodes[at - 1], nodes[at])
     if @is_clear(from, to) { continue }
     is_route = false
     if @radius(from) == 0.0 and @radius(to) == 0.0 { @barred.add((from, to)) }
-    for (id, other) in [(from, to), (to, from)] {
-      if @probes[id].gap < @enough() or @radius(id) > @radius(other) / 2.0 { tight.push(id) }
+    for (node, other) in [(from, to), (to, from)] {
+      if @gap(node) < @enough() or @radius(node) > @radius(other) / 2.0 { tight.push(node) }
     }
   }
 
-  last = ids[ids.size - 1]
-  if @probes[last].inside < @enough() { return tight + [last] }
+  last = nodes[nodes.size - 1]
+  if @probes[last.cell].inside < @enough() { return tight + [last] }
   if is_route { none } else { tight }
 }
 
-fn Search.is_clear(self, from: Size, to: Size) -> Bool {
-  min(@probes[from].gap, @probes[to].gap) >= @enough()
-    and @work.clearance(@probes[from].pose, @probes[to].pose) >= @enough()
+fn Search.is_clear(self, from: Node, to: Node) -> Bool {
+  min(@gap(from), @gap(to)) >= @enough()
+    and @work.clearance(@pose(from, beside: to.phase), @pose(to, beside: from.phase)) >= @enough()
 }
 
 // Splits the tight cells. While there's quota left, it spreads from them to cells of about their
 // size that are doubtful too, since those are where the next chains would try to squeeze through.
-fn Search.refine(edit self, tight: [Size], quota: Size) {
-  var seen = Set.of(tight), chosen = seen.keys().map(id => (id, @radius(id))), next = 0
+fn Search.refine(edit self, tight: [Node], quota: Size) {
+  var seen = Set.of(tight), chosen = seen.keys().map(node => (node, @radius(node))), next = 0
   while next < chosen.size < quota {
-    (id, tight_radius) = chosen[next]
+    (node, tight_radius) = chosen[next]
     next += 1
-    for other in @partition.neighbors[id] {
-      (gap, radius) = (@probes[other].gap, @radius(other))
+    for cell in @partition.neighbors[node.cell] {
+      other = Node { ..node, cell }
+      (gap, radius) = (@gap(other), @radius(other))
       is_doubtful = gap + radius >= @wanted and gap + radius / 5.0 < @enough()
       if is_doubtful and radius >= tight_radius / 2.0 and not seen.has(other) {
         seen.add(other)
@@ -192,5 +270,5 @@ fn Search.refine(edit self, tight: [Size], quota: Size) {
     }
   }
 
-  for (id, _) in chosen { @partition.split(id, @reach) }
+  for (node, _) in chosen { @partition.split(node.cell, @reach(node)) }
 }

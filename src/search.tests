@@ -56,3 +56,30 @@ test "an item that doesn't fit where it starts isn't searched for" {
     == :missed(:blocked_start(:hits_wall(0)))
   expect find_route(sofa_in(bend(600)), 10) == :missed(:blocked_start(:hits_ceiling(0)))
 }
+
+fn tips(work: Job) -> Int? {
+  :found(poses) = find_route(work, 10) else return none
+  checked = Route.checked(work, poses) catch flaw { panic("unsafe: {flaw}") }
+  List
+    .filled_by(checked.poses.size - 1, at => poses[at].stance != poses[at + 1].stance)
+    .count(is_tip => is_tip)
+}
+
+test "a sofa is stood on end for a bend, unless it's upright or the ceiling is too low" {
+  set_time_limit(120s)
+  expect tips(sofa_in(bend())) == 2
+  expect tips(sofa_in(bend(), upright: true)) is none
+  expect tips(sofa_in(bend(2088))) is none
+}
+
+test "an item that goes flat with room to spare isn't tipped" {
+  expect tips(Job(bend(), item(1400, 500, 300))) == 0
+}
+
+test "a sofa passes under a lintel before it's tipped, if there's floor to tip it on" {
+  set_time_limit(120s)
+  expect tips(sofa_in(bend(2400, [LowCeiling { height: 1900, area: box(2600, 0, 2700, 1000) }])))
+    == 2
+  expect tips(sofa_in(bend(2400, [LowCeiling { height: 1900, area: box(0, 0, 3000, 1000) }])))
+    is none
+}
