@@ -1,7 +1,7 @@
 // Turns the search's many small moves into a few that people can follow, with more room to spare.
 import ./geometry { touching }
 import ./job { Job }
-import ./motion { Pose, full_turn, radians, reach }
+import ./motion { Motion, Pose, full_turn, radians, reach }
 
 // More clearance than this isn't worth an extra step.
 pub const ample = 100.0
@@ -22,7 +22,7 @@ pub fn tidied(work: Job, poses: [Pose]) -> List<Pose> {
   merge(work, edit stops, least)
   widen(work, edit stops)
   straighten(work, edit stops, least)
-  shortened(work, stops, tightest(work, stops))
+  without_long_swings(work, shortened(work, stops, tightest(work, stops)), least)
 }
 
 fn tightest(work: Job, stops: [Pose]) -> F64 {
@@ -139,5 +139,44 @@ fn straighten(work: Job, edit stops: [Pose], least: F64) {
     for angle in [stops[at - 1].angle] + rounded {
       if try_moving(work, edit stops, at, Pose { ..stop, angle }, enough) is not none { break }
     }
+  }
+}
+
+// Nobody can follow a curve about a point that's far outside the item. So where there's room, this
+// replaces one with straight slides, and a turn on the spot or a much shorter swing.
+fn without_long_swings(work: Job, stops: [Pose], least: F64) -> List<Pose> {
+  var kept: List<Pose> = [stops[0]]
+  for at in 1..stops.size {
+    (from, to) = (stops[at - 1], stops[at])
+    is_long = Motion.between(from, to) is :turn(pivot, _)
+      and (pivot - from.position()).length() > 2.0 * reach(work.flat.outline)
+    plain = if is_long { slide_and_turn(work, from, to, least) } else { none }
+    kept.extend(plain else [from, to])
+  }
+
+  kept.dedup()
+  kept
+}
+
+// The turn takes up as few eighths of the way as it can, and is at one end if it can be.
+fn slide_and_turn(work: Job, from: Pose, to: Pose, least: F64) -> List<Pose>? {
+  enough = max(least, tightest(work, [from, to]) / 2.0)
+  for length in 0..=3 {
+    for begin in [8 - length, 0, 1, 2, 3, 4, 5] {
+      before = part_way(from, to, begin)
+      after = Pose { ..part_way(from, to, begin + length), angle: to.angle }
+      stops: List<Pose> = [from, before, after, to]
+      if tightest(work, stops) >= enough { return stops }
+    }
+  }
+
+  none
+}
+
+fn part_way(from: Pose, to: Pose, eighths: Int) -> Pose {
+  Pose {
+    ..from,
+    x: from.x + (to.x - from.x) * eighths / 8,
+    y: from.y + (to.y - from.y) * eighths / 8,
   }
 }

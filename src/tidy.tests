@@ -40,3 +40,9 @@ test "a tip that's close to a wall is moved as a whole" {
   expect Route.checked(work, cramped).clearance.millimeters < 11.0
   expect Route.checked(work, tidied(work, cramped)).clearance.millimeters > 35.0
 }
+
+test "a long curve becomes a slide and a turn on the spot" {
+  work = Job(Survey { ..bend(), walls: [] }, item(800, 400, 500))
+  expect without_long_swings(work, [at(0, 0), at(5000, 100, 300)], 100.0)
+    == [at(0, 0), at(5000, 100), at(5000, 100, 300)]
+}
