@@ -1,5 +1,8 @@
+import random
+import ./geometry { Segment }
+import ./motion { Sweep }
 import ./route { Route }
-import ./samples { bend, box, doorway, item, sofa_in }
+import ./samples { at, bend, box, doorway, item, sofa_in }
 import ./survey { Item, LowCeiling, Shape, Start, Survey }
 
 fn has_route(plan: Survey, carried: Item) -> Bool {
@@ -82,4 +85,32 @@ test "a sofa passes under a lintel before it's tipped, if there's floor to tip i
     == 2
   expect tips(sofa_in(bend(2400, [LowCeiling { height: 1900, area: box(0, 0, 3000, 1000) }])))
     is none
+}
+
+// Walls are scattered as close as 5 mm to a walk that the search isn't told about.
+test "a route is found wherever one was left open" (seed: u64) {
+  set_time_limit(120s)
+  var rng = random.new(seed)
+  carried = item(300 + rng.below(500), 200 + rng.below(200), 500, upright: true)
+  var plan = Survey { ..bend(), walls: [], start: Start { x: 0, y: 0 } }
+  var walk: List<Pose> = [at(0, 0)]
+  for leg in 1..=2 {
+    walk.push(at(700 * leg, rng.below(1000) - 500, rng.below(3600)))
+  }
+
+  last = walk[2]
+  plan.destination = box(last.x - 460, last.y - 460, last.x + 460, last.y + 460)
+  plan.walls.push(box(-1200, -1700, 2600, 1700) + [(-1200, -1700)])
+  outline = carried.footprint()
+  for _ in 0..60 {
+    from = (rng.below(2400) - 500, rng.below(2000) - 1000)
+    to = (from.0 + rng.below(1200) - 600, from.1 + rng.below(1200) - 600)
+    wall = Segment { from: survey.point(from), to: survey.point(to) }
+    if [0, 1].all(leg => Sweep(outline, walk[leg], walk[leg + 1]).distance_to([wall]) >= 5.0) {
+      plan.walls.push([from, to])
+    }
+  }
+
+  expect Route.checked(Job(plan, carried), walk) succeeds
+  expect has_route(plan, carried)
 }

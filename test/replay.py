@@ -1,0 +1,154 @@
+#!/usr/bin/env python3
+"""Carries out the built program's printed steps on random plans, in small increments.
+
+This shares no code with the program. It reads only the survey and the printed text.
+"""
+import collections, json, math, os, random, re, subprocess, sys
+
+NUMBER = r"-?\d+(?:\.\d+)?"
+
+
+def sides(polygon):
+    return list(zip(polygon, polygon[1:] + polygon[:1]))
+
+
+def to_segment(p, a, b):
+    t = 0 if a == b else min(1, max(0, ((p - a) / (b - a)).real))
+    return abs(p - (a + (b - a) * t))
+
+
+def between(a, b, c, d):
+    side = lambda p, q, r: ((q - p).conjugate() * (r - p)).imag
+    if side(a, b, c) * side(a, b, d) < 0 and side(c, d, a) * side(c, d, b) < 0:
+        return 0
+    return min(to_segment(a, c, d), to_segment(b, c, d), to_segment(c, a, b), to_segment(d, a, b))
+
+
+def is_inside(p, polygon):
+    angles = [(b - p) * (a - p).conjugate() for a, b in sides(polygon)]
+    return abs(sum(math.atan2(z.imag, z.real) for z in angles)) > 3
+
+
+def gap(polygon, segments):
+    if any(is_inside(a, polygon) for a, _ in segments):
+        return 0
+    return min(between(a, b, c, d) for a, b in sides(polygon) for c, d in segments)
+
+
+def points(pairs):
+    return [complex(x, y) for x, y in pairs]
+
+
+def box(left, bottom, right, top):
+    return [[left, bottom], [right, bottom], [right, top], [left, top]]
+
+
+def rectangle(length, depth):
+    return points(box(-length / 2, -depth / 2, length / 2, depth / 2))
+
+
+def turned(degrees):
+    return complex(math.cos(math.radians(degrees)), math.sin(math.radians(degrees)))
+
+
+def moments(survey, item, lines):
+    """Yields the item's outline on the floor and its height, all along the route."""
+    drawn = item.get("outline") or box(0, 0, item["length"], item["depth"])
+    length, depth, height = max(x for x, _ in drawn), max(y for _, y in drawn), item["height"]
+    flat = [p - complex(length, depth) / 2 for p in points(drawn)]
+    start = survey["start"]
+    at, angle, is_on_end = complex(start["x"], start["y"]), start["angle"], False
+    for line in lines:
+        numbers = [float(n) for n in re.findall(NUMBER, line)][1:]
+        origin, first_angle = at, angle
+        sign = 1 if " left " in line else -1
+        is_tip = "Stand it on end" in line or "Set it back down" in line
+        if is_tip:
+            assert not item["upright"] and is_on_end == ("Set it" in line) and complex(*numbers) == at
+            is_on_end = not is_on_end
+        for share in (n / 100 for n in range(101)):
+            shape, top = (rectangle(height, depth), length) if is_on_end else (flat, height)
+            if is_tip:
+                tilt = turned(90 * share)
+                shape = rectangle(length * tilt.real + height * tilt.imag, depth)
+                top = length * tilt.imag + height * tilt.real
+            elif "Slide" in line:
+                at = origin + (complex(*numbers[1:]) - origin) * share
+            else:
+                pivot = complex(*numbers[1:3]) if "Swing" in line else origin
+                angle = first_angle + sign * numbers[0] * share
+                at = pivot + (origin - pivot) * turned(angle - first_angle)
+            yield [at + p * turned(angle) for p in shape], top
+        if "Swing" in line:
+            assert abs(at - complex(*numbers[3:5])) < 0.15, line
+            at = complex(*numbers[3:5])
+        if "Swing" in line or "Turn" in line:
+            assert abs(turned(angle) - turned(numbers[-1])) < 1e-9, line
+    assert not is_on_end
+    yield [at + p * turned(angle) for p in flat], height
+
+
+def replay(survey, item, text):
+    walls = [pair for wall in survey["walls"] for pair in zip(points(wall), points(wall)[1:])]
+    clearance = headroom = math.inf
+    for outline, top in moments(survey, item, re.findall(r"^  \d+\. .*", text, re.M)):
+        clearance = min(clearance, gap(outline, walls))
+        headroom = min(headroom, survey["ceiling"] - top)
+        for low in survey["low_ceilings"]:
+            area = points(low["area"])
+            if is_inside(outline[0], area) or gap(outline, sides(area)) == 0:
+                headroom = min(headroom, low["height"] - top)
+    assert clearance > 0 and headroom > 0
+    destination = points(survey["destination"])
+    assert is_inside(outline[0], destination) and gap(outline, sides(destination)) > 0
+
+    # A pivot is printed to a tenth of a millimeter, which can shift a swing by 0.15.
+    printed = lambda label: int(re.search(label + r": (\d*)", text)[1] or 0)
+    assert printed("Tightest clearance") <= clearance + 0.15
+    assert printed("Least headroom") <= headroom + 1e-6
+
+
+def random_survey(rng):
+    """A corridor that bends, and then goes through a door into a room."""
+    first, second = rng.randint(850, 1300), rng.randint(850, 1300)
+    left, right = 4000, 4000 + second
+    jamb = rng.randint(0, 120)
+    room = box(2500, 3500, 6500, 6500)
+    items = []
+    for name in ["sofa", "corner desk"]:
+        length, depth = rng.randint(500, 2100), rng.randint(400, 750)
+        item = {"name": name, "height": rng.randint(400, 800), "upright": rng.random() < 0.3}
+        if name == "sofa":
+            item.update(length=length, depth=depth)
+        else:
+            item["outline"] = [[0, 0], [length, 0], [length, 300], [300, 300], [300, depth], [0, depth]]
+        items.append(item)
+    return {
+        "ceiling": rng.randint(2000, 2500),
+        "walls": [
+            [[left, 3500], [left, first], [0, first], [0, 0], [right, 0], [right, 3500]],
+            [[left + jamb, 3500], room[0], room[3], room[2], room[1], [right - jamb, 3500]],
+        ],
+        "low_ceilings": [{"height": rng.randint(1500, 2000), "area": box(left, 3400, right, 3500)}],
+        "corridor_centers": [[left + second // 2, first // 2], [left + second // 2, 4700]],
+        "start": {"x": 1500, "y": first // 2, "angle": rng.choice([0, 1.5, 180])},
+        "destination": room,
+        "items": items,
+    }
+
+
+seen = collections.Counter()
+for seed in range(int(sys.argv[1]) if len(sys.argv) > 1 else 16):
+    survey = random_survey(random.Random(seed))
+    run = subprocess.run([os.environ["PROGRAM"], "-"], input=json.dumps(survey), capture_output=True, text=True)
+    print(f"seed {seed}\n{run.stdout}{run.stderr}")
+    reports = run.stdout.split("\n\n")
+    assert len(reports) == 2 and run.returncode == int("New search: no route found" in run.stdout)
+    for item, text in zip(survey["items"], reports):
+        if "New search: route found" in text:
+            replay(survey, item, text)
+        else:
+            assert "New search: no route found" in text and "Old module: route found" not in text
+        seen.update(re.findall(r"Old module: route|New search: no route|Slide|Turn|Swing|Stand", text))
+assert len(seen) == 6, f"the plans no longer cover every kind of answer: {seen}"
+print(seen)
