@@ -20,6 +20,14 @@ static int separates(wall line, wall other) {
   return cross(along, minus(other.from, line.from)) * cross(along, minus(other.to, line.from)) < 0;
 }
 
+int is_in_sight(vec from, vec to, wall_list walls) {
+  wall line = {from, to};
+  for (size_t i = 0; i < walls.count; i++) {
+    if (separates(line, walls.items[i]) && separates(walls.items[i], line)) return 0;
+  }
+  return 1;
+}
+
 static wall edge_of(outline shape, size_t i) {
   return (wall){shape.corners[i], shape.corners[i + 1 == shape.count ? 0 : i + 1]};
 }

@@ -21,4 +21,7 @@ double outline_gap(outline shape, placement at, wall_list walls);
 
 int outline_contains(outline shape, vec point);
 
+/* Whether no wall crosses the straight line between two points. */
+int is_in_sight(vec from, vec to, wall_list walls);
+
 #endif

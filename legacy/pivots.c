@@ -84,6 +84,7 @@ size_t pivot_route(outline shape, wall_list walls, const vec *centers, size_t ce
     }
     for (size_t i = 0; i < center_count; i++) {
       if (is_reached[i] || (centers[i].x == here.x && centers[i].y == here.y)) continue;
+      if (!is_in_sight((vec){here.x, here.y}, centers[i], walls)) continue;
       if (!try_push(shape, walls, here, centers[i], &arrival)) continue;
       is_reached[i] = 1;
       stops[stop_count++] = (stop){arrival, next};
