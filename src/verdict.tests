@@ -35,3 +35,9 @@ test "a roomier route replaces the old module's" {
   expect verdicts.old_module is :safe(known) and known.clearance.millimeters < 6.0
   expect verdicts.new_search is :found(chosen) and chosen.clearance.millimeters > 50.0
 }
+
+test "an item that starts in the destination needs no steps" {
+  work = Job(Survey { ..bend(), destination: box(1099, 299, 1901, 701) }, item(800, 400, 500))
+  expect search.find_route(work, 10) is :found(poses) and tidy.tidied(work, poses) == [work.start]
+  expect assess(work, 10).new_search is :found(chosen) and chosen.poses == [work.start]
+}

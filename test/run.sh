@@ -23,3 +23,35 @@ expect_text err 'no such file or folder'
 
 expect_exit 0 "$PROGRAM" --help
 expect_text out usage
+
+example=$(dirname "$0")/../examples/flat.json
+expect_exit 1 "$PROGRAM" "$example"
+test "$(grep -E '^[a-z]|Old module|New search' out | tr -s ' \n' ' ')" = \
+"chest Old module: route found New search: route found \
+sofa Old module: no route found New search: route found \
+piano Old module: no route found New search: no route found "
+expect_text out 'Stand it on end'
+
+expect_exit 2 "$PROGRAM" --effort 0 "$example"
+expect_exit 3 sh -c '"$PROGRAM" "$0" > /dev/full' "$example"
+
+# The largest plan: two rooms of 1 by 2 km, with the wall between them given as $1.
+largest() {
+  cat <<END
+{"ceiling": 1000000,
+ "walls": [[[-1000000, -1000000], [1000000, -1000000], [1000000, 1000000], [-1000000, 1000000],
+            [-1000000, -1000000]], $1],
+ "start": {"x": -500000, "y": 0},
+ "destination": [[0, -1000000], [1000000, -1000000], [1000000, 1000000], [0, 1000000]],
+ "items": [{"name": "blade", "length": 800000, "depth": 100000, "height": 999999}]}
+END
+}
+
+largest '[[0, -1000000], [0, 300000]]' > open.json
+expect_exit 0 "$PROGRAM" open.json
+expect_text out 'Old module: no route found'
+
+# Ruling out 2 km of wall for a small item takes more than the least effort, and the verdict says so.
+largest '[[0, -1000000], [0, 1000000]]' | sed 's/800000/20/; s/"depth": 100000/"depth": 20/; s/999999/20/' > shut.json
+expect_exit 1 "$PROGRAM" --effort 1 shut.json
+expect_text out 'New search: no route found (the search stopped early'
