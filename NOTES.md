@@ -13,3 +13,15 @@
 5. If the old module's route is safe, I get a route.
 6. A failed search says "no route found", and never that the move is impossible.
 7. The clearance that's printed is never more than the route really has.
+
+## Other rules
+- Touching counts as a hit, for walls, ceilings and the destination's edge. Touching is anything under 0.001 mm, and no safety margin is added.
+- Each item is carried alone. Items that were delivered earlier aren't obstacles, and the carriers take up no room.
+- An item is as tall as its `height` over its whole outline. On end or while it's tipped, it counts as its bounding box.
+- An item is only stood on end if the search finds no flat route with 16 mm of clearance.
+- When both versions have a safe route, the old one is printed, unless it has under 100 mm of clearance and the new one has over 1 mm more.
+- An unsafe route from the old module is reported with its first fault, and its steps aren't printed.
+- The old module tests a push every 50 mm and a turn every 5°, ignores ceilings, and treats the middle of the destination as one more corridor center.
+- A route may go around the outside of the plan if the walls leave that open.
+- An item that touches something at the start gets "no route found", with the reason.
+- A survey with an unknown field is refused, so that a misspelled `upright` isn't ignored.
