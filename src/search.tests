@@ -87,6 +87,14 @@ test "a sofa passes under a lintel before it's tipped, if there's floor to tip i
     is none
 }
 
+test "a sofa isn't carried on end under a lintel that's too low, whichever is listed first" {
+  set_time_limit(120s)
+  high = LowCeiling { height: 2040, area: box(2600, 0, 2700, 1000) }
+  low = LowCeiling { height: 1981, area: box(4000, 1900, 5000, 2000) }
+  expect tips(sofa_in(bend(2400, [high, LowCeiling { ..low, height: 2010 }]))) == 2
+  expect tips(sofa_in(bend(2400, each([[high, low], [low, high]])))) is none
+}
+
 // Walls are scattered as close as 5 mm to a walk that the search isn't told about.
 test "a route is found wherever one was left open" (seed: u64) {
   set_time_limit(120s)
