@@ -24,6 +24,21 @@ pub data Job {
 pub fn Job.new(surveyed: Survey, item: Item) -> Job {
   claim result.is_upright == item.upright
 
+  // Nothing that was surveyed is left out.
+  claim every wall in surveyed.walls { survey.has_wall(result.walls, wall) }
+  claim result.ceiling == F64(surveyed.ceiling)
+  claim result.low_ceilings.size == surveyed.low_ceilings.size
+  claim every at, low in surveyed.low_ceilings {
+    result.low_ceilings[at].height == F64(low.height)
+      and survey.has_shape(result.low_ceilings[at].area, low.area)
+  }
+
+  claim survey.has_shape(result.destination, surveyed.destination)
+  claim result.start.x == surveyed.start.x and result.start.y == surveyed.start.y
+  claim (result.start.angle - surveyed.start.angle.units) % full_turn == 0
+  claim result.start.stance == :flat
+  claim result.flat.height == F64(item.height)
+
   outline = item.footprint()
   size = outline.bounds().high - outline.bounds().low
   height = F64(item.height)
@@ -50,6 +65,10 @@ pub fn Job.new(surveyed: Survey, item: Item) -> Job {
 
 // The body that has to be clear during a step from one stance to another.
 pub fn Job.body(self, from: Stance, to: Stance) -> read Body {
+  claim if from == :flat and to == :flat { identical(result, @flat) }
+  claim if from == :on_end and to == :on_end { identical(result, @on_end) }
+  claim if from != to { identical(result, @tipping) }
+
   if from != to { @tipping } else if from == :flat { @flat } else { @on_end }
 }
 

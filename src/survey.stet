@@ -62,12 +62,46 @@ fn is_shape(spots: [Spot]) -> Bool {
   points.size >= 3 and Polygon { corners: points }.is_simple()
 }
 
-pub fn polygon(shape: Shape) -> Polygon { Polygon { corners: corners(shape) } }
+pub spec fn is_at(place: Point, spot: Spot) -> Bool {
+  identical(place.x, F64(spot.0)) and identical(place.y, F64(spot.1))
+}
+
+// The polygon has the shape's corners in order, and only a repeat of the first is left out.
+pub spec fn has_shape(area: Polygon, shape: [Spot]) -> Bool {
+  (area.corners.size == shape.size
+      or (area.corners.size + 1 == shape.size and shape[0] == shape[shape.size - 1]))
+    and every at, corner in area.corners { is_at(corner, shape[at]) }
+}
+
+pub fn polygon(shape: Shape) -> Polygon {
+  claim has_shape(result, shape)
+
+  Polygon { corners: corners(shape) }
+}
+
+pub spec fn joins(segment: Segment, from: Spot, to: Spot) -> Bool {
+  is_at(segment.from, from) and is_at(segment.to, to)
+}
+
+// Each stretch of the wall, from one of its points to the next, is among the segments.
+pub spec fn has_wall(segments: [Segment], wall: [Spot]) -> Bool {
+  every at in 1..wall.size {
+    any segment in segments { joins(segment, wall[at - 1], wall[at]) }
+  }
+}
 
 pub fn Survey.wall_segments(self) -> List<Segment> {
+  claim every wall in @walls { has_wall(result, wall) }
+  claim result.size == @walls.sum(wall => wall.size - 1)
+
   var segments = List<Segment>()
-  for wall in @walls {
+  for done, wall in @walls {
+    invariant every earlier in @walls[..done] { has_wall(segments, earlier) }
+
     for at in 1..wall.size {
+      invariant every earlier in @walls[..done] { has_wall(segments, earlier) }
+      invariant has_wall(segments, wall[..at])
+
       segments.push(Segment { from: point(wall[at - 1]), to: point(wall[at]) })
     }
   }
