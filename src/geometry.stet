@@ -81,6 +81,9 @@ pub fn Polygon.rectangle(length: F64, depth: F64) -> Polygon {
 
 // The edge that begins at this corner.
 pub fn Polygon.edge(self, index: Size) -> Segment {
+  require index < @corners.size
+  claim never panics
+
   next = if index + 1 == @corners.size { 0 } else { index + 1 }
   Segment { from: @corners[index], to: @corners[next] }
 }

@@ -77,6 +77,18 @@ pub fn Body.fits_under(self, ceiling: F64) -> Bool { ceiling - @height >= touchi
 // The least distance during a step to a wall, or to an area whose ceiling is too low for the item.
 // It's infinite if there's neither.
 pub fn Job.clearance(self, from: Pose, to: Pose) -> F64 {
+  spec carried = @body(from.stance, to.stance)
+  spec path = Sweep(carried.outline, from, to)
+  claim result.is_nan() or every wall in @walls { path.stays_off(wall, result) }
+  claim result.is_nan() or every low in @low_ceilings {
+    carried.fits_under(low.height) or result <= path.distance_to_area(low.area)
+  }
+
+  // It's never less than it has to be, which would lose routes.
+  claim identical(result, path.distance_to(@walls)) or any low in @low_ceilings {
+    not carried.fits_under(low.height) and identical(result, path.distance_to_area(low.area))
+  }
+
   body = @body(from.stance, to.stance)
   sweep = Sweep(body.outline, from, to)
   var nearest = sweep.distance_to(@walls)
@@ -90,14 +102,25 @@ pub fn Job.clearance(self, from: Pose, to: Pose) -> F64 {
 // The least distance during a step to a ceiling that the item is under. It's negative if the item
 // is taller than that.
 pub fn Job.headroom(self, from: Pose, to: Pose) -> F64 {
-  body = @body(from.stance, to.stance)
-  sweep = Sweep(body.outline, from, to)
-  var lowest = @ceiling
-  for low in @low_ceilings {
-    if sweep.distance_to_area(low.area) < touching { lowest = min(lowest, low.height) }
+  spec carried = @body(from.stance, to.stance)
+  spec path = Sweep(carried.outline, from, to)
+  claim result.is_nan() or result <= @ceiling - carried.height
+  claim result.is_nan() or every low in @low_ceilings {
+    if path.distance_to_area(low.area) < touching { result <= low.height - carried.height }
   }
 
-  lowest - body.height
+  claim identical(result, @ceiling - carried.height) or any low in @low_ceilings {
+    path.distance_to_area(low.area) < touching and identical(result, low.height - carried.height)
+  }
+
+  body = @body(from.stance, to.stance)
+  sweep = Sweep(body.outline, from, to)
+  var least = @ceiling - body.height
+  for low in @low_ceilings {
+    if sweep.distance_to_area(low.area) < touching { least = min(least, low.height - body.height) }
+  }
+
+  least
 }
 
 // Whether the item is set down with all of it inside the destination.

@@ -100,21 +100,39 @@ fn Sweep.path_distance(self, point: Point, sense: Sense, segment: Segment) -> F6
   }
 }
 
-// The least distance to any of the walls at any moment, or `limit` if that's less.
+// The least distance to a wall at any moment.
 //
 // Nothing is sampled. Two shapes that are apart are nearest, and first meet, at a corner of one of
-// them. So it's enough to follow each corner past each wall, and each wall's ends past each edge.
-pub fn Sweep.distance_to(self, walls: [Segment], limit: F64 = F64.infinity()) -> F64 {
-  var nearest = limit
+// them. So it's enough to follow each corner past the wall, and the wall's ends past each edge.
+pub fn Sweep.distance_to_wall(self, wall: Segment) -> F64 {
+  var nearest = @start.distance_to(wall)
+  for index, corner in @start.corners {
+    edge = @start.edge(index)
+    nearest = min(nearest, @path_distance(corner, :forward, wall))
+    nearest = min(nearest, @path_distance(wall.from, :backward, edge))
+    nearest = min(nearest, @path_distance(wall.to, :backward, edge))
+  }
+
+  nearest
+}
+
+// A quick estimate that's never more than `distance_to_wall`.
+pub fn Sweep.distance_at_least(self, wall: Segment) -> F64 { @chord.distance_to(wall) - @margin }
+
+// One of the two measures shows that the wall is always at least `gap` away.
+pub spec fn Sweep.stays_off(self, wall: Segment, gap: F64) -> Bool {
+  @distance_at_least(wall) >= gap or @distance_to_wall(wall) >= gap
+}
+
+// The least distance to any of the walls at any moment. It's infinite if there are none.
+pub fn Sweep.distance_to(self, walls: [Segment]) -> F64 {
+  claim result.is_nan() or every wall in walls { @stays_off(wall, result) }
+  claim result == F64.infinity() or any wall in walls { identical(result, @distance_to_wall(wall)) }
+
+  var nearest = F64.infinity()
   for wall in walls {
-    if @chord.distance_to(wall) - @margin >= nearest { continue }
-    nearest = min(nearest, @start.distance_to(wall))
-    for index, corner in @start.corners {
-      edge = @start.edge(index)
-      nearest = min(nearest, @path_distance(corner, :forward, wall))
-      nearest = min(nearest, @path_distance(wall.from, :backward, edge))
-      nearest = min(nearest, @path_distance(wall.to, :backward, edge))
-    }
+    if @distance_at_least(wall) >= nearest { continue }
+    nearest = min(nearest, @distance_to_wall(wall))
   }
 
   nearest
@@ -122,5 +140,10 @@ pub fn Sweep.distance_to(self, walls: [Segment], limit: F64 = F64.infinity()) ->
 
 // The least distance to a filled area at any moment.
 pub fn Sweep.distance_to_area(self, area: Polygon) -> F64 {
+  claim if result > 0.0 {
+    not area.contains(@start.corners[0])
+      and every index in 0..area.corners.size { @stays_off(area.edge(index), result) }
+  }
+
   if area.contains(@start.corners[0]) { 0.0 } else { @distance_to(area.edges()) }
 }

@@ -1,3 +1,5 @@
+import random
+
 fn wall(x1: Int, y1: Int, x2: Int, y2: Int) -> Segment {
   Segment { from: vec2(F64(x1), F64(y1)), to: vec2(F64(x2), F64(y2)) }
 }
@@ -73,4 +75,18 @@ test "a sweep is as near as the nearest of many poses along it" (
 
   // No corner travels more than 212, so the samples are at most 0.53 apart.
   expect sampled - 0.27 <= Sweep(outline, first, last).distance_to([obstacle]) <= sampled + 1e-6
+}
+
+// A wall is skipped on the strength of this estimate, so one that's too high would hide a hit.
+test "the quick estimate is never more than the distance to a wall" (seed: u64) {
+  var rng = random.new(seed)
+  outline = Polygon { corners: [vec2(-9.0, -6.0), vec2(3.0, -2.0), vec2(-1.0, 6.0)] }
+  from = Pose { ..origin, angle: rng.below(full_turn) }
+  to = Pose { x: rng.below(201) - 100, y: rng.below(201) - 100, angle: rng.below(full_turn) }
+  sweep = Sweep(outline, from, to)
+  for _ in 0..50 {
+    (x, y) = (rng.below(241) - 120, rng.below(241) - 120)
+    obstacle = wall(x, y, x + rng.below(21) - 10, y + rng.below(21) - 10)
+    expect sweep.distance_at_least(obstacle) <= sweep.distance_to_wall(obstacle) + 1e-9
+  }
 }

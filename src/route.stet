@@ -1,7 +1,8 @@
 // The check that every route has to pass, whichever version proposed it.
-import ./geometry { touching }
+import ./geometry { Segment, touching }
 import ./job { Job }
-import ./motion { Pose }
+import ./motion { Pose, Sweep }
+import ./survey { Item, Survey }
 
 // Step n leads from pose n - 1 to pose n. Step 0 is the item standing at the start.
 pub type Flaw =
@@ -24,6 +25,30 @@ pub spec fn is_safe(work: Job, poses: [Pose]) -> Bool {
     and poses[0] == work.start
     and every step in 0..poses.size { is_safe_step(work, poses[max(step - 1, 0)], poses[step]) }
     and work.is_delivered(poses[poses.size - 1])
+}
+
+// What a safe step means in the survey's own terms: nothing that was drawn can be overlooked.
+pub proof fn safe_step_clears_the_survey(surveyed: Survey, item: Item, from: Pose, to: Pose) {
+  spec work = Job(surveyed, item)
+  spec carried = work.body(from.stance, to.stance)
+  spec path = Sweep(carried.outline, from, to)
+
+  require is_safe_step(work, from, to)
+
+  claim every wall in surveyed.walls {
+    every at in 1..wall.size {
+      path.stays_off(
+        Segment { from: survey.point(wall[at - 1]), to: survey.point(wall[at]) },
+        touching,
+      )
+    }
+  }
+
+  claim F64(surveyed.ceiling) - carried.height >= touching
+  claim every low in surveyed.low_ceilings {
+    F64(low.height) - carried.height >= touching
+      or path.distance_to_area(survey.polygon(low.area)) >= touching
+  }
 }
 
 pub fn step_flaw(work: Job, step: Size, from: Pose, to: Pose) -> Flaw? {
