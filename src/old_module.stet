@@ -35,6 +35,16 @@ pub fn gaps(outline: Polygon, walls: [Segment], poses: [Pose]) -> List<F64> {
 // The old module's route, which nothing has checked yet. It may turn at the survey's corridor
 // centers, and push to the middle of the destination.
 pub fn propose_route(work: Job) -> List<Pose>? {
+  // Whatever the C code returns is passed on whole.
+  claim any OldModule.pivot_route(_, _, _, _, _) returned stops {
+    (result is none) == stops.is_empty()
+      and if result is some(poses) {
+        poses.size == stops.size and every at, stop in stops {
+          poses[at] == Pose { x: stop.x, y: stop.y, angle: stop.angle }
+        }
+      }
+  }
+
   middle = work.destination.bounds().middle().map(coordinate => coordinate.round())
   stops = OldModule.pivot_route(
     flat_points(work.flat.outline.corners),

@@ -15,7 +15,22 @@ pub data Verdicts { old_module: OldVerdict, new_search: NewVerdict }
 
 pub fn assess(work: Job, effort: Effort) -> Verdicts {
   claim if result.new_search is :found(chosen) { is_safe(work, chosen.poses) }
-  claim if result.old_module is :safe(_) { result.new_search is :found(_) }
+
+  // The old module is always asked about this job, and a safe answer always gives a route.
+  claim any old_module.propose_route(asked) returned proposal {
+    identical(asked, work)
+      and (result.old_module is :safe(_)) == (proposal is some(poses) and is_safe(work, poses))
+      and if result.old_module is :safe(known) { proposal is some(poses) and known.poses == poses }
+  }
+
+  claim if result.old_module is :safe(known) {
+    result.new_search is :found(chosen)
+      and not (chosen.clearance.millimeters < known.clearance.millimeters)
+  }
+
+  claim if work.is_upright and result.new_search is :found(chosen) {
+    every pose in chosen.poses { pose.stance == :flat }
+  }
 
   var searched = search.find_route(work, effort)
   if searched is :found(poses) { searched = :found(tidy.tidied(work, poses)) }
