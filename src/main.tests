@@ -1,5 +1,7 @@
 // These tests run the real main on a simulated machine.
+import sim
 import server/scenarios { CommandResult, run_command }
+import ./old_module { OldModule }
 
 const hall = """
   \{
@@ -56,5 +58,30 @@ test "a survey that can't be used ends the command with 2" with scenarios {
       exit_code: 2,
       stderr: "sofa-fit: -: \"items[0].length\": must be 1 to 1000000\n",
     }
+  })
+}
+
+// A crash in the C code reaches the program as a panic. Only the search makes this call.
+type CrashingCollisionTest {}
+
+CrashingCollisionTest is OldModule {
+  forward pivot_route
+
+  fn outline_gaps(self, _outline: [F64], _walls: [F64], _poses: [F64]) -> List<F64> {
+    panic("crashed")
+  }
+}
+
+test "a search that panics loses neither the old module's route nor the later items"
+    with OldModule = CrashingCollisionTest {}, scenarios {
+  sim.allow_panics(2)
+  bench = `{"name": "bench", "length": 1400, "depth": 400, "height": 500}, `
+  with_tool(() => {
+    run = run_command("-", input: hall.replace(`"items": [`, `"items": [` + bench))
+    expect run.exit_code == 1
+    expect run.stdout
+      == "bench\n  Old module: no route found\n"
+        + "  New search: no route found (the search broke down, so there may well be one)\n\n"
+        + chest_report
   })
 }

@@ -10,7 +10,7 @@ import ./motion { Pose, Stance, reach }
 import ./route { Flaw }
 
 pub type Outcome = found(List<Pose>) | missed(Miss)
-pub type Miss = blocked_start(Flaw) | no_way_seen | out_of_effort
+pub type Miss = blocked_start(Flaw) | no_way_seen | out_of_effort | broke_down
 
 // Each unit lets an attempt work for roughly a second. It's counted, so that results repeat.
 pub type Effort = Int where 1 <= it <= 1_000_000

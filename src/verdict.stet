@@ -1,9 +1,10 @@
 // What each version says about an item, and which route the surveyor gets.
+import tasks
 import ./job { Job }
 import ./motion { Pose }
 import ./old_module
 import ./route { Flaw, Route, is_safe }
-import ./search { Effort, Miss, Outcome }
+import ./search { Effort, Miss }
 import ./tidy
 
 pub type OldVerdict = safe(Route) | unsafe(Flaw) | no_route
@@ -32,12 +33,29 @@ pub fn assess(work: Job, effort: Effort) -> Verdicts {
     every pose in chosen.poses { pose.stance == :flat }
   }
 
-  var searched = search.find_route(work, effort)
-  if searched is :found(poses) { searched = :found(tidy.tidied(work, poses)) }
+  // A panic in the search is logged, and costs neither the old module's route nor the later items.
+  searched = tasks.isolated(() => search_verdict(work, effort)) catch tasks.StopReport(_) {
+    NewVerdict.no_route(:broke_down)
+  }
+
   decide(work, old_module.propose_route(work), searched)
 }
 
-fn decide(work: Job, old_proposal: List<Pose>?, searched: Outcome) -> Verdicts {
+fn search_verdict(work: Job, effort: Effort) -> NewVerdict {
+  claim if result is :found(fresh) { is_safe(work, fresh.poses) }
+
+  poses = match search.find_route(work, effort) {
+    :found(rough) => tidy.tidied(work, rough)
+    :missed(miss) => return :no_route(miss)
+  }
+
+  :found(Route.checked(work, poses) catch _ { panic("the search's route is unsafe") })
+}
+
+fn decide(work: Job, old_proposal: List<Pose>?, take searched: NewVerdict) -> Verdicts {
+  proved require if searched is :found(fresh) { is_safe(work, fresh.poses) }
+
+  claim never panics
   claim (result.old_module is :safe(_)) == (old_proposal is some(poses) and is_safe(work, poses))
   claim (result.new_search is :found(_)) == (result.old_module is :safe(_) or searched is :found(_))
   claim if result.new_search is :found(chosen) { is_safe(work, chosen.poses) }
@@ -52,11 +70,7 @@ fn decide(work: Job, old_proposal: List<Pose>?, searched: Outcome) -> Verdicts {
   }
 
   old_verdict = judge_old(work, old_proposal)
-  var new_verdict: NewVerdict = match searched {
-    :found(poses) =>
-      :found(Route.checked(work, poses) catch _ { panic("the search's route is unsafe") })
-    :missed(miss) => :no_route(miss)
-  }
+  var new_verdict = searched
 
   // The old module's pushes and turns are the easier to follow, so they win unless they're tighter.
   if old_verdict is :safe(known)

@@ -19,13 +19,13 @@ test "the old module's route is kept when it's too tight for the search" {
 
 test "the old module's route is kept when the search runs out of effort" {
   work = Job(bend(), item(800, 400, 500))
-  verdicts = decide(work, old_module.propose_route(work), :missed(:out_of_effort))
+  verdicts = decide(work, old_module.propose_route(work), :no_route(:out_of_effort))
   expect verdicts.new_search is :found(_)
 }
 
 test "the old module's unsafe route is never passed on" {
   work = Job(post_by_the_bend(), item(800, 400, 500))
-  verdicts = decide(work, old_module.propose_route(work), :missed(:no_way_seen))
+  verdicts = decide(work, old_module.propose_route(work), :no_route(:no_way_seen))
   expect verdicts.old_module is :unsafe(:hits_wall(2)) and verdicts.new_search is :no_route(_)
   expect assess(work, 10).new_search is :found(_)
 }
