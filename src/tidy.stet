@@ -2,6 +2,7 @@
 import ./geometry { touching }
 import ./job { Job }
 import ./motion { Motion, Pose, full_turn, radians, reach }
+import ./route { is_safe, is_safe_step }
 
 // More clearance than this isn't worth an extra step.
 pub const ample = 100.0
@@ -9,10 +10,69 @@ pub const ample = 100.0
 // The share of the tightest clearance that may be given up for fewer and plainer steps.
 const give = 0.15
 
-// The poses have to be a safe route, and so is the result.
+// Tidying only measures clearance. So its proof splits a safe step into that and all the rest.
+spec fn is_clear(work: Job, from: Pose, to: Pose) -> Bool {
+  opaque
+  work.clearance(from, to) >= touching
+}
+
+spec fn is_allowed(work: Job, from: Pose, to: Pose) -> Bool {
+  work.body(from.stance, to.stance).fits_under(work.ceiling)
+    and (to.stance == :flat or not work.is_upright)
+    and (to.stance == from.stance or (to.x == from.x and to.y == from.y and to.angle == from.angle))
+}
+
+proof fn safe_is_clear_and_allowed(work: Job, from: Pose, to: Pose) {
+  claim is_safe_step(work, from, to) == (is_clear(work, from, to) and is_allowed(work, from, to))
+}
+
+spec fn all_clear(work: Job, stops: [Pose]) -> Bool {
+  every at in 1..stops.size { is_clear(work, stops[at - 1], stops[at]) }
+}
+
+spec fn all_allowed(work: Job, stops: [Pose]) -> Bool {
+  stops.size > 0
+    and stops[0] == work.start
+    and every at in 1..stops.size { is_allowed(work, stops[at - 1], stops[at]) }
+}
+
+// A route that would be safe if its steps were clear.
+spec fn is_plan(work: Job, stops: [Pose]) -> Bool {
+  all_allowed(work, stops)
+    and is_safe_step(work, work.start, work.start)
+    and work.is_delivered(stops[stops.size - 1])
+}
+
+spec fn is_clear_plan(work: Job, stops: [Pose]) -> Bool {
+  is_plan(work, stops) and all_clear(work, stops)
+}
+
+proof fn safe_is_a_clear_plan(work: Job, stops: [Pose]) {
+  claim is_safe(work, stops) == is_clear_plan(work, stops)
+  prove every at in 1..stops.size {
+    is_safe_step(work, stops[at - 1], stops[at])
+      == (is_clear(work, stops[at - 1], stops[at]) and is_allowed(work, stops[at - 1], stops[at]))
+  } by {
+    safe_is_clear_and_allowed(work, stops[at - 1], stops[at])
+  }
+}
+
+// Moving stops about has left a plan, and hasn't blocked any step that was clear.
+spec fn is_no_worse(work: Job, stops: [Pose], before: [Pose]) -> Bool {
+  is_plan(work, stops) and stops.size == before.size and every at in 1..stops.size {
+    if is_clear(work, before[at - 1], before[at]) { is_clear(work, stops[at - 1], stops[at]) }
+  }
+}
+
 pub fn tidied(work: Job, poses: [Pose]) -> List<Pose> {
+  proved require is_safe(work, poses)
+  claim is_safe(work, result) by { safe_is_a_clear_plan(work, result) }
+
+  proof safe_is_a_clear_plan(work, poses)
   var stops = copy poses
   for _ in 0..3 {
+    invariant is_clear_plan(work, stops)
+
     stops = shortened(work, stops, tightest(work, stops))
     widen(work, edit stops)
   }
@@ -26,18 +86,33 @@ pub fn tidied(work: Job, poses: [Pose]) -> List<Pose> {
 }
 
 fn tightest(work: Job, stops: [Pose]) -> F64 {
+  claim (result >= touching) == all_clear(work, stops)
+
   var least = ample
-  for at in 1..stops.size { least = min(least, work.clearance(stops[at - 1], stops[at])) }
+  for at in 1..stops.size {
+    invariant (least >= touching) == all_clear(work, stops.first_items(at))
+
+    least = min(least, work.clearance(stops[at - 1], stops[at]))
+  }
+
   least
 }
 
 // Skips ahead wherever one move has the clearance, and ends as soon as the item is delivered.
 fn shortened(work: Job, stops: [Pose], least: F64) -> List<Pose> {
+  proved require is_clear_plan(work, stops), least >= touching
+  claim is_clear_plan(work, result)
+
   last = stops.find_where(stop => work.is_delivered(stop)) else panic("a route ends delivered")
   var kept: List<Pose> = [stops[0]], at = 0
   while at < last {
+    invariant 0 <= at <= last and all_allowed(work, kept) and all_clear(work, kept)
+    invariant kept[kept.size - 1] == stops[at]
+
     var stride = last - at
     while stride > 1 and not is_shortcut(work, stops[at], stops[at + stride], least) {
+      invariant 1 <= stride <= last - at
+
       stride = stride * 7 / 8
     }
 
@@ -49,25 +124,35 @@ fn shortened(work: Job, stops: [Pose], least: F64) -> List<Pose> {
 }
 
 fn is_shortcut(work: Job, from: Pose, to: Pose, least: F64) -> Bool {
-  from.stance == to.stance and work.clearance(from, to) >= least
+  from.stance == to.stance
+    and work.body(from.stance, to.stance).fits_under(work.ceiling)
+    and work.clearance(from, to) >= least
 }
 
 // Puts a stop somewhere else, if the steps on both sides then have more than `least` clearance.
 // Returns that clearance. The two poses of a tip move together, and the start never moves.
 fn try_moving(work: Job, edit stops: [Pose], at: Size, to: Pose, least: F64) -> F64? {
+  proved require is_plan(work, stops)
+  claim is_no_worse(work, stops, old stops)
+
   (first, end) = spot_of(stops, at)
   if first == 0 { return none }
   var moved = copy stops[first - 1..min(end + 1, stops.size)]
   for edit stop in moved[1..1 + end - first] { stop = Pose { ..to, stance: stop.stance } }
   if end == stops.size and not work.is_delivered(moved[moved.size - 1]) { return none }
   clearance = tightest(work, moved)
-  if not (clearance > least) { return none }
+  if not (clearance > least and clearance >= touching) { return none }
   stops[first - 1..first - 1 + moved.size].copy_from(moved)
   clearance
 }
 
 // The range of stops that are joined to this one by tips.
 fn spot_of(stops: [Pose], at: Size) -> (Size, Size) {
+  require at < stops.size
+  claim result.0 <= at < result.1 <= stops.size
+  claim result.0 == 0 or stops[result.0 - 1].stance == stops[result.0].stance
+  claim result.1 == stops.size or stops[result.1 - 1].stance == stops[result.1].stance
+
   var first = at, end = at + 1
   while first > 0 and stops[first - 1].stance != stops[first].stance { first -= 1 }
   while end < stops.size and stops[end - 1].stance != stops[end].stance { end += 1 }
@@ -75,22 +160,40 @@ fn spot_of(stops: [Pose], at: Size) -> (Size, Size) {
 }
 
 fn tightest_around(work: Job, stops: [Pose], at: Size) -> F64 {
+  claim if at > 0 and result >= touching {
+    at < stops.size and is_clear(work, stops[at - 1], stops[at])
+  }
+
   (first, end) = spot_of(stops, at)
   tightest(work, stops[max(first - 1, 0)..min(end + 1, stops.size)])
 }
 
 fn widen(work: Job, edit stops: [Pose]) {
-  for at in 1..stops.size { widen_stop(work, edit stops, at) }
+  proved require is_clear_plan(work, stops)
+  claim is_clear_plan(work, stops)
+
+  for at in 1..stops.size {
+    invariant is_clear_plan(work, stops)
+
+    widen_stop(work, edit stops, at)
+  }
 }
 
 // Nudges a stop for as long as that gains clearance, by ever smaller amounts.
 fn widen_stop(work: Job, edit stops: [Pose], at: Size) {
+  proved require is_plan(work, stops)
+  claim is_no_worse(work, stops, old stops)
+
   millimeters_per_tenth = reach(work.flat.outline) * radians(1)
   var clearance = tightest_around(work, stops, at), size = 128
   while size > 0 and clearance < ample {
+    invariant is_no_worse(work, stops, old stops)
+
     before = clearance
     tenths = (F64(size) / millimeters_per_tenth).to_int_clamped(1, full_turn / 8)
     for nudged in nudges(stops[at], size, tenths) {
+      invariant is_no_worse(work, stops, old stops)
+
       clearance = try_moving(work, edit stops, at, nudged, clearance + 0.01) else continue
     }
 
@@ -113,12 +216,23 @@ fn nudges(pose: Pose, millimeters: Int, tenths: Int) -> List<Pose> {
 
 // Drops each stop that isn't needed once the stops beside it have been nudged.
 fn merge(work: Job, edit stops: List<Pose>, least: F64) {
+  proved require is_clear_plan(work, stops), least >= touching
+  claim is_clear_plan(work, stops)
+
   var at = 1
   while at + 1 < stops.size {
+    invariant is_clear_plan(work, stops)
+
     if spot_of(stops, at) == (at, at + 1) {
       var fewer = copy stops
       fewer.remove(at)
-      for beside in [at - 1, at, at - 1, at] { widen_stop(work, edit fewer, beside) }
+      spec dropped = fewer
+      for beside in [at - 1, at, at - 1, at] {
+        invariant is_no_worse(work, fewer, dropped)
+
+        widen_stop(work, edit fewer, beside)
+      }
+
       if min(tightest_around(work, fewer, at - 1), tightest_around(work, fewer, at)) >= least {
         stops = fewer
         continue
@@ -131,12 +245,19 @@ fn merge(work: Job, edit stops: List<Pose>, least: F64) {
 
 // Makes a swing into a plain slide where that costs little, or else rounds its angle.
 fn straighten(work: Job, edit stops: [Pose], least: F64) {
+  proved require is_clear_plan(work, stops), least >= touching
+  claim is_clear_plan(work, stops)
+
   for at in 1..stops.size {
+    invariant is_clear_plan(work, stops)
+
     stop = stops[at]
     if stop.stance != stops[at - 1].stance { continue }
     enough = max(least, tightest_around(work, stops, at) * (1.0 - give))
     rounded = [900, 50, 10].map(unit => ((stop.angle + unit / 2) / unit * unit) % full_turn)
     for angle in [stops[at - 1].angle] + rounded {
+      invariant is_clear_plan(work, stops)
+
       if try_moving(work, edit stops, at, Pose { ..stop, angle }, enough) is not none { break }
     }
   }
@@ -145,21 +266,43 @@ fn straighten(work: Job, edit stops: [Pose], least: F64) {
 // Nobody can follow a curve about a point that's far outside the item. So where there's room, this
 // replaces one with straight slides, and a turn on the spot or a much shorter swing.
 fn without_long_swings(work: Job, stops: [Pose], least: F64) -> List<Pose> {
+  proved require all_allowed(work, stops), all_clear(work, stops), least >= touching
+  claim all_allowed(work, result) and all_clear(work, result)
+  claim result[result.size - 1] == stops[stops.size - 1]
+
   var kept: List<Pose> = [stops[0]]
   for at in 1..stops.size {
+    invariant all_allowed(work, kept) and all_clear(work, kept)
+    invariant kept[kept.size - 1] == stops[at - 1]
+
     (from, to) = (stops[at - 1], stops[at])
     is_long = Motion.between(from, to) is :turn(pivot, _)
       and (pivot - from.position()).length() > 2.0 * reach(work.flat.outline)
     plain = if is_long { slide_and_turn(work, from, to, least) } else { none }
-    kept.extend(plain else [from, to])
+    way = plain else [from, to]
+    for next in 1..way.size {
+      invariant all_allowed(work, kept) and all_clear(work, kept)
+      invariant kept[kept.size - 1] == way[next - 1]
+
+      if way[next] != way[next - 1] { kept.push(way[next]) }
+    }
   }
 
-  kept.dedup()
   kept
 }
 
 // The turn takes up as few eighths of the way as it can, and is at one end if it can be.
 fn slide_and_turn(work: Job, from: Pose, to: Pose, least: F64) -> List<Pose>? {
+  proved require least >= touching
+  claim if result is some(way) {
+    way.size == 4
+      and way[0] == from
+      and way[3] == to
+      and all_clear(work, way)
+      and way[1].stance == from.stance
+      and way[2].stance == from.stance
+  }
+
   enough = max(least, tightest(work, [from, to]) / 2.0)
   for length in 0..=3 {
     for begin in [8 - length, 0, 1, 2, 3, 4, 5] {

@@ -44,12 +44,14 @@ pub fn assess(work: Job, effort: Effort) -> Verdicts {
 fn search_verdict(work: Job, effort: Effort) -> NewVerdict {
   claim if result is :found(fresh) { is_safe(work, fresh.poses) }
 
-  poses = match search.find_route(work, effort) {
-    :found(rough) => tidy.tidied(work, rough)
+  rough = match search.find_route(work, effort) {
+    :found(poses) => Route.checked(work, poses) catch _ { panic("the search's route is unsafe") }
     :missed(miss) => return :no_route(miss)
   }
 
-  :found(Route.checked(work, poses) catch _ { panic("the search's route is unsafe") })
+  poses = tidy.tidied(work, rough.poses)
+  prove is_safe(work, poses)  // So this second check only measures the route, and can't fail.
+  :found(Route.checked(work, poses) catch _ { panic("the tidied route is unsafe") })
 }
 
 fn decide(work: Job, old_proposal: List<Pose>?, take searched: NewVerdict) -> Verdicts {
