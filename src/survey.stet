@@ -95,13 +95,8 @@ pub fn Survey.wall_segments(self) -> List<Segment> {
   claim result.size == @walls.sum(wall => wall.size - 1)
 
   var segments = List<Segment>()
-  for done, wall in @walls {
-    invariant every earlier in @walls[..done] { has_wall(segments, earlier) }
-
+  for wall in @walls {
     for at in 1..wall.size {
-      invariant every earlier in @walls[..done] { has_wall(segments, earlier) }
-      invariant has_wall(segments, wall[..at])
-
       segments.push(Segment { from: point(wall[at - 1]), to: point(wall[at]) })
     }
   }

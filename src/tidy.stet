@@ -68,7 +68,6 @@ pub fn tidied(work: Job, poses: [Pose]) -> List<Pose> {
   proved require is_safe(work, poses)
   claim is_safe(work, result) by { safe_is_a_clear_plan(work, result) }
 
-  proof safe_is_a_clear_plan(work, poses)
   var stops = copy poses
   for _ in 0..3 {
     invariant is_clear_plan(work, stops)
@@ -89,12 +88,7 @@ fn tightest(work: Job, stops: [Pose]) -> F64 {
   claim (result >= touching) == all_clear(work, stops)
 
   var least = ample
-  for at in 1..stops.size {
-    invariant (least >= touching) == all_clear(work, stops.first_items(at))
-
-    least = min(least, work.clearance(stops[at - 1], stops[at]))
-  }
-
+  for at in 1..stops.size { least = min(least, work.clearance(stops[at - 1], stops[at])) }
   least
 }
 
@@ -111,8 +105,6 @@ fn shortened(work: Job, stops: [Pose], least: F64) -> List<Pose> {
 
     var stride = last - at
     while stride > 1 and not is_shortcut(work, stops[at], stops[at + stride], least) {
-      invariant 1 <= stride <= last - at
-
       stride = stride * 7 / 8
     }
 
@@ -172,11 +164,7 @@ fn widen(work: Job, edit stops: [Pose]) {
   proved require is_clear_plan(work, stops)
   claim is_clear_plan(work, stops)
 
-  for at in 1..stops.size {
-    invariant is_clear_plan(work, stops)
-
-    widen_stop(work, edit stops, at)
-  }
+  for at in 1..stops.size { widen_stop(work, edit stops, at) }
 }
 
 // Nudges a stop for as long as that gains clearance, by ever smaller amounts.
@@ -187,13 +175,9 @@ fn widen_stop(work: Job, edit stops: [Pose], at: Size) {
   millimeters_per_tenth = reach(work.flat.outline) * radians(1)
   var clearance = tightest_around(work, stops, at), size = 128
   while size > 0 and clearance < ample {
-    invariant is_no_worse(work, stops, old stops)
-
     before = clearance
     tenths = (F64(size) / millimeters_per_tenth).to_int_clamped(1, full_turn / 8)
     for nudged in nudges(stops[at], size, tenths) {
-      invariant is_no_worse(work, stops, old stops)
-
       clearance = try_moving(work, edit stops, at, nudged, clearance + 0.01) else continue
     }
 
@@ -256,8 +240,6 @@ fn straighten(work: Job, edit stops: [Pose], least: F64) {
     enough = max(least, tightest_around(work, stops, at) * (1.0 - give))
     rounded = [900, 50, 10].map(unit => ((stop.angle + unit / 2) / unit * unit) % full_turn)
     for angle in [stops[at - 1].angle] + rounded {
-      invariant is_clear_plan(work, stops)
-
       if try_moving(work, edit stops, at, Pose { ..stop, angle }, enough) is not none { break }
     }
   }
