@@ -54,8 +54,9 @@ def turned(degrees):
 def moments(survey, item, lines):
     """Yields the item's outline on the floor and its height, all along the route."""
     drawn = item.get("outline") or box(0, 0, item["length"], item["depth"])
-    length, depth, height = max(x for x, _ in drawn), max(y for _, y in drawn), item["height"]
-    flat = [p - complex(length, depth) / 2 for p in points(drawn)]
+    low, high = (complex(*map(pick, zip(*drawn))) for pick in (min, max))
+    length, depth, height = (high - low).real, (high - low).imag, item["height"]
+    flat = [p - (low + high) / 2 for p in points(drawn)]
     start = survey["start"]
     at, angle, is_on_end = complex(start["x"], start["y"]), start["angle"], False
     for line in lines:
@@ -73,6 +74,7 @@ def moments(survey, item, lines):
                 shape = rectangle(length * tilt.real + height * tilt.imag, depth)
                 top = length * tilt.imag + height * tilt.real
             elif "Slide" in line:
+                assert abs(abs(complex(*numbers[1:]) - origin) - numbers[0]) <= 0.5, line
                 at = origin + (complex(*numbers[1:]) - origin) * share
             else:
                 pivot = complex(*numbers[1:3]) if "Swing" in line else origin
@@ -89,15 +91,22 @@ def moments(survey, item, lines):
 
 
 def replay(survey, item, text):
+    """Checks the route, and returns what kind of thing it comes nearest to."""
+    start = survey["start"]
+    assert f"Start at ({start['x']}, {start['y']}) pointing at {start['angle'] % 360:g}°" in text
     walls = [pair for wall in survey["walls"] for pair in zip(points(wall), points(wall)[1:])]
-    clearance = headroom = math.inf
+    to_wall = to_ceiling = headroom = math.inf
     for outline, top in moments(survey, item, re.findall(r"^  \d+\. .*", text, re.M)):
-        clearance = min(clearance, gap(outline, walls))
+        to_wall = min(to_wall, gap(outline, walls))
         headroom = min(headroom, survey["ceiling"] - top)
         for low in survey["low_ceilings"]:
             area = points(low["area"])
-            if is_inside(outline[0], area) or gap(outline, sides(area)) == 0:
+            distance = 0 if is_inside(outline[0], area) else gap(outline, sides(area))
+            if distance == 0:
                 headroom = min(headroom, low["height"] - top)
+            if low["height"] <= top:
+                to_ceiling = min(to_ceiling, distance)
+    clearance = min(to_wall, to_ceiling)
     assert clearance > 0 and headroom > 0
     destination = points(survey["destination"])
     assert is_inside(outline[0], destination) and gap(outline, sides(destination)) > 0
@@ -106,6 +115,7 @@ def replay(survey, item, text):
     printed = lambda label: int(re.search(label + r": (\d*)", text)[1] or 0)
     assert printed("Tightest clearance") <= clearance + 0.15
     assert printed("Least headroom") <= headroom + 1e-6
+    return "nearest to a ceiling" if to_ceiling + 1 < to_wall else "nearest to a wall"
 
 
 def random_survey(rng):
@@ -137,18 +147,63 @@ def random_survey(rng):
     }
 
 
-seen = collections.Counter()
-for seed in range(int(sys.argv[1]) if len(sys.argv) > 1 else 16):
-    survey = random_survey(random.Random(seed))
+def with_more_ceilings(survey, rng):
+    """Adds a beam across the corridor, and a shelf in it that's too low to pass under."""
+    first = survey["walls"][0][1][1]
+    beam, shelf = rng.randint(2700, 3500), rng.randint(2700, 3500)
+    lows = survey["low_ceilings"] + [
+        {"height": rng.randint(1700, survey["ceiling"]), "area": box(beam, 0, beam + 100, first)},
+        {"height": rng.randint(300, 400), "area": box(shelf, 0, shelf + 400, rng.randint(150, 450))},
+    ]
+    return {**survey, "low_ceilings": rng.sample(lows, len(lows))}
+
+
+def askew(survey, rng):
+    """Turns the plan by any angle, and moves it and each outline away from the origin."""
+    degrees = rng.randrange(3600) / 10
+    offset = lambda: complex(rng.randint(-900_000, 900_000), rng.randint(-900_000, 900_000))
+    pairs = lambda spots: [[round(p.real), round(p.imag)] for p in spots]
+    plan_offset, outline_offset = offset(), offset()
+    moved = lambda spots: pairs(p * turned(degrees) + plan_offset for p in points(spots))
+    redrawn = lambda spots: pairs(p + outline_offset for p in points(spots))
+    start = survey["start"]
+    [[x, y]] = moved([[start["x"], start["y"]]])
+    return {
+        **survey,
+        "walls": [moved(wall) for wall in survey["walls"]],
+        "low_ceilings": [{**low, "area": moved(low["area"])} for low in survey["low_ceilings"]],
+        "corridor_centers": moved(survey["corridor_centers"]),
+        "start": {"x": x, "y": y, "angle": round(start["angle"] + degrees, 1)},
+        "destination": moved(survey["destination"]),
+        "items": [
+            {**item, "outline": redrawn(item["outline"])} if "outline" in item else item
+            for item in survey["items"]
+        ],
+    }
+
+
+def surveys(count):
+    for seed in range(count):
+        rng = random.Random(seed)
+        survey = random_survey(rng)
+        yield seed, "square", survey
+        yield seed, "askew", askew(with_more_ceilings(survey, rng), rng)
+
+
+seen = collections.defaultdict(collections.Counter)
+for seed, kind, survey in surveys(int(sys.argv[1]) if len(sys.argv) > 1 else 16):
     run = subprocess.run([os.environ["PROGRAM"], "-"], input=json.dumps(survey), capture_output=True, text=True)
-    print(f"seed {seed}\n{run.stdout}{run.stderr}")
+    print(f"seed {seed}, {kind}\n{run.stdout}{run.stderr}")
+    assert not run.stderr
     reports = run.stdout.split("\n\n")
     assert len(reports) == 2 and run.returncode == int("New search: no route found" in run.stdout)
     for item, text in zip(survey["items"], reports):
         if "New search: route found" in text:
-            replay(survey, item, text)
+            seen[kind][replay(survey, item, text)] += 1
         else:
             assert "New search: no route found" in text and "Old module: route found" not in text
-        seen.update(re.findall(r"Old module: route|New search: no route|Slide|Turn|Swing|Stand", text))
-assert len(seen) == 6, f"the plans no longer cover every kind of answer: {seen}"
+        seen[kind].update(re.findall(r"Old module: route|New search: no route|Slide|Turn|Swing|Stand", text))
 print(seen)
+answers = {"Old module: route", "New search: no route", "Slide", "Turn", "Swing", "Stand", "nearest to a wall"}
+assert answers <= set(seen["square"]), "the square plans no longer cover every kind of answer"
+assert answers | {"nearest to a ceiling"} == set(seen["askew"]), "nor do the askew ones"
