@@ -36,11 +36,12 @@ pub fn Cell.pose(self) -> Pose {
   Pose { x: @x.middle, y: @y.middle, angle: @angle.middle.floor_mod(full_turn) }
 }
 
+// The farthest that the item's middle moves, between the cell's own pose and any other in it.
+pub fn Cell.spread(self) -> F64 { F64(@x.half()).hypot(F64(@y.half())) }
+
 // The farthest that a point within `reach` of the item's middle moves, between the cell's own pose
 // and any other in it.
-pub fn Cell.radius(self, reach: F64) -> F64 {
-  F64(@x.half()).hypot(F64(@y.half())) + reach * radians(@angle.half())
-}
+pub fn Cell.radius(self, reach: F64) -> F64 { @spread() + reach * radians(@angle.half()) }
 
 fn Cell.shares_face(self, other: Cell) -> Bool {
   if @angle.overlaps(other.angle) {

@@ -2,6 +2,7 @@
 //
 // Each is optimistic in the same way: at a pose that moves no point of the item by more than d, the
 // real room is at most the estimate plus d. So one pose can rule out a whole cell.
+import ./geometry { Polygon, touching }
 import ./job { Body, Job }
 import ./motion { Pose }
 import ./old_module
@@ -22,6 +23,12 @@ pub fn to_obstacles(work: Job, body: Body, poses: [Pose]) -> List<F64> {
   }
 
   gaps
+}
+
+// The same for the item's middle alone, so it doesn't depend on the angle.
+pub fn from_middle(work: Job, body: Body, poses: [Pose]) -> List<F64> {
+  speck = Body { outline: Polygon.rectangle(touching, touching), height: body.height }
+  to_obstacles(work, speck, poses).map(gap => gap + touching)
 }
 
 // How far inside the destination the item is when it's flat, which is negative if it sticks out.

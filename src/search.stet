@@ -3,6 +3,7 @@
 // Each round finds the cheapest chain of cells that might let the item through, and tries the moves
 // between their poses. If they're all clear, that's the route. Otherwise the cells around the moves
 // that failed are split, and the smaller cells either rule the spot out or show a way through it.
+import vectors { vec2 }
 import ./cells { Partition }
 import ./gaps
 import ./job { Body, Job }
@@ -38,12 +39,14 @@ data Node { cell: Size, phase: Phase }
 
 const start_node = Node { cell: 0, phase: :flat }
 
-// What's known about a cell's own pose. There's a gap for each phase.
-data Probe { pose: Pose, gaps: [F64; 3], inside: F64 }
+// What's known about a cell's own pose. Each phase has a gap for the item, and one for its middle.
+data Probe { pose: Pose, gaps: [F64; 3], middle_gaps: [F64; 3], inside: F64 }
 
 type Search {
   work: read Job,
   reaches: List<F64>,  // for each phase
+  // For each phase, how far the item extends all around its middle. An L may have a negative one.
+  cores: List<F64>,
   partition: Partition,
   probes: List<Probe> = [],
   wanted: F64 = 0.0,
@@ -93,7 +96,9 @@ fn Search.new(work: Job) -> Search {
   farthest = (start - bounds.low).max(bounds.high - start).max_abs_component()
   range = farthest + reach(work.tipping.outline) + 2.0 * Attempt.roomy.wanted
   partition = Partition(work.start, range.ceil().to_int() else panic("a plan's size is limited"))
-  Search { work, reaches: Phase.all.map(phase => reach(body_in(work, phase).outline)), partition }
+  reaches = Phase.all.map(phase => reach(body_in(work, phase).outline))
+  cores = Phase.all.map(phase => body_in(work, phase).outline.depth_of(vec2(0.0, 0.0)))
+  Search { work, reaches, cores, partition }
 }
 
 // The cells stay split from one attempt to the next.
@@ -122,13 +127,17 @@ fn Search.probe_new_cells(edit self) {
   poses = @partition.cells[@probes.size..].map(cell => cell.pose())
   inside = gaps.inside_destination(@work, poses)
   first = @probes.size
+  blocked = [-F64.infinity(); 3]
   for index, pose in poses {
-    @probes.push(Probe { pose, gaps: [-F64.infinity(); 3], inside: inside[index] })
+    @probes.push(Probe { pose, gaps: blocked, middle_gaps: blocked, inside: inside[index] })
   }
 
   for phase in phases_for(@work, may_tip: true) {
-    for index, gap in gaps.to_obstacles(@work, body_in(@work, phase), poses) {
+    body = body_in(@work, phase)
+    middle_gaps = gaps.from_middle(@work, body, poses)
+    for index, gap in gaps.to_obstacles(@work, body, poses) {
       @probes[first + index].gaps[Int(phase)] = gap
+      @probes[first + index].middle_gaps[Int(phase)] = middle_gaps[index]
     }
   }
 }
@@ -147,13 +156,32 @@ fn Search.radius(self, node: Node) -> F64 { @partition.cells[node.cell].radius(@
 
 fn Search.enough(self) -> F64 { @wanted / 2.0 }
 
+fn Search.spread(self, node: Node) -> F64 { @partition.cells[node.cell].spread() }
+
+fn Search.middle_gap(self, node: Node) -> F64 { @probes[node.cell].middle_gaps[Int(node.phase)] }
+
+// Whether a wall may run through the cell's positions, so that a chain could pass through it here.
+// That's no sign of trouble for an item that can hook its middle around a wall's end.
+fn Search.is_cut(self, node: Node) -> Bool {
+  @cores[Int(node.phase)] > 0.0 and 0.0 < @spread(node) and @middle_gap(node) < @spread(node)
+}
+
+// No pose in the cell has more clearance than this. A thin item barely overlaps a wall that it lies
+// along, so its own gap rules out little there, while its middle's rules out every angle at once.
+fn Search.most_room(self, node: Node) -> F64 {
+  min(@gap(node) + @radius(node), @middle_gap(node) + @spread(node) - @cores[Int(node.phase)])
+}
+
 // The cost of each millimeter through a cell, or none if no pose in it has the wanted clearance.
 // It rises near walls, and steeply as the cell becomes less likely to have a way through.
 fn Search.toll(self, node: Node) -> F64? {
-  (gap, radius) = (@gap(node), @radius(node))
-  if gap + radius < @wanted { return none }
-  doubt = if gap < @wanted { (@wanted - gap) / radius } else { 0.0 }
-  1.0 + 64.0 / (max(gap, @wanted) + 16.0) + 20.0 * doubt
+  if @most_room(node) < @wanted { return none }
+  gap = @gap(node)
+  doubt = if gap < @wanted { (@wanted - gap) / @radius(node) } else { 0.0 }
+
+  // The smaller a cut cell is, the likelier it's solid wall, and the sooner the doors are tried.
+  cut = if @is_cut(node) { (2000.0 / @spread(node)).powi(2) } else { 0.0 }
+  1.0 + 64.0 / (max(gap, @wanted) + 16.0) + 20.0 * doubt + cut
 }
 
 // Calls `visit` with each node that's one move away, and the length of that move.
@@ -262,7 +290,8 @@ fn Search.refine(edit self, tight: [Node], quota: Size) {
     for cell in @partition.neighbors[node.cell] {
       other = Node { ..node, cell }
       (gap, radius) = (@gap(other), @radius(other))
-      is_doubtful = gap + radius >= @wanted and gap + radius / 5.0 < @enough()
+      is_doubtful =
+        @most_room(other) >= @wanted and (gap + radius / 5.0 < @enough() or @is_cut(other))
       if is_doubtful and radius >= tight_radius / 2.0 and not seen.has(other) {
         seen.add(other)
         chosen.push((other, tight_radius))
@@ -270,5 +299,8 @@ fn Search.refine(edit self, tight: [Node], quota: Size) {
     }
   }
 
-  for (node, _) in chosen { @partition.split(node.cell, @reach(node)) }
+  // With no reach, a cell is split by position alone, which is all that a cut one needs.
+  for (node, _) in chosen {
+    @partition.split(node.cell, if @is_cut(node) { 0.0 } else { @reach(node) })
+  }
 }

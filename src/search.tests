@@ -95,11 +95,60 @@ test "a sofa isn't carried on end under a lintel that's too low, whichever is li
   expect tips(sofa_in(bend(2400, each([[high, low], [low, high]])))) is none
 }
 
+test "an L gets round a bend that its middle has to cut across" {
+  set_time_limit(120s)
+  plan = Survey {
+    ..bend(),
+    walls: [[(0, 0), (4974, 0), (4974, 6000), (4000, 6000), (4000, 921), (0, 921), (0, 0)]],
+    start: Start { x: 1500, y: 460, angle: 1.5 },
+    destination: box(4000, 3000, 4974, 6000),
+  }
+
+  outline: Shape = [(0, 0), (2014, 0), (2014, 300), (300, 300), (300, 733), (0, 733)]
+  expect has_route(plan, Item { name: "desk", outline, height: 576, upright: true })
+}
+
+type Kind = chest | mirror | hook
+
+fn Kind.item(self, edit rng: random.Rng) -> Item {
+  match self {
+    :chest => item(300 + rng.below(500), 200 + rng.below(200), 500, upright: true)
+    :mirror => item(300 + rng.below(500), 5 + rng.below(40), 500, upright: true)
+    :hook => {
+      (length, arm) = (400 + rng.below(200), 40 + rng.below(150))
+      outline: Shape = [(0, 0), (length, 0), (length, arm), (arm, arm), (arm, 500), (0, 500)]
+      Item { name: "hook", outline, height: 500, upright: true }
+    }
+  }
+}
+
+test "no pose has more room than the search allows for its cell" (seed: u64) {
+  var rng = random.new(seed)
+  shelf = LowCeiling { height: 450, area: box(2000, 0, 3000, 600) }
+  work = Job(bend(2400, [shelf]), Item { ..each(Kind.all).item(edit rng), upright: false })
+  pose = at(1800 + rng.below(1400), rng.below(1000), rng.below(3600))
+  range = rng.below(150)
+  var search = Search(work)
+  search.partition = Partition(pose, range)
+  search.probe_new_cells()
+  node = Node { cell: 0, phase: each([Phase.flat, :on_end]) }
+  for _ in 0..20 {
+    inside = Pose {
+      ..search.pose(node),
+      x: pose.x + rng.below(2 * range + 1) - range,
+      y: pose.y + rng.below(2 * range + 1) - range,
+      angle: (pose.angle + rng.below(900) - 450).floor_mod(3600),
+    }
+
+    expect work.clearance(inside, inside) <= max(search.most_room(node), 0.0) + 1e-6
+  }
+}
+
 // Walls are scattered as close as 5 mm to a walk that the search isn't told about.
 test "a route is found wherever one was left open" (seed: u64) {
   set_time_limit(120s)
   var rng = random.new(seed)
-  carried = item(300 + rng.below(500), 200 + rng.below(200), 500, upright: true)
+  carried = each(Kind.all).item(edit rng)
   var plan = Survey { ..bend(), walls: [], start: Start { x: 0, y: 0 } }
   var walk: List<Pose> = [at(0, 0)]
   for leg in 1..=2 {
