@@ -7,6 +7,9 @@ import collections, json, math, os, random, re, subprocess, sys
 
 NUMBER = r"-?\d+(?:\.\d+)?"
 
+# A development build says this of the search's task, though no other task is waiting to run.
+LONG_TASK_NOTICE = r"A task has held its core .*\n(?:(?:  .*|in a task whose parent is at)\n)*"
+
 
 def sides(polygon):
     return list(zip(polygon, polygon[1:] + polygon[:1]))
@@ -194,7 +197,7 @@ seen = collections.defaultdict(collections.Counter)
 for seed, kind, survey in surveys(int(sys.argv[1]) if len(sys.argv) > 1 else 16):
     run = subprocess.run([os.environ["PROGRAM"], "-"], input=json.dumps(survey), capture_output=True, text=True)
     print(f"seed {seed}, {kind}\n{run.stdout}{run.stderr}")
-    assert not run.stderr
+    assert not re.sub(LONG_TASK_NOTICE, "", run.stderr)
     reports = run.stdout.split("\n\n")
     assert len(reports) == 2 and run.returncode == int("New search: no route found" in run.stdout)
     for item, text in zip(survey["items"], reports):
