@@ -125,7 +125,16 @@ pub fn Job.headroom(self, from: Pose, to: Pose) -> F64 {
 
 // Whether the item is set down with all of it inside the destination.
 pub fn Job.is_delivered(self, pose: Pose) -> Bool {
-  claim if result { pose.stance == :flat }
+  spec set_down = pose.place(@flat.outline)
+  claim if result {
+    pose.stance == :flat and @destination.contains(set_down.corners[0])
+  }
+
+  claim if result {
+    every index in 0..@destination.corners.size {
+      set_down.distance_to(@destination.edge(index)) >= touching
+    }
+  }
 
   placed = pose.place(@flat.outline)
   pose.stance == :flat

@@ -86,3 +86,19 @@ test "a start's angle may be negative, or more than a full turn" {
   plan = Survey { ..bend(), start: survey.Start { x: 7, y: -9, angle: each(angles) } }
   expect Job(plan, item(800, 400, 500)).start == at(7, -9, 3375)
 }
+
+test "an item that lies across a notch in the destination isn't delivered, though its corners are" {
+  destination: survey.Shape = [
+    (3000, 2000),
+    (3000, 0),
+    (0, 0),
+    (0, 2000),
+    (1400, 2000),
+    (1400, 1000),
+    (1600, 1000),
+    (1600, 2000),
+  ]
+  work = Job(Survey { ..bend(), destination }, item(800, 400, 500))
+  expect work.is_delivered(at(1500, 799)) and work.is_delivered(at(700, 1500))
+  expect not work.is_delivered(at(1500, 800)) and not work.is_delivered(at(1500, 1500))
+}

@@ -59,6 +59,17 @@ test "the old planner pushes to a corridor center, turns there and pushes on" {
     == [at(1500, 500), at(4500, 500), at(4500, 500, 900), at(4500, 3500, 900)]
 }
 
+test "the old planner is given every corridor center, and the start's angle" {
+  plan = Survey {
+    ..bend(),
+    corridor_centers: [(500, 500), (4500, 500), (-900, -900)],
+    start: survey.Start { x: 1500, y: 500, angle: 180 },
+  }
+
+  expect propose_route(Job(plan, item(800, 400, 500)))
+    == [at(1500, 500, 1800), at(4500, 500, 1800), at(4500, 500, 900), at(4500, 3500, 900)]
+}
+
 test "the old planner finds nothing without a center to turn at, or room to turn there" {
   expect propose_route(Job(Survey { ..bend(), corridor_centers: [] }, item(800, 400, 500))) is none
   expect propose_route(Job(bend(), item(1400, 400, 500))) is none

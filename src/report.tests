@@ -1,4 +1,5 @@
 import ./samples { at, on_end }
+import ./survey
 
 test step_text {
   at(0, 0), at(-300, 400)       => "Slide it 500 mm to (-300, 400)"
@@ -20,4 +21,11 @@ test new_text {
   :no_route(:no_way_seen)                  => "no route found"
   :no_route(:blocked_start(:hits_wall(0))) => "no route found (it touches a wall at the start)"
   :no_route(:out_of_effort)                => "no route found (the search stopped early, and a higher --effort may find one)"
+}
+
+type Micrometers = Int where 0 <= it <= 999
+
+test "a clearance is always rounded down" (whole: survey.Length, fraction: Micrometers) {
+  millimeters = F64(whole) + F64(each(fraction, 999)) / 1000.0
+  expect tightest_text(Tightest { millimeters, step: 1 }) == "{whole} mm, in step 1"
 }

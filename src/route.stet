@@ -89,9 +89,35 @@ pub fn Route.checked(work: Job, poses: [Pose]) -> Route {
     }
   }
 
+  // They aren't understated either: each is what some step measured.
+  claim if succeeds {
+    any step in 0..poses.size {
+      result.clearance.millimeters == work.clearance(poses[max(step - 1, 0)], poses[step])
+    }
+  }
+
+  claim if succeeds {
+    any step in 0..poses.size {
+      result.headroom.millimeters == work.headroom(poses[max(step - 1, 0)], poses[step])
+    }
+  }
+
   if poses.first() != work.start { fail Flaw.wrong_start }
   var clearance = Tightest { millimeters: F64.infinity(), step: 0 }, headroom = clearance
   for step, to in poses {
+    invariant every done in 0..step {
+      clearance.millimeters <= work.clearance(poses[max(done - 1, 0)], poses[done])
+        and headroom.millimeters <= work.headroom(poses[max(done - 1, 0)], poses[done])
+    }
+
+    invariant (step == 0 and clearance.millimeters == F64.infinity()) or any done in 0..step {
+      clearance.millimeters == work.clearance(poses[max(done - 1, 0)], poses[done])
+    }
+
+    invariant (step == 0 and headroom.millimeters == F64.infinity()) or any done in 0..step {
+      headroom.millimeters == work.headroom(poses[max(done - 1, 0)], poses[done])
+    }
+
     from = poses[max(step - 1, 0)]
     if step_flaw(work, step, from, to) is some(flaw) { fail flaw }
     clearance = clearance.including(work.clearance(from, to), step)

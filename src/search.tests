@@ -76,7 +76,11 @@ test "a sofa is stood on end for a bend, unless it's upright or the ceiling is t
 }
 
 test "an item that goes flat with room to spare isn't tipped" {
+  set_time_limit(120s)
   expect tips(Job(bend(), item(1400, 500, 300))) == 0
+
+  // This has at most 22 mm lying flat, and 160 on end.
+  expect tips(Job(bend(), item(1520, 600, 300))) == 0
 }
 
 test "a sofa passes under a lintel before it's tipped, if there's floor to tip it on" {

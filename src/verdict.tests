@@ -41,3 +41,20 @@ test "an item that starts in the destination needs no steps" {
   expect search.find_route(work, 10) is :found(poses) and tidy.tidied(work, poses) == [work.start]
   expect assess(work, 10).new_search is :found(chosen) and chosen.poses == [work.start]
 }
+
+// Both routes slide along a corridor, and each ends with the given clearance from its south wall.
+fn chosen_clearance(old_clearance: Int, new_clearance: Int) -> F64 {
+  work = Job(Survey { ..bend(), destination: box(2000, 0, 4000, 1000) }, item(800, 400, 500))
+  fresh = Route.checked(work, [work.start, at(3000, 200 + new_clearance)])
+  verdicts = decide(work, [work.start, at(3000, 200 + old_clearance)], :found(fresh))
+  :found(chosen) = verdicts.new_search else panic("both are safe")
+  chosen.clearance.millimeters
+}
+
+test "the old route gives way only if it has under 100 mm, and the new one has over 1 mm more" {
+  expect chosen_clearance(50, 20) == 50.0
+  expect chosen_clearance(50, 51) == 50.0
+  expect chosen_clearance(50, 52) == 52.0
+  expect chosen_clearance(99, 250) == 250.0
+  expect chosen_clearance(100, 250) == 100.0
+}
