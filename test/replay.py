@@ -164,9 +164,11 @@ def with_more_ceilings(survey, rng):
 def askew(survey, rng):
     """Turns the plan by any angle, and moves it and each outline away from the origin."""
     degrees = rng.randrange(3600) / 10
-    offset = lambda: complex(rng.randint(-900_000, 900_000), rng.randint(-900_000, 900_000))
+    offset = lambda most: complex(rng.randint(-most, most), rng.randint(-most, most))
     pairs = lambda spots: [[round(p.real), round(p.imag)] for p in spots]
-    plan_offset, outline_offset = offset(), offset()
+
+    # An outline that was misplaced by much would just get no route, and leave nothing to replay.
+    plan_offset, outline_offset = offset(900_000), offset(200)
     moved = lambda spots: pairs(p * turned(degrees) + plan_offset for p in points(spots))
     redrawn = lambda spots: pairs(p + outline_offset for p in points(spots))
     start = survey["start"]
