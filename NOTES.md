@@ -10,7 +10,7 @@
 2. An item that's marked upright is never tipped.
 3. An item never touches a ceiling, even halfway through being stood on end.
 4. A route begins at the start, and ends with the whole item set down in the destination.
-5. If the old module's route is safe, I get a route.
+5. If the old module's route is safe, I get a route, even if the search breaks down.
 6. A failed search says "no route found", and never that the move is impossible.
 7. The clearance that's printed is never more than the route really has.
 
@@ -24,4 +24,5 @@
 - The old module tests a push every 50 mm and a turn every 5°, ignores ceilings, and treats the middle of the destination as one more corridor center.
 - A route may go around the outside of the plan if the walls leave that open.
 - An item that touches something at the start gets "no route found", with the reason.
+- A search that breaks down counts as no route in the exit code, unless the old module has a safe one.
 - A survey with an unknown field is refused, so that a misspelled `upright` isn't ignored.

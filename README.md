@@ -44,17 +44,31 @@ A survey is JSON, like [examples/flat.json](examples/flat.json), and `-` reads i
 ## Reading the steps
 Positions are of the middle of the item's bounding box. A *slide* is straight and keeps the angle, a *turn* is about the middle, and a *swing* is about the point that's given, which is rounded to 0.1 mm. *Standing on end* makes the length vertical, and needs both floor and ceiling for the diagonal of length and height. Clearance is to walls and to ceilings that are too low to pass under. It and headroom are rounded down, and are those of the printed route, which may not be the roomiest there is.
 
-The search tries for 64 mm of clearance, and then 16, 4 and 1, in up to five passes. "No route found" doesn't mean that there's no way: the search can miss a gap of a millimeter or two, and it doesn't tilt, roll or dismantle anything. A flat takes from 0.1 to 15 seconds an item, with thin items that don't fit the slowest. With hundreds of rooms or kilometer-long walls it may stop early, and says so. `--effort N`, 10 by default, gives each pass roughly N seconds.
+The search tries for 64 mm of clearance, and then 16, 4 and 1, in up to five passes. "No route found" doesn't mean that there's no way: the search can miss a gap of a millimeter or two, and it doesn't tilt, roll or dismantle anything.
+
+Of 200 random items in a flat of three rooms, half took 0.1 seconds and nine in ten took under a second. But an item that's very thin or that only just fails to fit can take 30 seconds or more. The search may then stop early, even in a small flat, as it may with hundreds of rooms or kilometer-long walls. It says so when it does, and a route may have been missed. `--effort N`, 10 by default, limits the work of each pass. In a flat that's up to roughly N seconds a pass, but it's longer with many walls: a maze of 400 rooms took a minute.
+
+If the search panics or reaches the process's memory limit, that's logged to standard error. The item still gets the old module's route if that's safe, or else "no route found (the search broke down…)", and the later items are still assessed.
 
 ## What's proved and what's tested
-Every route, old or new, is checked before it's printed. The check follows each corner's whole line or arc, and doesn't sample. These are proved, for runs that finish:
-- A route is only given if the check finds that it begins at the start, keeps clear of walls and ceilings in every step, and ends set down in the destination. The check runs on every route. The distances that it relies on are only tested.
+Every route, old or new, is checked before it's printed. The check follows each corner's whole line or arc, and doesn't sample. These are proved, for calls that return:
+- A route is only given if the check finds that it begins at the start, keeps clear of walls and ceilings in every step, and ends set down in the destination. The check runs on every route.
+- The check leaves nothing out. In every step it counts each stretch of each wall in the survey, the ceiling, and each low ceiling. At the end it counts each edge of the destination.
 - An item that's marked upright is never tipped.
-- If the old module's route passes the check, there's a route, and its clearance is no less than the old one's.
-- The tightest clearance and headroom are no more than the check measured in any step. Rounding them for print is only tested.
+- The old module is asked about every item that's assessed. If the route that it returns passes the check, there's a route, and its clearance is no less than the old one's. That holds whatever the search returns, and if it panics. Checking the old route and choosing between the two never panics.
+- Tidying a route that passes the check gives one that passes it too.
+- The tightest clearance is the least that the check measured in any step, to any wall or any ceiling that's too low. The least headroom is the least that it measured to any ceiling that the item passes under.
 - The new search's verdict begins "no route found" exactly when it has no route to give.
 
-Only tested: the geometry, against dense sampling; the C code; reading surveys; the wording of steps, which test/replay.py carries out with geometry of its own; and that the search finds a route when there is one, on plans with known answers.
+The proofs stop at the geometry. They take on trust the distance from a moving outline to one wall, the quick estimate by which a far wall is skipped, whether a point is inside a shape, and the item's outline and size when it's flat, on end or being tipped. They also don't show that the search ends, or that the old planner's C code doesn't crash, which would end the run.
+
+Checked at run time: that the search's own route is safe. One that isn't counts as a panic in the search.
+
+Only tested:
+- that geometry, against dense sampling and a plain model with many walls and ceilings
+- reading surveys, the C code, and that it's passed the right plan
+- that each item is assessed and printed, the wording of steps, which step is named as the tightest, and rounding down for print, which allows a millionth of a millimeter for arithmetic. test/replay.py carries out the printed steps with geometry of its own, on square and askew plans, and compares the printed clearance and headroom with what it measures.
+- that the search finds a route when there is one, on plans with known answers, for boxes, thin items and L shapes
 
 ## The code
 legacy/ is the old C module, which runs in a sandbox. It's a reconstruction (see [NOTES.md](NOTES.md)). src/search.stet proposes a route with its collision test, src/tidy.stet simplifies that, src/route.stet checks it, and src/verdict.stet chooses between old and new.
