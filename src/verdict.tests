@@ -58,3 +58,20 @@ test "the old route gives way only if it has under 100 mm, and the new one has o
   expect chosen_clearance(99, 250) == 250.0
   expect chosen_clearance(100, 250) == 100.0
 }
+
+// The bend leaves these items 70 mm or more, lying flat, and the old module has nowhere to turn.
+fn parked(start: Start, length: Int, depth: Int) -> Job {
+  Job(Survey { ..bend(), corridor_centers: [], start }, item(length, depth, 300))
+}
+
+test "an item that starts half a millimeter from a wall gets a route, whichever way it points" {
+  angles: List<survey.Degrees> = [0, 180]
+  work = parked(Start { x: 1500, y: 166, angle: each(angles) }, 685, 331)
+  expect assess(work, 10).new_search is :found(_)
+}
+
+test "an item isn't stood on end just because it starts near a wall" {
+  work = parked(Start { x: 1500, y: 255 }, 1400, 500)
+  expect assess(work, 10).new_search is :found(chosen)
+    and chosen.poses.all(pose => pose.stance == :flat)
+}
