@@ -1,3 +1,4 @@
+import random
 import ./samples { at, bend, box, item, post_by_the_bend }
 import ./survey { Start, Survey }
 
@@ -74,4 +75,29 @@ test "an item isn't stood on end just because it starts near a wall" {
   work = parked(Start { x: 1500, y: 255 }, 1400, 500)
   expect assess(work, 10).new_search is :found(chosen)
     and chosen.poses.all(pose => pose.stance == :flat)
+}
+
+// How near an item stands to the walls at the start says nothing about the rest of its way.
+test "wherever an item is parked, it goes flat and with room to spare once it's under way" (
+  seed: u64,
+) {
+  set_time_limit(120s)
+  var rng = random.new(seed)
+  (length, depth) = (500 + rng.below(900), 300 + rng.below(200))
+  degrees = 180 * rng.below(2) + each(0, rng.below(21) - 10)
+  centered = parked(Start { x: 1500, y: 500, angle: survey.Degrees(degrees) }, length, depth)
+
+  // It's pushed against the south wall, and perhaps into the corner, and then let off a little.
+  low = centered.start.place(centered.flat.outline).bounds().low
+  (west, south) = ((low.x - 0.01).to_int_clamped(0, 1500), (low.y - 0.01).to_int_clamped(0, 500))
+  x = each(1500, 1500 - west + rng.below(3))
+  y = 500 - south + each(0, rng.below(15))
+  work = Job { ..centered, start: Pose { ..centered.start, x, y } }
+  :found(chosen) = assess(work, 10).new_search else panic("no route from {work.start}")
+  expect chosen.poses.all(pose => pose.stance == :flat)
+
+  // The flat passes settle for 8 mm at least, and tidying may give up 15% of that.
+  for step in 2..chosen.poses.size {
+    expect work.clearance(chosen.poses[step - 1], chosen.poses[step]) >= 6.8
+  }
 }
