@@ -18,7 +18,8 @@
 - Touching counts as a hit, for walls, ceilings and the destination's edge. Touching is anything under 0.001 mm, and no safety margin is added.
 - Each item is carried alone. Items that were delivered earlier aren't obstacles, and the carriers take up no room.
 - An item is as tall as its `height` over its whole outline. On end or while it's tipped, it counts as its bounding box.
-- An item is only stood on end if the search finds no flat route with 16 mm of clearance.
+- If an item starts within 16 mm of something, the search's first step slides it away, by up to 128 mm along each axis, where that gains room.
+- An item is only stood on end if the search finds no flat route from there that has 16 mm of clearance, and ends 16 mm inside the destination.
 - When both versions have a safe route, the old one is printed, unless it has under 100 mm of clearance and the new one has over 1 mm more.
 - An unsafe route from the old module is reported with its first fault, and its steps aren't printed.
 - The old module tests a push every 50 mm and a turn every 5°, ignores ceilings, and treats the middle of the destination as one more corridor center.

@@ -62,7 +62,7 @@ Every route, old or new, is checked before it's printed. The check follows each 
 
 The proofs stop at the geometry. They take on trust the distance from a moving outline to one wall, the quick estimate by which a far wall is skipped, whether a point is inside a shape, and the item's outline and size when it's flat, on end or being tipped. They also don't show that the search ends, or that the old planner's C code doesn't crash, which would end the run.
 
-Checked at run time: that the search's own route is safe. One that isn't counts as a panic in the search.
+Checked at run time: that the search's own route is safe, and so is the slide that eases an item off a wall at the start. One that isn't counts as a panic in the search.
 
 Only tested:
 - that geometry, against dense sampling and a plain model with many walls and ceilings

@@ -6,6 +6,7 @@
 import vectors { vec2 }
 import ./cells { Partition }
 import ./gaps
+import ./geometry { touching }
 import ./job { Body, Job }
 import ./motion { Pose, Stance, reach }
 import ./route { Flaw }
@@ -53,6 +54,28 @@ type Search {
   phases: List<Phase> = [],
   // Moves that failed in this attempt, between cells that are too small to split.
   barred: Set<(Node, Node)> = Set(),
+}
+
+// Where to search from. An attempt wants its clearance at the start too, so an item that's parked
+// by a wall is first eased off it, by a short slide that comes no nearer to anything.
+pub fn eased_start(work: Job) -> Pose {
+  start = work.start
+  parked = work.clearance(start, start)
+  if parked >= Attempt.snug.wanted or work.is_delivered(start) { return start }
+  var best = start, most = parked
+  for size in [1, 2, 4, 8, 16, 32, 64, 128] {
+    for x in [start.x, start.x - size, start.x + size] {
+      for y in [start.y, start.y - size, start.y + size] {
+        eased = Pose { ..start, x, y }
+        room = min(work.clearance(eased, eased), Attempt.roomy.wanted)
+        if room > most + 0.25 and work.clearance(start, eased) >= max(parked - touching, touching) {
+          (best, most) = (eased, room)
+        }
+      }
+    }
+  }
+
+  best
 }
 
 pub fn find_route(work: Job, effort: Effort) -> Outcome {

@@ -44,14 +44,16 @@ pub fn assess(work: Job, effort: Effort) -> Verdicts {
 fn search_verdict(work: Job, effort: Effort) -> NewVerdict {
   claim if result is :found(fresh) { is_safe(work, fresh.poses) }
 
-  rough = match search.find_route(work, effort) {
-    :found(poses) => Route.checked(work, poses) catch _ { panic("the search's route is unsafe") }
+  // The rest of the route is tidied by itself, so that it keeps more room than the start has.
+  onward = Job { ..work, start: search.eased_start(work) }
+  rough = match search.find_route(onward, effort) {
+    :found(poses) => Route.checked(onward, poses) catch _ { panic("the search's route is unsafe") }
     :missed(miss) => return :no_route(miss)
   }
 
-  poses = tidy.tidied(work, rough.poses)
-  prove is_safe(work, poses)  // So this second check only measures the route, and can't fail.
-  :found(Route.checked(work, poses) catch _ { panic("the tidied route is unsafe") })
+  var poses = tidy.tidied(onward, rough.poses)
+  if onward.start != work.start { poses.insert(0, work.start) }
+  :found(Route.checked(work, poses) catch _ { panic("the slide from the start is unsafe") })
 }
 
 fn decide(work: Job, old_proposal: List<Pose>?, take searched: NewVerdict) -> Verdicts {
