@@ -1,6 +1,6 @@
 import random
 import ./samples { at, bend, box, item, post_by_the_bend }
-import ./survey { Start, Survey }
+import ./survey { Item, Shape, Start, Survey }
 
 test "the old module's route is kept when it's too tight for the search" {
   // The corridor is 601 wide and slightly askew, which leaves less than half a millimeter.
@@ -100,4 +100,22 @@ test "wherever an item is parked, it goes flat and with room to spare once it's 
   for step in 2..chosen.poses.size {
     expect work.clearance(chosen.poses[step - 1], chosen.poses[step]) >= 6.8
   }
+}
+
+test "the old module's push of a U around a post is kept, though the U's middle crosses the post" {
+  // The corridor leaves less than a millimeter, which is too tight for the search.
+  plan = Survey {
+    ..bend(),
+    walls: [[(0, -501), (9000, -500), (9000, 501), (0, 500), (0, -501)], [(5900, -99), (5900, 99)]],
+    corridor_centers: [],
+    start: Start { x: 3000, y: 0 },
+    destination: box(5490, -600, 6510, 600),
+  }
+
+  inside: Shape = [(1000, 200), (200, 200), (200, 800), (1000, 800)]
+  outline: Shape = inside + [(1000, 1000), (0, 1000), (0, 0), (1000, 0)]
+  work = Job(plan, Item { name: "desk", outline, height: 700, upright: true })
+  push: List<Pose> = [at(3000, 0), at(6000, 0)]
+  expect Route.checked(work, push) succeeds
+  expect assess(work, 10).new_search is :found(chosen) and chosen.poses == push
 }
