@@ -1,8 +1,9 @@
+import random
 import vectors { vec2 }
 import ./motion { Angle, Sweep, radians, reach }
 import ./route { Route }
-import ./samples { at, bend, item, post_by_the_bend, sofa_in }
-import ./survey { Survey }
+import ./samples { at, bend, box, item, post_by_the_bend, sofa_in }
+import ./survey { Shape, Survey }
 
 fn wall(x1: Int, y1: Int, x2: Int, y2: Int) -> Segment {
   Segment { from: vec2(F64(x1), F64(y1)), to: vec2(F64(x2), F64(y2)) }
@@ -80,4 +81,33 @@ test "the old planner can miss a wall between two of its tests" {
   work = Job(post_by_the_bend(), item(800, 400, 500))
   poses = propose_route(work) else panic("it has a route")
   expect Route.checked(work, poses) fails :hits_wall(2)
+}
+
+// Walls are scattered wherever the route check says that they're out of the way.
+test "the old planner finds a route wherever one straight push is safe, for any shape" (seed: u64) {
+  var rng = random.new(seed)
+  arm = 50 + rng.below(500)
+  l_shape: Shape = [(0, 0), (900, 0), (900, arm), (arm, arm), (arm, 700), (0, 700)]
+  outline = each(l_shape, box(0, 0, 900, arm))
+  (x, y) = (rng.below(3000) - 1500, 1000 + rng.below(1000))
+  var plan = Survey {
+    ..bend(),
+    walls: [],
+    corridor_centers: [],
+    start: survey.Start { x: 0, y: 0, angle: survey.Degrees(rng.below(360)) },
+    destination: box(x - 600, y - 600, x + 600, y + 600),
+  }
+
+  desk = survey.Item { name: "desk", outline, height: 700 }
+  start = Job(plan, desk).start
+  push = Sweep(desk.footprint(), start, Pose { ..start, x, y })
+  for _ in 0..200 {
+    (left, low) = (x + rng.below(1200) - 600, y + rng.below(1200) - 600)
+    (right, high) = (left + rng.below(400), low + rng.below(400) - 200)
+    if push.distance_to([wall(left, low, right, high)]) >= 1.0 {
+      plan.walls.push([(left, low), (right, high)])
+    }
+  }
+
+  expect propose_route(Job(plan, desk)) is not none
 }
