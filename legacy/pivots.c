@@ -26,14 +26,18 @@ static int is_free(outline shape, wall_list walls, placement from, placement to)
   return 1;
 }
 
+/* Where a point of the outline is on the floor. */
+static vec locate(vec point, placement at) {
+  double c = cos(at.angle * M_PI / 1800), s = sin(at.angle * M_PI / 1800);
+  return (vec){at.x + c * point.x - s * point.y, at.y + s * point.x + c * point.y};
+}
+
 static int is_in_room(outline shape, placement at, outline room) {
   for (size_t i = 0; i < room.count; i++) {
     wall side = {room.corners[i], room.corners[(i + 1) % room.count]};
     if (outline_gap(shape, at, (wall_list){&side, 1}) < TOUCHING) return 0;
   }
-  double c = cos(at.angle * M_PI / 1800), s = sin(at.angle * M_PI / 1800);
-  vec corner = shape.corners[0];
-  return outline_contains(room, (vec){at.x + c * corner.x - s * corner.y, at.y + s * corner.x + c * corner.y});
+  return outline_contains(room, locate(shape.corners[0], at));
 }
 
 /* Tries to push the item lengthwise, with either end first, and then just as it stands. */
@@ -42,9 +46,13 @@ static int try_push(outline shape, wall_list walls, placement from, vec to, plac
   double behind = fmod(ahead + 1800, 3600);
   int is_ahead_nearer = fabs(shorter_turn(from.angle, ahead)) <= 900;
   double angles[] = {is_ahead_nearer ? ahead : behind, is_ahead_nearer ? behind : ahead, from.angle};
+
+  /* A push is ruled out quickly if it takes a point of the item through a wall. An L's middle isn't one. */
+  vec middle = {0, 0}, point = outline_contains(shape, middle) ? middle : shape.corners[0];
   for (int i = 0; i < 3; i++) {
     placement turned = {from.x, from.y, angles[i]};
     *arrival = (placement){to.x, to.y, angles[i]};
+    if (!is_in_sight(locate(point, turned), locate(point, *arrival), walls)) continue;
     if (is_free(shape, walls, from, turned) && is_free(shape, walls, turned, *arrival)) return 1;
   }
   return 0;
@@ -84,7 +92,6 @@ size_t pivot_route(outline shape, wall_list walls, const vec *centers, size_t ce
     }
     for (size_t i = 0; i < center_count; i++) {
       if (is_reached[i] || (centers[i].x == here.x && centers[i].y == here.y)) continue;
-      if (!is_in_sight((vec){here.x, here.y}, centers[i], walls)) continue;
       if (!try_push(shape, walls, here, centers[i], &arrival)) continue;
       is_reached[i] = 1;
       stops[stop_count++] = (stop){arrival, next};
