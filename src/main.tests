@@ -1,7 +1,7 @@
 // These tests run the real main on a simulated machine.
 import sim
 import server/scenarios { CommandResult, run_command }
-import ./old_module { OldModule }
+import ./old_module { OldModule, Stop }
 
 const hall = """
   \{
@@ -83,5 +83,34 @@ test "a search that panics loses neither the old module's route nor the later it
       == "bench\n  Old module: no route found\n"
         + "  New search: no route found (the search broke down, so there may well be one)\n\n"
         + chest_report
+  })
+}
+
+type CrashingPlanner {}
+
+CrashingPlanner is OldModule {
+  forward outline_gaps
+
+  fn pivot_route(
+    self,
+    _outline: [F64],
+    _walls: [F64],
+    _centers: [F64],
+    _start: Stop,
+    _room: [F64],
+  ) -> List<Stop> {
+    panic("crashed")
+  }
+}
+
+test "a crash in the old planner loses neither the search's route nor the later items"
+    with OldModule = CrashingPlanner {}, scenarios {
+  sim.allow_panics(2)
+  stool = `{"name": "stool", "length": 300, "depth": 300, "height": 500}, `
+  with_tool(() => {
+    run = run_command("-", input: hall.replace(`"items": [`, `"items": [` + stool))
+    expect run.exit_code == 0
+    expect run.stdout.count("New search: route found") == 2
+    expect run.stdout.count("Old module: no route found (it broke down)") == 2
   })
 }
