@@ -114,3 +114,45 @@ test "a crash in the old planner loses neither the search's route nor the later 
     expect run.stdout.count("Old module: no route found (it broke down)") == 2
   })
 }
+
+// Each operation crashes for the boxes whose lengths it lists.
+type Crashing { in_collision_test: List<Int> = [], in_planner: List<Int> = [] }
+
+fn crash_for(lengths: [Int], outline: [F64]) {
+  if lengths.any(length => F64(length) == -2.0 * outline[0]) { panic("crashed") }
+}
+
+Crashing is OldModule {
+  fn outline_gaps(self, outline: [F64], walls: [F64], poses: [F64]) -> List<F64> {
+    crash_for(@in_collision_test, outline)
+    OldModule.outline_gaps(outline, walls, poses)
+  }
+
+  fn pivot_route(
+    self,
+    outline: [F64],
+    walls: [F64],
+    centers: [F64],
+    start: Stop,
+    room: [F64],
+  ) -> List<Stop> {
+    crash_for(@in_planner, outline)
+    OldModule.pivot_route(outline, walls, centers, start, room)
+  }
+}
+
+test "wherever the C code crashes, each item has a route unless both versions broke down on it"
+    with scenarios {
+  sim.allow_panics(4)
+  choices: List<List<Int>> = [[], [300], [600], [300, 600]]
+  (in_collision_test, in_planner) = (each(choices), each(choices))
+  stool = `{"name": "stool", "length": 300, "depth": 300, "height": 500}, `
+  with OldModule = Crashing { in_collision_test, in_planner } {
+    with_tool(() => {
+      run = run_command("-", input: hall.replace(`"items": [`, `"items": [` + stool))
+      routes = [300, 600].map(size => not (in_collision_test.has(size) and in_planner.has(size)))
+      expect run.stdout.split_text("\n\n").map(text => text.contains("search: route")) == routes
+      expect run.exit_code == if routes.has(false) { 1 } else { 0 }
+    })
+  }
+}
