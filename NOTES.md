@@ -25,5 +25,5 @@
 - The old module tests a push every 50 mm and a turn every 5°, ignores ceilings, and treats the middle of the destination as one more corridor center.
 - A route may go around the outside of the plan if the walls leave that open.
 - An item that touches something at the start gets "no route found", with the reason.
-- A search that breaks down counts as no route in the exit code, unless the old module has a safe one.
+- A version that breaks down counts as no route in the exit code, unless the other has a safe one.
 - A survey with an unknown field is refused, so that a misspelled `upright` isn't ignored.

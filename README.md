@@ -48,25 +48,25 @@ The search tries for 64 mm of clearance, and then 16, 4 and 1, in up to five pas
 
 Of 200 random items in a flat of three rooms, half took 0.1 seconds and nine in ten took under a second. But an item that's very thin or that only just fails to fit can take 30 seconds or more. The search may then stop early, even in a small flat, as it may with hundreds of rooms or kilometer-long walls. It says so when it does, and a route may have been missed. `--effort N`, 10 by default, limits the work of each pass. In a flat that's up to roughly N seconds a pass, but it's longer with many walls: a maze of 400 rooms took a minute.
 
-If the search panics or reaches the process's memory limit, that's logged to standard error. The item still gets the old module's route if that's safe, or else "no route found (the search broke down…)", and the later items are still assessed.
+If either version panics, crashes in C or reaches the process's memory limit, that's logged to standard error. The item still gets the other version's route if that's safe, and the later items are still assessed. A version that's left with no route this way says that it broke down.
 
 ## What's proved and what's tested
 Every route, old or new, is checked before it's printed. The check follows each corner's whole line or arc, and doesn't sample. These are proved, for calls that return:
 - A route is only given if the check finds that it begins at the start, keeps clear of walls and ceilings in every step, and ends set down in the destination. The check runs on every route.
 - The check leaves nothing out. In every step it counts each stretch of each wall in the survey, the ceiling, and each low ceiling. At the end it counts each edge of the destination.
 - An item that's marked upright is never tipped.
-- The old module is asked about every item that's assessed. If the route that it returns passes the check, there's a route, and its clearance is no less than the old one's. That holds whatever the search returns, and if it panics. Checking the old route and choosing between the two never panics.
+- The old module is asked about every item that's assessed. Unless that call breaks down, its answer is used: if the route that it returns passes the check, there's a route, and its clearance is no less than the old one's. That holds whatever the search returns, and if it panics. Checking the old route and choosing between the two never panics.
 - Tidying a route that passes the check gives one that passes it too.
 - The tightest clearance is the least that the check measured in any step, to any wall or any ceiling that's too low. The least headroom is the least that it measured to any ceiling that the item passes under.
 - The new search's verdict begins "no route found" exactly when it has no route to give.
 
-The proofs stop at the geometry. They take on trust the distance from a moving outline to one wall, the quick estimate by which a far wall is skipped, whether a point is inside a shape, and the item's outline and size when it's flat, on end or being tipped. They also don't show that the search ends, or that the old planner's C code doesn't crash, which would end the run.
+The proofs stop at the geometry. They take on trust the distance from a moving outline to one wall, the quick estimate by which a far wall is skipped, whether a point is inside a shape, and the item's outline and size when it's flat, on end or being tipped. They also don't show that either version ends, or that the old planner returns every route that it could have found.
 
 Checked at run time: that the search's own route is safe, and so is the slide that eases an item off a wall at the start. One that isn't counts as a panic in the search.
 
 Only tested:
 - that geometry, against dense sampling and a plain model with many walls and ceilings
-- reading surveys, the C code, and that it's passed the right plan
+- reading surveys, the C code, that it's passed the right plan, and carrying on after it crashes
 - that each item is assessed and printed, the wording of steps, which step is named as the tightest, and rounding down for print, which allows a millionth of a millimeter for arithmetic. test/replay.py carries out the printed steps with geometry of its own, on square and askew plans, and compares the printed clearance and headroom with what it measures.
 - that the search finds a route when there is one, on plans with known answers, for boxes, thin items and L shapes
 

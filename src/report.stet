@@ -72,6 +72,7 @@ fn old_text(old_verdict: OldVerdict) -> Text {
     :safe(_) => "route found"
     :unsafe(flaw) => "unsafe route ({flaw_text(flaw)})"
     :no_route => "no route found"
+    :broke_down => "no route found (it broke down)"
   }
 }
 

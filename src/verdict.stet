@@ -7,7 +7,7 @@ import ./route { Flaw, Route, is_safe }
 import ./search { Effort, Miss }
 import ./tidy
 
-pub type OldVerdict = safe(Route) | unsafe(Flaw) | no_route
+pub type OldVerdict = safe(Route) | unsafe(Flaw) | no_route | broke_down
 
 // There's no case for "impossible", since a search that fails hasn't shown that.
 pub type NewVerdict = found(Route) | no_route(Miss)
@@ -18,7 +18,8 @@ pub fn assess(work: Job, effort: Effort) -> Verdicts {
   claim if result.new_search is :found(chosen) { is_safe(work, chosen.poses) }
 
   // The old module is always asked about this job, and a safe answer always gives a route.
-  claim any old_module.propose_route(asked) returned proposal {
+  claim (result.old_module is :broke_down) == (ask_old_module(work) failed)
+  claim result.old_module is :broke_down or any old_module.propose_route(asked) returned proposal {
     identical(asked, work)
       and (result.old_module is :safe(_)) == (proposal is some(poses) and is_safe(work, poses))
       and if result.old_module is :safe(known) { proposal is some(poses) and known.poses == poses }
@@ -38,8 +39,15 @@ pub fn assess(work: Job, effort: Effort) -> Verdicts {
     NewVerdict.no_route(:broke_down)
   }
 
-  decide(work, old_module.propose_route(work), searched)
+  proposal = ask_old_module(work) catch tasks.StopReport(_) {
+    return Verdicts { old_module: :broke_down, new_search: searched }
+  }
+
+  decide(work, proposal, searched)
 }
+
+// A crash in the C code is a panic in its caller, so this runs it in a task of its own.
+fn ask_old_module(work: Job) -> List<Pose>? { tasks.isolated(() => old_module.propose_route(work)) }
 
 fn search_verdict(work: Job, effort: Effort) -> NewVerdict {
   claim if result is :found(fresh) { is_safe(work, fresh.poses) }
