@@ -61,61 +61,8 @@ test "a survey that can't be used ends the command with 2" with scenarios {
   })
 }
 
-// A crash in the C code reaches the program as a panic. Only the search makes this call.
-type CrashingCollisionTest {}
-
-CrashingCollisionTest is OldModule {
-  forward pivot_route
-
-  fn outline_gaps(self, _outline: [F64], _walls: [F64], _poses: [F64]) -> List<F64> {
-    panic("crashed")
-  }
-}
-
-test "a search that panics loses neither the old module's route nor the later items"
-    with OldModule = CrashingCollisionTest {}, scenarios {
-  sim.allow_panics(2)
-  bench = `{"name": "bench", "length": 1400, "depth": 400, "height": 500}, `
-  with_tool(() => {
-    run = run_command("-", input: hall.replace(`"items": [`, `"items": [` + bench))
-    expect run.exit_code == 1
-    expect run.stdout
-      == "bench\n  Old module: no route found\n"
-        + "  New search: no route found (the search broke down, so there may well be one)\n\n"
-        + chest_report
-  })
-}
-
-type CrashingPlanner {}
-
-CrashingPlanner is OldModule {
-  forward outline_gaps
-
-  fn pivot_route(
-    self,
-    _outline: [F64],
-    _walls: [F64],
-    _centers: [F64],
-    _start: Stop,
-    _room: [F64],
-  ) -> List<Stop> {
-    panic("crashed")
-  }
-}
-
-test "a crash in the old planner loses neither the search's route nor the later items"
-    with OldModule = CrashingPlanner {}, scenarios {
-  sim.allow_panics(2)
-  stool = `{"name": "stool", "length": 300, "depth": 300, "height": 500}, `
-  with_tool(() => {
-    run = run_command("-", input: hall.replace(`"items": [`, `"items": [` + stool))
-    expect run.exit_code == 0
-    expect run.stdout.count("New search: route found") == 2
-    expect run.stdout.count("Old module: no route found (it broke down)") == 2
-  })
-}
-
-// Each operation crashes for the boxes whose lengths it lists.
+// A crash in the C code reaches the program as a panic. Each operation crashes for the boxes whose
+// lengths it lists. Only the search calls the collision test.
 type Crashing { in_collision_test: List<Int> = [], in_planner: List<Int> = [] }
 
 fn crash_for(lengths: [Int], outline: [F64]) {
@@ -141,12 +88,38 @@ Crashing is OldModule {
   }
 }
 
+test "a search that panics loses neither the old module's route nor the later items"
+    with OldModule = Crashing { in_collision_test: [1400, 600] }, scenarios {
+  sim.allow_panics(2)
+  bench = `{"name": "bench", "length": 1400, "depth": 400, "height": 500}, `
+  with_tool(() => {
+    run = run_command("-", input: hall.replace(`"items": [`, `"items": [` + bench))
+    expect run.exit_code == 1
+    expect run.stdout
+      == "bench\n  Old module: no route found\n"
+        + "  New search: no route found (the search broke down, so there may well be one)\n\n"
+        + chest_report
+  })
+}
+
+const stool = `{"name": "stool", "length": 300, "depth": 300, "height": 500}, `
+
+test "a crash in the old planner loses neither the search's route nor the later items"
+    with OldModule = Crashing { in_planner: [300, 600] }, scenarios {
+  sim.allow_panics(2)
+  with_tool(() => {
+    run = run_command("-", input: hall.replace(`"items": [`, `"items": [` + stool))
+    expect run.exit_code == 0
+    expect run.stdout.count("New search: route found") == 2
+    expect run.stdout.count("Old module: no route found (it broke down)") == 2
+  })
+}
+
 test "wherever the C code crashes, each item has a route unless both versions broke down on it"
     with scenarios {
   sim.allow_panics(4)
   choices: List<List<Int>> = [[], [300], [600], [300, 600]]
   (in_collision_test, in_planner) = (each(choices), each(choices))
-  stool = `{"name": "stool", "length": 300, "depth": 300, "height": 500}, `
   with OldModule = Crashing { in_collision_test, in_planner } {
     with_tool(() => {
       run = run_command("-", input: hall.replace(`"items": [`, `"items": [` + stool))
