@@ -53,7 +53,7 @@ If either version panics, crashes in C or reaches the process's memory limit, th
 ## What's proved and what's tested
 Every route, old or new, is checked before it's printed. The check follows each corner's whole line or arc, and doesn't sample. These are proved, for calls that return:
 - A route is only given if the check finds that it begins at the start, keeps clear of walls and ceilings in every step, and ends set down in the destination. The check runs on every route.
-- The check leaves nothing out. In every step it counts each stretch of each wall in the survey, the ceiling, and each low ceiling. At the end it counts each edge of the destination.
+- The check leaves nothing out. In every step it counts each stretch of each wall in the survey, the ceiling, and each low ceiling. At the end it accepts exactly the poses that lie flat, with a corner inside the destination and each of its edges clear.
 - An item that's marked upright is never tipped.
 - The old module is asked about every item that's assessed. Unless that call breaks down, its answer is used: if the route that it returns passes the check, there's a route, and its clearance is no less than the old one's. That holds whatever the search returns, and if it panics. Checking the old route and choosing between the two never panics.
 - Tidying a route that passes the check gives one that passes it too.

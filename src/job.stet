@@ -126,15 +126,14 @@ pub fn Job.headroom(self, from: Pose, to: Pose) -> F64 {
 // Whether the item is set down with all of it inside the destination.
 pub fn Job.is_delivered(self, pose: Pose) -> Bool {
   spec set_down = pose.place(@flat.outline)
-  claim if result {
-    pose.stance == :flat and @destination.contains(set_down.corners[0])
-  }
 
-  claim if result {
-    every index in 0..@destination.corners.size {
-      set_down.distance_to(@destination.edge(index)) >= touching
-    }
-  }
+  // This goes both ways, since refusing a pose that's inside would lose the old module's route.
+  claim result
+    == (pose.stance == :flat
+      and @destination.contains(set_down.corners[0])
+      and every index in 0..@destination.corners.size {
+        set_down.distance_to(@destination.edge(index)) >= touching
+      })
 
   placed = pose.place(@flat.outline)
   pose.stance == :flat

@@ -145,5 +145,10 @@ pub fn Sweep.distance_to_area(self, area: Polygon) -> F64 {
       and every index in 0..area.corners.size { @stays_off(area.edge(index), result) }
   }
 
+  // It isn't understated either: an outline that starts outside gets the distance to some edge.
+  claim area.contains(@start.corners[0])
+    or result == F64.infinity()
+    or any index in 0..area.corners.size { identical(result, @distance_to_wall(area.edge(index))) }
+
   if area.contains(@start.corners[0]) { 0.0 } else { @distance_to(area.edges()) }
 }
