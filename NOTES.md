@@ -2,8 +2,10 @@
 
 ## Open questions
 - **The old C module wasn't supplied.** legacy/ is written from SPEC.md's description of it: a test of an outline against walls, and straight pushes with turns at corridor centers. So "the old module's verdict" is this stand-in's. If the real one turns up, it goes behind src/old_module.c.
-- **What is "validly deliver"?** Here it means that the route which the old module returns passes the same check as a new route does.
+- **What is "validly deliver"?** Here it means that the route which the old module returns passes the same check as a new route does. It returns only its first route, so if that's unsafe, another that it could have taken is left to the search, which can miss a gap of a millimeter or two.
 - **SPEC.md gives no format for a floor plan.** README.md defines one.
+- **May an item start flush against a wall?** SPEC.md has every step keep clear of walls, so it gets "no route found" with the reason, and the surveyor has to move the start by a millimeter. The alternative is to allow a first step that only moves away.
+- **Do very large plans matter?** Surveys may span 2 km, but at the default effort the search stops early before it finds a 900 mm door in a wall that long. It finds one in a wall of 200 m. The alternatives are a lower limit on surveys, or a search that looks for doors first.
 
 ## What must always hold
 1. No step touches a wall at any moment of its motion.

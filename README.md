@@ -46,7 +46,7 @@ Positions are of the middle of the item's bounding box. A *slide* is straight an
 
 The search tries for 64 mm of clearance, and then 16, 4 and 1, in up to five passes. "No route found" doesn't mean that there's no way: the search can miss a gap of a millimeter or two, and it doesn't tilt, roll or dismantle anything.
 
-Of 200 random items in a flat of three rooms, half took 0.1 seconds and nine in ten took under a second. But an item that's very thin or that only just fails to fit can take 30 seconds or more. The search may then stop early, even in a small flat, as it may with hundreds of rooms or kilometer-long walls. It says so when it does, and a route may have been missed. `--effort N`, 10 by default, limits the work of each pass. In a flat that's up to roughly N seconds a pass, but it's longer with many walls: a maze of 400 rooms took a minute.
+Of 200 random items in a flat of three rooms, half took 0.1 seconds and nine in ten took under a second. But an item that's very thin or that only just fails to fit can take 30 seconds or more. The search may then stop early, even in a small flat, as it may with hundreds of rooms or kilometer-long walls. It says so when it does, and a route may have been missed. `--effort N`, 10 by default, limits the work of each pass. In a flat that's up to roughly N seconds a pass, but it's longer with many walls: a maze of 400 rooms took a minute. It doesn't limit the old module, which took 50 seconds an item on a grid of 900 rooms with a corridor center in each.
 
 If either version panics, crashes in C or reaches the process's memory limit, that's logged to standard error. The item still gets the other version's route if that's safe, and the later items are still assessed. A version that's left with no route this way says that it broke down.
 
@@ -68,7 +68,8 @@ Only tested:
 - that geometry, against dense sampling and a plain model with many walls and ceilings
 - reading surveys, the C code, that it's passed the right plan, and carrying on after it crashes
 - that each item is assessed and printed, the wording of steps, which step is named as the tightest, and rounding down for print, which allows a millionth of a millimeter for arithmetic. test/replay.py carries out the printed steps with geometry of its own, on square and askew plans, and compares the printed clearance and headroom with what it measures.
-- that the search finds a route when there is one, on plans with known answers, for boxes, thin items and L shapes
+- that the search finds a route when there is one, on plans with known answers, for boxes, thin items and L shapes, and for items that start by a wall
+- that the old planner finds a route when one straight push is safe
 
 ## The code
 legacy/ is the old C module, which runs in a sandbox. It's a reconstruction (see [NOTES.md](NOTES.md)). src/search.stet proposes a route with its collision test, src/tidy.stet simplifies that, src/route.stet checks it, and src/verdict.stet chooses between old and new.
