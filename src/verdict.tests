@@ -84,14 +84,14 @@ test "wherever an item is parked, it goes flat and with room to spare once it's 
   set_time_limit(120s)
   var rng = random.new(seed)
   (length, depth) = (500 + rng.below(900), 300 + rng.below(200))
-  degrees = 180 * rng.below(2) + each(0, rng.below(21) - 10)
+  degrees = 180 * rng.below(2) + [0, rng.below(21) - 10][rng.below(2)]
   centered = parked(Start { x: 1500, y: 500, angle: survey.Degrees(degrees) }, length, depth)
 
   // It's pushed against the south wall, and perhaps into the corner, and then let off a little.
   low = centered.start.place(centered.flat.outline).bounds().low
   (west, south) = ((low.x - 0.01).to_int_clamped(0, 1500), (low.y - 0.01).to_int_clamped(0, 500))
-  x = each(1500, 1500 - west + rng.below(3))
-  y = 500 - south + each(0, rng.below(15))
+  x = [1500, 1500 - west + rng.below(3)][rng.below(2)]
+  y = 500 - south + [0, rng.below(15)][rng.below(2)]
   work = Job { ..centered, start: Pose { ..centered.start, x, y } }
   :found(chosen) = assess(work, 10).new_search else panic("no route from {work.start}")
   expect chosen.poses.all(pose => pose.stance == :flat)
