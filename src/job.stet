@@ -15,14 +15,14 @@ pub data Job {
   corridor_centers: List<Point>,
   start: Pose,
   destination: Polygon,
-  is_upright: Bool,
+  may_go_on_end: Bool,
   flat: Body,
   on_end: Body,
   tipping: Body,
 }
 
 pub fn Job.new(surveyed: Survey, item: Item) -> Job {
-  claim result.is_upright == item.upright
+  claim result.may_go_on_end == not (item.upright or item.never_on.has(:end))
 
   // Nothing that was surveyed is left out.
   claim every wall in surveyed.walls { survey.has_wall(result.walls, wall) }
@@ -56,10 +56,17 @@ pub fn Job.new(surveyed: Survey, item: Item) -> Job {
     corridor_centers: surveyed.corridor_centers.map(spot => survey.point(spot)),
     start: Pose { x: start.x, y: start.y, angle: start.angle.units.floor_mod(full_turn) },
     destination: survey.polygon(surveyed.destination),
-    is_upright: item.upright,
+    may_go_on_end: item.may_go_on(:end),
     flat: Body { outline, height },
     on_end: Body { outline: Polygon.rectangle(height, size.y), height: size.x },
     tipping: Body { outline: Polygon.rectangle(diagonal, size.y), height: diagonal },
+  }
+}
+
+pub fn Job.allows(self, stance: Stance) -> Bool {
+  match stance {
+    :flat => true
+    :on_end => @may_go_on_end
   }
 }
 

@@ -47,7 +47,7 @@ fn tightest_text(tightest: Tightest) -> Text {
 fn flaw_text(flaw: Flaw) -> Text {
   match flaw {
     :wrong_start => "it doesn't begin at the start"
-    :tips_upright_item(step) => "it tips an upright item {moment(step)}"
+    :ruled_out_stance(step) => "it carries the item in a way that's ruled out {moment(step)}"
     :tips_while_moving(step) => "it tips the item on the move {moment(step)}"
     :hits_ceiling(step) => "it touches a ceiling {moment(step)}"
     :hits_wall(step) => "it touches a wall {moment(step)}"

@@ -1,13 +1,13 @@
 // The check that every route has to pass, whichever version proposed it.
 import ./geometry { Segment, touching }
 import ./job { Job }
-import ./motion { Pose, Sweep }
+import ./motion { Pose, Stance, Sweep }
 import ./survey { Item, Survey }
 
 // Step n leads from pose n - 1 to pose n. Step 0 is the item standing at the start.
 pub type Flaw =
   | wrong_start
-  | tips_upright_item(step: Size)
+  | ruled_out_stance(step: Size)
   | tips_while_moving(step: Size)
   | hits_ceiling(step: Size)
   | hits_wall(step: Size)
@@ -16,7 +16,7 @@ pub type Flaw =
 pub spec fn is_safe_step(work: Job, from: Pose, to: Pose) -> Bool {
   work.clearance(from, to) >= touching
     and work.headroom(from, to) >= touching
-    and (to.stance == :flat or not work.is_upright)
+    and work.allows(to.stance)
     and (to.stance == from.stance or (to.x == from.x and to.y == from.y and to.angle == from.angle))
 }
 
@@ -51,10 +51,20 @@ pub proof fn safe_step_clears_the_survey(surveyed: Survey, item: Item, from: Pos
   }
 }
 
+// What an allowed stance means in the survey's own terms.
+pub proof fn allowed_stance_obeys_the_survey(surveyed: Survey, item: Item, stance: Stance) {
+  spec is_allowed = Job(surveyed, item).allows(stance)
+  claim if is_allowed and item.upright { stance == :flat }
+  claim if is_allowed and item.never_on.has(:end) { stance != :on_end }
+
+  // Nothing else is ruled out.
+  claim if stance == :flat or (not item.upright and item.never_on.is_empty()) { is_allowed }
+}
+
 pub fn step_flaw(work: Job, step: Size, from: Pose, to: Pose) -> Flaw? {
   claim (result is none) == is_safe_step(work, from, to)
 
-  if work.is_upright and to.stance != :flat { return :tips_upright_item(step) }
+  if not work.allows(to.stance) { return :ruled_out_stance(step) }
   if to.stance != from.stance and to != (Pose { ..from, stance: to.stance }) {
     return :tips_while_moving(step)
   }
@@ -78,8 +88,8 @@ pub type Route {
 pub fn Route.checked(work: Job, poses: [Pose]) -> Route {
   claim succeeds == is_safe(work, poses)
   claim if succeeds { result.poses == poses }
-  claim if succeeds and work.is_upright {
-    every pose in result.poses { pose.stance == :flat }
+  claim if succeeds {
+    every pose in result.poses { work.allows(pose.stance) }
   }
 
   claim if succeeds {

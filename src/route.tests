@@ -1,5 +1,5 @@
 import ./samples { at, bend, box, item, on_end, sofa_in }
-import ./survey { LowCeiling }
+import ./survey { Item, LowCeiling }
 
 fn tipped_round_the_bend() -> List<Pose> {
   [
@@ -24,7 +24,19 @@ test "an upright item can't be tipped" {
   expect Route.checked(
     sofa_in(bend(), upright: true),
     tipped_round_the_bend(),
-  ) fails :tips_upright_item(1)
+  ) fails :ruled_out_stance(1)
+}
+
+test "an item that's never on end can't be tipped, and one that's never on its side can" {
+  sofa = item(2000, 700, 600)
+  expect Route.checked(
+    Job(bend(), Item { ..sofa, never_on: [:end] }),
+    tipped_round_the_bend(),
+  ) fails :ruled_out_stance(1)
+  expect Route.checked(
+    Job(bend(), Item { ..sofa, never_on: [:side] }),
+    tipped_round_the_bend(),
+  ) succeeds
 }
 
 test "tipping needs a ceiling above the diagonal, and not just above the length" {

@@ -101,9 +101,9 @@ fn body_in(work: Job, phase: Phase) -> read Body {
 }
 
 fn phases_for(work: Job, may_tip: Bool) -> List<Phase> {
-  claim if work.is_upright { result == [Phase.flat] }
+  claim if not work.may_go_on_end { result == [Phase.flat] }
 
-  can_tip = not work.is_upright and work.tipping.fits_under(work.ceiling)
+  can_tip = work.may_go_on_end and work.tipping.fits_under(work.ceiling)
   if may_tip and can_tip { [:flat, :tipping, :on_end] } else { [:flat] }
 }
 

@@ -75,6 +75,11 @@ test "a sofa is stood on end for a bend, unless it's upright or the ceiling is t
   expect tips(sofa_in(bend(2088))) is none
 }
 
+test "a sofa that's never on end isn't stood on end for a bend" {
+  set_time_limit(120s)
+  expect tips(Job(bend(), Item { ..item(2000, 700, 600), never_on: [:end] })) is none
+}
+
 test "an item that goes flat with room to spare isn't tipped" {
   set_time_limit(120s)
   expect tips(Job(bend(), item(1400, 500, 300))) == 0

@@ -21,6 +21,9 @@ pub type Name = Text
 pub data LowCeiling { height: Length, area: Shape }
 pub data Start { x: Coordinate, y: Coordinate, angle: Degrees = 0 }
 
+// What an item can rest on, other than its base.
+pub type Face = side | end
+
 pub data Item {
   name: Name,
   length: Length? = none,
@@ -28,6 +31,7 @@ pub data Item {
   outline: Shape? = none,
   height: Length,
   upright: Bool = false,
+  never_on: List<Face> = [],
 }
   where (length is none) == (depth is none) and (length is none) != (outline is none),
     "needs either a length and a depth, or an outline"
@@ -103,6 +107,8 @@ pub fn Survey.wall_segments(self) -> List<Segment> {
 
   segments
 }
+
+pub fn Item.may_go_on(self, face: Face) -> Bool { not @upright and not @never_on.has(face) }
 
 // The item as seen from above, with the middle of its bounds at the origin.
 pub fn Item.footprint(self) -> Polygon {

@@ -40,3 +40,29 @@ test "a mistake in a survey is refused, with its place" {
   expect complaint("22.5", "22.55").contains("start.angle")
   expect complaint("piano", `pi\nano`).contains("items[0].name")
 }
+
+test "never_on lists the side, the end, both or neither, and upright rules out both" {
+  (listed, side, end) = each([
+    (`[]`, true, true),
+    (`["side"]`, false, true),
+    (`["end", "end"]`, true, false),
+    (`["end", "side"]`, false, false),
+  ])
+  read = parse(sample.replace(`"name"`, `"never_on": ` + listed + `, "name"`))
+  expect Face.all.map(face => read.items[0].may_go_on(face)) == [false, false]
+  expect Face.all.map(face => read.items[1].may_go_on(face)) == [side, end]
+}
+
+test "anything else in never_on is refused" {
+  listed = each(
+    `["back"]`,
+    `["side", "Side"]`,
+    `[""]`,
+    `"side"`,
+    `[0]`,
+    `[{"side": []}]`,
+    `[{"side": null}]`,
+    `null`,
+  )
+  expect complaint(`"desk"`, `"desk", "never_on": ` + listed).contains("items[1].never_on")
+}

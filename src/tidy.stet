@@ -18,7 +18,7 @@ spec fn is_clear(work: Job, from: Pose, to: Pose) -> Bool {
 
 spec fn is_allowed(work: Job, from: Pose, to: Pose) -> Bool {
   work.body(from.stance, to.stance).fits_under(work.ceiling)
-    and (to.stance == :flat or not work.is_upright)
+    and work.allows(to.stance)
     and (to.stance == from.stance or (to.x == from.x and to.y == from.y and to.angle == from.angle))
 }
 

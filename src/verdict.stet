@@ -30,8 +30,8 @@ pub fn assess(work: Job, effort: Effort) -> Verdicts {
       and not (chosen.clearance.millimeters < known.clearance.millimeters)
   }
 
-  claim if work.is_upright and result.new_search is :found(chosen) {
-    every pose in chosen.poses { pose.stance == :flat }
+  claim if result.new_search is :found(chosen) {
+    every pose in chosen.poses { work.allows(pose.stance) }
   }
 
   // A panic in the search is logged, and costs neither the old module's route nor the later items.
@@ -73,8 +73,8 @@ fn decide(work: Job, old_proposal: List<Pose>?, take searched: NewVerdict) -> Ve
   claim if result.new_search is :found(chosen) { is_safe(work, chosen.poses) }
 
   // A piano is never tipped, and nobody is left with less room than the old module gave them.
-  claim if work.is_upright and result.new_search is :found(chosen) {
-    every pose in chosen.poses { pose.stance == :flat }
+  claim if result.new_search is :found(chosen) {
+    every pose in chosen.poses { work.allows(pose.stance) }
   }
 
   claim if result.old_module is :safe(known) and result.new_search is :found(chosen) {
