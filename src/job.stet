@@ -6,6 +6,11 @@ import ./survey { Item, Survey }
 // The space that an item takes up: an outline on the floor, and all that's above it to a height.
 pub data Body { outline: Polygon, height: F64 }
 
+// `along` is its size in the direction that the item points.
+fn Body.box(along: F64, across: F64, height: F64) -> Body {
+  Body { outline: Polygon.rectangle(along, across), height }
+}
+
 pub data LowCeiling { height: F64, area: Polygon }
 
 pub data Job {
@@ -15,13 +20,19 @@ pub data Job {
   corridor_centers: List<Point>,
   start: Pose,
   destination: Polygon,
+  may_go_on_side: Bool,
   may_go_on_end: Bool,
   flat: Body,
   on_end: Body,
   tipping: Body,
+  on_side: Body,
+  rolling: Body,
+  on_end_from_side: Body,
+  tipping_from_side: Body,
 }
 
 pub fn Job.new(surveyed: Survey, item: Item) -> Job {
+  claim result.may_go_on_side == not (item.upright or item.never_on.has(:side))
   claim result.may_go_on_end == not (item.upright or item.never_on.has(:end))
 
   // Nothing that was surveyed is left out.
@@ -41,11 +52,7 @@ pub fn Job.new(surveyed: Survey, item: Item) -> Job {
 
   outline = item.footprint()
   size = outline.bounds().high - outline.bounds().low
-  height = F64(item.height)
-
-  // The item is tipped along its length, with its middle kept over one spot. On the way, the
-  // diagonal of its side is once level and once vertical.
-  diagonal = size.x.hypot(height)
+  (length, depth, height) = (size.x, size.y, F64(item.height))
   start = surveyed.start
   Job {
     walls: surveyed.wall_segments(),
@@ -56,10 +63,18 @@ pub fn Job.new(surveyed: Survey, item: Item) -> Job {
     corridor_centers: surveyed.corridor_centers.map(spot => survey.point(spot)),
     start: Pose { x: start.x, y: start.y, angle: start.angle.units.floor_mod(full_turn) },
     destination: survey.polygon(surveyed.destination),
+    may_go_on_side: item.may_go_on(:side),
     may_go_on_end: item.may_go_on(:end),
     flat: Body { outline, height },
-    on_end: Body { outline: Polygon.rectangle(height, size.y), height: size.x },
-    tipping: Body { outline: Polygon.rectangle(diagonal, size.y), height: diagonal },
+    on_end: Body.box(height, depth, length),
+    on_side: Body.box(length, height, depth),
+    on_end_from_side: Body.box(depth, height, length),
+
+    // The item is tipped or rolled with its middle kept over one spot. On the way, the diagonal of
+    // the face that turns is once level and once vertical.
+    tipping: Body.box(length.hypot(height), depth, length.hypot(height)),
+    rolling: Body.box(length, depth.hypot(height), depth.hypot(height)),
+    tipping_from_side: Body.box(length.hypot(depth), height, length.hypot(depth)),
   }
 }
 
@@ -67,16 +82,32 @@ pub fn Job.allows(self, stance: Stance) -> Bool {
   match stance {
     :flat => true
     :on_end => @may_go_on_end
+    :on_side => @may_go_on_side
+    :on_end_from_side => @may_go_on_side and @may_go_on_end
   }
 }
 
-// The body that has to be clear during a step from one stance to another.
+// The body that has to be clear during a step from one stance to the same or an adjoining one.
 pub fn Job.body(self, from: Stance, to: Stance) -> read Body {
   claim if from == :flat and to == :flat { identical(result, @flat) }
   claim if from == :on_end and to == :on_end { identical(result, @on_end) }
-  claim if from != to { identical(result, @tipping) }
+  claim if from == :on_side and to == :on_side { identical(result, @on_side) }
+  claim if from == :on_end_from_side and to == from { identical(result, @on_end_from_side) }
+  claim if (from, to) is (:flat, :on_end) | (:on_end, :flat) { identical(result, @tipping) }
+  claim if (from, to) is (:flat, :on_side) | (:on_side, :flat) { identical(result, @rolling) }
+  claim if (from, to) is (:on_side, :on_end_from_side) | (:on_end_from_side, :on_side) {
+    identical(result, @tipping_from_side)
+  }
 
-  if from != to { @tipping } else if from == :flat { @flat } else { @on_end }
+  match (from, to) {
+    (:flat, :flat) => @flat
+    (:on_end, :on_end) => @on_end
+    (:on_side, :on_side) => @on_side
+    (:on_end_from_side, :on_end_from_side) => @on_end_from_side
+    (:on_end, _) | (_, :on_end) => @tipping
+    (:on_end_from_side, _) | (_, :on_end_from_side) => @tipping_from_side
+    else => @rolling
+  }
 }
 
 pub fn Body.fits_under(self, ceiling: F64) -> Bool { ceiling - @height >= touching }

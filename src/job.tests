@@ -81,6 +81,23 @@ test "an item is the same wherever its outline is drawn" (x: Offset, y: Offset) 
   expect work.tipping == Body { outline: Polygon.rectangle(1000.0, 400.0), height: 1000.0 }
 }
 
+test "off its base, an outline takes up the box that each stance, roll or tip needs" {
+  outline: survey.Shape = [(0, 0), (240, 0), (240, 10), (10, 10), (10, 252), (0, 252)]
+  work = Job(bend(), Item { name: "desk", outline, height: 275 })
+
+  // The diagonals are 373 for depth and height, 348 for length and depth, and 365 for the third.
+  (from, to, along, across, height) = each([
+    (Stance.on_side, Stance.on_side, 240.0, 275.0, 252.0),
+    (:on_end_from_side, :on_end_from_side, 252.0, 275.0, 240.0),
+    (:on_end, :on_end, 275.0, 252.0, 240.0),
+    (:flat, :on_side, 240.0, 373.0, 373.0),
+    (:on_side, :on_end_from_side, 348.0, 275.0, 348.0),
+    (:flat, :on_end, 365.0, 252.0, 365.0),
+  ])
+  expect work.body(from, to) == Body { outline: Polygon.rectangle(along, across), height }
+  expect work.body(to, from) == work.body(from, to)
+}
+
 test "a start's angle may be negative, or more than a full turn" {
   angles: List<survey.Degrees> = [-22.5, 697.5]
   plan = Survey { ..bend(), start: survey.Start { x: 7, y: -9, angle: each(angles) } }

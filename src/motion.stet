@@ -7,7 +7,22 @@ pub const full_turn = 3600
 pub const half_turn = 1800
 pub type Angle = Int where 0 <= it < full_turn
 
-pub type Stance = flat | on_end
+// An item that went on end from its side faces another way than one that went up from flat.
+pub type Stance = flat | on_end | on_side | on_end_from_side
+
+// Whether one roll or one tip leads from this stance to the other.
+pub fn Stance.adjoins(self, other: Stance) -> Bool {
+  // An item on end only comes down the way it went up.
+  claim if self == :on_end { result == (other == :flat) }
+  claim if self == :on_end_from_side { result == (other == :on_side) }
+
+  match self {
+    :on_end => other == :flat
+    :flat => other is :on_end | :on_side
+    :on_side => other is :flat | :on_end_from_side
+    :on_end_from_side => other == :on_side
+  }
+}
 
 // x and y are the middle of the item. They're whole numbers, as the angle is, so that the pose
 // that's printed is exactly the one that was checked.

@@ -1,5 +1,5 @@
 // The text that the surveyor reads.
-import ./motion { Motion, Pose }
+import ./motion { Motion, Pose, Stance }
 import ./route { Flaw, Route, Tightest }
 import ./search { Miss }
 import ./verdict { NewVerdict, OldVerdict, Verdicts }
@@ -11,12 +11,17 @@ fn to_a_tenth(millimeters: F64) -> F64 { millimeters.round_to(1) + 0.0 }
 
 fn place(pose: Pose) -> Text { "({pose.x}, {pose.y})" }
 
+table handling(from: Stance, to: Stance) -> Str {
+  _        | :on_end or :on_end_from_side => "Stand it on end"
+  :flat    | :on_side                     => "Roll it onto its side"
+  _        | :on_side                     => "Lower it onto its side"
+  :on_side | :flat                        => "Roll it back flat"
+  _        | :flat                        => "Set it back down"
+}
+
 fn step_text(from: Pose, to: Pose) -> Text {
   if from.stance != to.stance {
-    return match to.stance {
-      :on_end => "Stand it on end, keeping its middle over {place(to)}"
-      :flat => "Set it back down, keeping its middle over {place(to)}"
-    }
+    return "{handling(from.stance, to.stance)}, keeping its middle over {place(to)}"
   }
 
   match Motion.between(from, to) {
@@ -48,7 +53,8 @@ fn flaw_text(flaw: Flaw) -> Text {
   match flaw {
     :wrong_start => "it doesn't begin at the start"
     :ruled_out_stance(step) => "it carries the item in a way that's ruled out {moment(step)}"
-    :tips_while_moving(step) => "it tips the item on the move {moment(step)}"
+    :skips_a_stance(step) => "it takes more than one roll or tip {moment(step)}"
+    :tips_while_moving(step) => "it tips or rolls the item on the move {moment(step)}"
     :hits_ceiling(step) => "it touches a ceiling {moment(step)}"
     :hits_wall(step) => "it touches a wall {moment(step)}"
     :not_delivered => "it doesn't end in the destination"

@@ -1,4 +1,4 @@
-import ./samples { at, on_end }
+import ./samples { at, on_end, on_end_from_side, on_side }
 import ./survey
 
 test step_text {
@@ -8,6 +8,14 @@ test step_text {
   at(0, 0), at(101, 0, 2700)    => "Swing it 90° right about (50.5, -50.5), to (101, 0) pointing at 270°"
   at(1, 2), on_end(1, 2)        => "Stand it on end, keeping its middle over (1, 2)"
   on_end(1, 2), at(1, 2)        => "Set it back down, keeping its middle over (1, 2)"
+}
+
+test "rolls, and tips from the side, have their own words" {
+  (flat, side, end) = (at(1, 2), on_side(1, 2), on_end_from_side(1, 2))
+  expect step_text(flat, side) == "Roll it onto its side, keeping its middle over (1, 2)"
+  expect step_text(side, flat) == "Roll it back flat, keeping its middle over (1, 2)"
+  expect step_text(side, end) == "Stand it on end, keeping its middle over (1, 2)"
+  expect step_text(end, side) == "Lower it onto its side, keeping its middle over (1, 2)"
 }
 
 test tightest_text {

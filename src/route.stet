@@ -8,6 +8,7 @@ import ./survey { Item, Survey }
 pub type Flaw =
   | wrong_start
   | ruled_out_stance(step: Size)
+  | skips_a_stance(step: Size)
   | tips_while_moving(step: Size)
   | hits_ceiling(step: Size)
   | hits_wall(step: Size)
@@ -17,6 +18,7 @@ pub spec fn is_safe_step(work: Job, from: Pose, to: Pose) -> Bool {
   work.clearance(from, to) >= touching
     and work.headroom(from, to) >= touching
     and work.allows(to.stance)
+    and (to.stance == from.stance or from.stance.adjoins(to.stance))
     and (to.stance == from.stance or (to.x == from.x and to.y == from.y and to.angle == from.angle))
 }
 
@@ -55,16 +57,24 @@ pub proof fn safe_step_clears_the_survey(surveyed: Survey, item: Item, from: Pos
 pub proof fn allowed_stance_obeys_the_survey(surveyed: Survey, item: Item, stance: Stance) {
   spec is_allowed = Job(surveyed, item).allows(stance)
   claim if is_allowed and item.upright { stance == :flat }
-  claim if is_allowed and item.never_on.has(:end) { stance != :on_end }
+  claim if is_allowed and item.never_on.has(:end) { stance is :flat | :on_side }
+  claim if is_allowed and item.never_on.has(:side) { stance is :flat | :on_end }
 
   // Nothing else is ruled out.
-  claim if stance == :flat or (not item.upright and item.never_on.is_empty()) { is_allowed }
+  spec has_side = not item.upright and not item.never_on.has(:side)
+  spec has_end = not item.upright and not item.never_on.has(:end)
+  claim if stance == :flat or (has_side and has_end) { is_allowed }
+  claim if (stance == :on_side and has_side) or (stance == :on_end and has_end) { is_allowed }
 }
 
 pub fn step_flaw(work: Job, step: Size, from: Pose, to: Pose) -> Flaw? {
   claim (result is none) == is_safe_step(work, from, to)
 
   if not work.allows(to.stance) { return :ruled_out_stance(step) }
+  if to.stance != from.stance and not from.stance.adjoins(to.stance) {
+    return :skips_a_stance(step)
+  }
+
   if to.stance != from.stance and to != (Pose { ..from, stance: to.stance }) {
     return :tips_while_moving(step)
   }

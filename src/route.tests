@@ -1,5 +1,5 @@
-import ./samples { at, bend, box, item, on_end, sofa_in }
-import ./survey { Item, LowCeiling }
+import ./samples { at, bend, box, item, on_end, on_end_from_side, on_side, sofa_in }
+import ./survey { Face, Item, LowCeiling }
 
 fn tipped_round_the_bend() -> List<Pose> {
   [
@@ -81,4 +81,59 @@ test "a route has to lead from the start to wholly inside the destination, lying
   expect Route.checked(work, [at(1500, 500), at(4500, 500), at(4500, 2199)]) fails :not_delivered
   expect Route.checked(work, [at(1500, 500), at(4500, 500), at(4500, 2201)]) succeeds
   expect Route.checked(sofa_in(bend()), tipped_round_the_bend()[..5]) fails :not_delivered
+}
+
+fn rolled_round_the_bend() -> List<Pose> {
+  [
+    at(1500, 500),
+    on_side(1500, 500),
+    on_end_from_side(1500, 500),
+    on_end_from_side(4500, 500),
+    on_end_from_side(4500, 500, 900),
+    on_end_from_side(4500, 3500, 900),
+    on_side(4500, 3500, 900),
+    at(4500, 3500, 900),
+  ]
+}
+
+test "clearance and headroom cover a roll, and a tip from the side" {
+  checked = Route.checked(sofa_in(bend()), rolled_round_the_bend())
+
+  // The roll needs floor for 700 by 600's diagonal, and the tip rises to 2000 by 700's.
+  expect checked.clearance.step == 1 and checked.clearance.millimeters.is_near(39.0228, 0.001)
+  expect checked.headroom.step == 2 and checked.headroom.millimeters.is_near(281.038, 0.001)
+}
+
+test "a roll needs floor and ceiling for the diagonal, and is done on the spot" {
+  work = sofa_in(bend())
+  expect Route.checked(work, [at(1500, 500), at(1500, 460), on_side(1500, 460)]) fails :hits_wall(2)
+  expect Route.checked(work, [at(1500, 500), on_side(1501, 500)]) fails :tips_while_moving(1)
+  expect Route.checked(sofa_in(bend(921)), rolled_round_the_bend()) fails :hits_ceiling(1)
+  expect Route.checked(sofa_in(bend(922)), rolled_round_the_bend()) fails :hits_ceiling(2)
+  expect Route.checked(sofa_in(bend(2118)), rolled_round_the_bend()) fails :hits_ceiling(2)
+  expect Route.checked(sofa_in(bend(2119)), rolled_round_the_bend()) succeeds
+}
+
+test "a side or an end that's ruled out isn't used, even for a moment" {
+  (face, step) = each([(Face.side, 1), (Face.end, 2)])
+  work = Job(bend(), Item { ..item(2000, 700, 600), never_on: [face] })
+  expect Route.checked(work, rolled_round_the_bend()) fails :ruled_out_stance(step)
+  expect Route.checked(
+    sofa_in(bend(), upright: true),
+    rolled_round_the_bend(),
+  ) fails :ruled_out_stance(1)
+}
+
+test "an item on end only comes down the way it went up" {
+  work = sofa_in(bend())
+  (flat, side) = (at(1500, 500), on_side(1500, 500))
+  (end, side_end) = (on_end(1500, 500), on_end_from_side(1500, 500))
+  expect Route.checked(work, [flat, end, each(side, side_end)]) fails :skips_a_stance(2)
+  expect Route.checked(work, [flat, side, side_end, each(flat, end)]) fails :skips_a_stance(3)
+  expect Route.checked(work, [flat, side_end]) fails :skips_a_stance(1)
+  expect Route.checked(work, [flat, side, end]) fails :skips_a_stance(2)
+}
+
+test "an item on its side isn't delivered" {
+  expect Route.checked(sofa_in(bend()), rolled_round_the_bend()[..7]) fails :not_delivered
 }

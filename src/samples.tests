@@ -15,6 +15,12 @@ pub fn at(x: Int, y: Int, angle: Angle = 0) -> Pose { Pose { x, y, angle } }
 
 pub fn on_end(x: Int, y: Int, angle: Angle = 0) -> Pose { Pose { x, y, angle, stance: :on_end } }
 
+pub fn on_side(x: Int, y: Int, angle: Angle = 0) -> Pose { Pose { x, y, angle, stance: :on_side } }
+
+pub fn on_end_from_side(x: Int, y: Int, angle: Angle = 0) -> Pose {
+  Pose { x, y, angle, stance: :on_end_from_side }
+}
+
 // A corridor 1000 wide, which runs east to x = 5000 and then north to y = 5000.
 pub fn bend(ceiling: Int = 2400, low_ceilings: List<LowCeiling> = []) -> Survey {
   Survey {

@@ -19,6 +19,7 @@ spec fn is_clear(work: Job, from: Pose, to: Pose) -> Bool {
 spec fn is_allowed(work: Job, from: Pose, to: Pose) -> Bool {
   work.body(from.stance, to.stance).fits_under(work.ceiling)
     and work.allows(to.stance)
+    and (to.stance == from.stance or from.stance.adjoins(to.stance))
     and (to.stance == from.stance or (to.x == from.x and to.y == from.y and to.angle == from.angle))
 }
 
@@ -122,7 +123,7 @@ fn is_shortcut(work: Job, from: Pose, to: Pose, least: F64) -> Bool {
 }
 
 // Puts a stop somewhere else, if the steps on both sides then have more than `least` clearance.
-// Returns that clearance. The two poses of a tip move together, and the start never moves.
+// Returns that clearance. The poses of a tip or a roll move together, and the start never moves.
 fn try_moving(work: Job, edit stops: [Pose], at: Size, to: Pose, least: F64) -> F64? {
   proved require is_plan(work, stops)
   claim is_no_worse(work, stops, old stops)
@@ -138,7 +139,7 @@ fn try_moving(work: Job, edit stops: [Pose], at: Size, to: Pose, least: F64) -> 
   clearance
 }
 
-// The range of stops that are joined to this one by tips.
+// The range of stops that are joined to this one by tips and rolls.
 fn spot_of(stops: [Pose], at: Size) -> (Size, Size) {
   require at < stops.size
   claim result.0 <= at < result.1 <= stops.size
