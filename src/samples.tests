@@ -39,6 +39,22 @@ pub fn sofa_in(plan: Survey, upright: Bool = false) -> Job {
   Job(plan, item(2000, 700, 600, upright))
 }
 
+// A hall, a corridor 800 wide with a lintel at 1800, a bend into one that's 1000 wide, and a room.
+pub fn narrow_bend() -> Survey {
+  Survey {
+    ceiling: 2400,
+    walls: [
+      [(0, 0), (0, -1500), (-3500, -1500), (-3500, 2300), (0, 2300), (0, 800), (4000, 800)],
+      [(4000, 800), (4000, 4000), (2500, 4000), (2500, 8000), (6500, 8000), (6500, 4000)],
+      [(6500, 4000), (5000, 4000), (5000, 0), (0, 0)],
+    ],
+    low_ceilings: [LowCeiling { height: 1800, area: box(0, 0, 200, 800) }],
+    start: Start { x: -1750, y: 400 },
+    destination: box(2500, 4000, 6500, 8000),
+    items: [item(800, 400, 500)],
+  }
+}
+
 // The post is just inside the circle that a corner of an 800 by 400 item sweeps at the bend.
 pub fn post_by_the_bend() -> Survey {
   Survey { ..bend(), walls: bend().walls + [[(4728, 882), (4728, 882)]] }

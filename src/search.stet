@@ -19,38 +19,64 @@ pub type Effort = Int where 1 <= it <= 1_000_000
 const work_per_effort = 10_000_000
 const work_per_new_cell = 100
 
-// An attempt gives up only where no route has the wanted clearance, and it settles for half of it.
-// The gap between the two is what lets it stop splitting. Tipping is hard work, so it's only tried
-// once the item can't go flat with room to spare.
-table Attempt | wanted: F64 | may_tip: Bool {
-  roomy       | 64.0        | false
-  snug        | 16.0        | false
-  tipped      | 16.0        | true
-  tight       | 4.0         | true
-  last        | 1.0         | true
+// An attempt gives up only where no route has the wanted clearance and ends `inset` inside the
+// destination. It settles for `enough`, and half the inset. A gap between what's wanted and what's
+// enough lets it stop splitting sooner, so only those that decide how an item is carried have none.
+pub table Attempt | wanted: F64 | enough: F64 | inset: F64 | may_roll: Bool | may_tip: Bool {
+  roomy           | 64.0        | 32.0        | 64.0       | false          | false
+  snug            | 16.0        | 8.0         | 16.0       | false          | false
+  tipped          | 16.0        | 8.0         | 16.0       | false          | true
+  tight           | 4.0         | 2.0         | 4.0        | false          | true
+  last            | 1.0         | 0.5         | 1.0        | false          | true
+  flat_with_room  | room        | room        | 1.0        | false          | false
+  side_with_room  | room        | room        | 1.0        | true           | false
+  end_with_room   | room        | room        | 1.0        | false          | true
+  both_with_room  | room        | room        | 1.0        | true           | true
+  tight_rolled    | 4.0         | 2.0         | 4.0        | true           | true
+  last_rolled     | 1.0         | 0.5         | 1.0        | true           | true
 }
 
-// A tip costs as much as carrying the item this many millimeters.
+// The 16 mm that decide how an item is carried, less an allowance for rounding.
+pub const room = 16.0 - touching
+
+// Tipping is hard work, so it's only tried once the item can't go flat with room to spare.
+const without_rolling: List<Attempt> = [:roomy, :snug, :tipped, :tight, :last]
+
+// A tip or a roll costs as much as carrying the item this many millimeters.
 const tip_cost = 2000.0
 
-// The item moves from cell to cell while it's flat or on end, and tips within a cell.
-type Phase = flat | tipping | on_end
+// The item moves from cell to cell in a stance, and tips or rolls within a cell. Each phase leads
+// to the rows above and below it.
+table Phase         | from: Stance      | to: Stance {
+  on_end            | :on_end           | :on_end
+  tipping           | :on_end           | :flat
+  flat              | :flat             | :flat
+  rolling           | :flat             | :on_side
+  on_side           | :on_side          | :on_side
+  tipping_from_side | :on_side          | :on_end_from_side
+  on_end_from_side  | :on_end_from_side | :on_end_from_side
+}
+
+fn Phase.is_stance(self) -> Bool { @from == @to }
 
 data Node { cell: Size, phase: Phase }
 
 const start_node = Node { cell: 0, phase: :flat }
 
 // What's known about a cell's own pose. Each phase has a gap for the item, and one for its middle.
-data Probe { pose: Pose, gaps: [F64; 3], middle_gaps: [F64; 3], inside: F64 }
+data Probe { pose: Pose, gaps: [F64; 7], middle_gaps: [F64; 7], inside: F64 }
 
 type Search {
   work: read Job,
-  reaches: List<F64>,  // for each phase
+  probed: List<Phase>,  // all that any of its attempts can use
+  reaches: List<F64>,   // for each phase
   // For each phase, how far the item extends all around its middle. An L may have a negative one.
   cores: List<F64>,
   partition: Partition,
   probes: List<Probe> = [],
   wanted: F64 = 0.0,
+  enough: F64 = 0.0,
+  inset: F64 = 0.0,
   phases: List<Phase> = [],
   // Moves that failed in this attempt, between cells that are too small to split.
   barred: Set<(Node, Node)> = Set(),
@@ -67,9 +93,9 @@ pub fn eased_start(work: Job) -> Pose {
     for x in [start.x, start.x - size, start.x + size] {
       for y in [start.y, start.y - size, start.y + size] {
         eased = Pose { ..start, x, y }
-        room = min(work.clearance(eased, eased), Attempt.roomy.wanted)
-        if room > most + 0.25 and work.clearance(start, eased) >= max(parked - touching, touching) {
-          (best, most) = (eased, room)
+        gap = min(work.clearance(eased, eased), Attempt.roomy.wanted)
+        if gap > most + 0.25 and work.clearance(start, eased) >= max(parked - touching, touching) {
+          (best, most) = (eased, gap)
         }
       }
     }
@@ -78,13 +104,15 @@ pub fn eased_start(work: Job) -> Pose {
   best
 }
 
-pub fn find_route(work: Job, effort: Effort) -> Outcome {
+// Makes the attempts in order, until one finds a route.
+pub fn find_route(work: Job, effort: Effort, attempts: [Attempt] = without_rolling) -> Outcome {
   if route.step_flaw(work, 0, work.start, work.start) is some(flaw) {
     return :missed(:blocked_start(flaw))
   }
 
-  var search = Search(work), outcome = Outcome.missed(:no_way_seen)
-  for attempt in Attempt.all {
+  probed = phases_for(work, attempts.any(one => one.may_roll), attempts.any(one => one.may_tip))
+  var search = Search(work, probed), outcome = Outcome.missed(:no_way_seen)
+  for attempt in attempts {
     outcome = search.run(attempt, effort)
     if outcome is :found(_) { break }
   }
@@ -92,22 +120,30 @@ pub fn find_route(work: Job, effort: Effort) -> Outcome {
   outcome
 }
 
-fn body_in(work: Job, phase: Phase) -> read Body {
-  match phase {
-    :flat => work.flat
-    :tipping => work.tipping
-    :on_end => work.on_end
+fn body_in(work: Job, phase: Phase) -> read Body { work.body(phase.from, phase.to) }
+
+fn can_roll(work: Job) -> Bool {
+  work.may_go_on_side and work.rolling.fits_under(work.ceiling)
+}
+
+// A run of neighboring rows of Phase.
+fn phases_for(work: Job, may_roll: Bool, may_tip: Bool) -> List<Phase> {
+  claim every phase in result { work.allows(phase.from) and work.allows(phase.to) }
+
+  tips = may_tip and work.may_go_on_end
+  var phases: List<Phase> = [:flat]
+  if tips and work.tipping.fits_under(work.ceiling) { phases = [:on_end, :tipping, :flat] }
+  if may_roll and can_roll(work) {
+    phases.extend([:rolling, :on_side])
+    if tips and work.tipping_from_side.fits_under(work.ceiling) {
+      phases.extend([:tipping_from_side, :on_end_from_side])
+    }
   }
+
+  phases
 }
 
-fn phases_for(work: Job, may_tip: Bool) -> List<Phase> {
-  claim if not work.may_go_on_end { result == [Phase.flat] }
-
-  can_tip = work.may_go_on_end and work.tipping.fits_under(work.ceiling)
-  if may_tip and can_tip { [:flat, :tipping, :on_end] } else { [:flat] }
-}
-
-fn Search.new(work: Job) -> Search {
+fn Search.new(work: Job, take probed: List<Phase>) -> Search {
   start = work.start.position()
   var bounds = work.destination.bounds().including(start)
   for wall in work.walls { bounds = bounds.including(wall.from).including(wall.to) }
@@ -115,19 +151,20 @@ fn Search.new(work: Job) -> Search {
     for corner in low.area.corners { bounds = bounds.including(corner) }
   }
 
-  // Beyond the plan, leave room to carry the item around the outside.
+  // Beyond the plan, leave room to carry the item around the outside. A tip or a roll reaches as
+  // far as the corners of the item's box, and nothing reaches farther.
   farthest = (start - bounds.low).max(bounds.high - start).max_abs_component()
   range = farthest + reach(work.tipping.outline) + 2.0 * Attempt.roomy.wanted
   partition = Partition(work.start, range.ceil().to_int() else panic("a plan's size is limited"))
   reaches = Phase.all.map(phase => reach(body_in(work, phase).outline))
   cores = Phase.all.map(phase => body_in(work, phase).outline.depth_of(vec2(0.0, 0.0)))
-  Search { work, reaches, cores, partition }
+  Search { work, probed, reaches, cores, partition }
 }
 
 // The cells stay split from one attempt to the next.
 fn Search.run(edit self, attempt: Attempt, effort: Effort) -> Outcome {
-  @wanted = attempt.wanted
-  @phases = phases_for(@work, attempt.may_tip)
+  (@wanted, @enough, @inset) = (attempt.wanted, attempt.enough, attempt.inset)
+  @phases = phases_for(@work, attempt.may_roll, attempt.may_tip)
   @barred.clear()
   var work_left = effort * work_per_effort
   while work_left > 0 {
@@ -136,7 +173,7 @@ fn Search.run(edit self, attempt: Attempt, effort: Effort) -> Outcome {
     @probe_new_cells()
     chain = @cheapest_chain() else return :missed(:no_way_seen)
     tight = @try_chain(chain.nodes) else return :found(
-      chain.nodes.filter(node => node.phase != :tipping).map(node => @pose(node))
+      chain.nodes.filter(node => node.phase.is_stance()).map(node => @pose(node))
     )
 
     // Splitting in proportion to what a round costs keeps the number of rounds small.
@@ -150,12 +187,12 @@ fn Search.probe_new_cells(edit self) {
   poses = @partition.cells[@probes.size..].map(cell => cell.pose())
   inside = gaps.inside_destination(@work, poses)
   first = @probes.size
-  blocked = [-F64.infinity(); 3]
+  blocked = [-F64.infinity(); 7]
   for index, pose in poses {
     @probes.push(Probe { pose, gaps: blocked, middle_gaps: blocked, inside: inside[index] })
   }
 
-  for phase in phases_for(@work, may_tip: true) {
+  for phase in @probed {
     body = body_in(@work, phase)
     middle_gaps = gaps.from_middle(@work, body, poses)
     for index, gap in gaps.to_obstacles(@work, body, poses) {
@@ -165,10 +202,10 @@ fn Search.probe_new_cells(edit self) {
   }
 }
 
-// A tipping node has no stance of its own, so it's given the one that `beside` doesn't have.
+// A tip or a roll has no stance of its own, so it's given the one that `beside` doesn't have.
 fn Search.pose(self, node: Node, beside: Phase = :flat) -> Pose {
-  is_flat = node.phase == :flat or (node.phase == :tipping and beside == :on_end)
-  Pose { ..@probes[node.cell].pose, stance: if is_flat { Stance.flat } else { :on_end } }
+  stance = if node.phase.from == beside.from { node.phase.to } else { node.phase.from }
+  Pose { ..@probes[node.cell].pose, stance }
 }
 
 fn Search.gap(self, node: Node) -> F64 { @probes[node.cell].gaps[Int(node.phase)] }
@@ -176,8 +213,6 @@ fn Search.gap(self, node: Node) -> F64 { @probes[node.cell].gaps[Int(node.phase)
 fn Search.reach(self, node: Node) -> F64 { @reaches[Int(node.phase)] }
 
 fn Search.radius(self, node: Node) -> F64 { @partition.cells[node.cell].radius(@reach(node)) }
-
-fn Search.enough(self) -> F64 { @wanted / 2.0 }
 
 fn Search.spread(self, node: Node) -> F64 { @partition.cells[node.cell].spread() }
 
@@ -209,13 +244,11 @@ fn Search.toll(self, node: Node) -> F64? {
 
 // Calls `visit` with each node that's one move away, and the length of that move.
 fn Search.each_move(self, from: Node, visit: fn(Node, F64)) {
-  if from.phase == :tipping {
-    visit(Node { ..from, phase: :flat }, tip_cost / 2.0)
-    visit(Node { ..from, phase: :on_end }, tip_cost / 2.0)
-    return
+  for phase in @phases {
+    if (Int(phase) - Int(from.phase)).abs() == 1 { visit(Node { ..from, phase }, tip_cost / 2.0) }
   }
 
-  if @phases.has(:tipping) { visit(Node { ..from, phase: :tipping }, tip_cost / 2.0) }
+  if not from.phase.is_stance() { return }
   for cell in @partition.neighbors[from.cell] {
     visit(
       Node { ..from, cell },
@@ -225,7 +258,9 @@ fn Search.each_move(self, from: Node, visit: fn(Node, F64)) {
 }
 
 // A node's place in the lists that a round keeps.
-fn Search.slot(self, node: Node) -> Size { node.cell * @phases.size + Int(node.phase) }
+fn Search.slot(self, node: Node) -> Size {
+  node.cell * @phases.size + Int(node.phase) - Int(@phases[0])
+}
 
 data Chain { nodes: List<Node>, visited: Size }
 data Lead { node: Node, estimate: F64 }
@@ -242,7 +277,7 @@ fn is_better(a: Lead, b: Lead) -> Bool { a.estimate < b.estimate }
 // An A* search from the start to any cell that might be in the destination. Its estimate is on the
 // high side, since a chain that's found soon is worth more than the very cheapest.
 fn Search.cheapest_chain(self) -> Chain? {
-  if @gap(start_node) < @enough() { return none }
+  if @gap(start_node) < @enough { return none }
   goal = @work.destination.bounds()
   var visits = List<Visit>(), leads = Heap<Lead>(), visited = 0
   for cell in 0..@probes.size {
@@ -257,7 +292,7 @@ fn Search.cheapest_chain(self) -> Chain? {
     visits[@slot(node)].is_done = true
     visited += 1
     own_toll = here.toll else continue
-    if node.phase == :flat and @probes[node.cell].inside + @radius(node) >= @wanted {
+    if node.phase == :flat and @probes[node.cell].inside + @radius(node) >= @inset {
       var nodes: List<Node> = [node]
       while nodes[nodes.size - 1] != start_node {
         nodes.push(visits[@slot(nodes[nodes.size - 1])].previous)
@@ -289,18 +324,18 @@ fn Search.try_chain(edit self, nodes: [Node]) -> List<Node>? {
     is_route = false
     if @radius(from) == 0.0 and @radius(to) == 0.0 { @barred.add((from, to)) }
     for (node, other) in [(from, to), (to, from)] {
-      if @gap(node) < @enough() or @radius(node) > @radius(other) / 2.0 { tight.push(node) }
+      if @gap(node) < @enough or @radius(node) > @radius(other) / 2.0 { tight.push(node) }
     }
   }
 
   last = nodes[nodes.size - 1]
-  if @probes[last.cell].inside < @enough() { return tight + [last] }
+  if @probes[last.cell].inside < @inset / 2.0 { return tight + [last] }
   if is_route { none } else { tight }
 }
 
 fn Search.is_clear(self, from: Node, to: Node) -> Bool {
-  min(@gap(from), @gap(to)) >= @enough()
-    and @work.clearance(@pose(from, beside: to.phase), @pose(to, beside: from.phase)) >= @enough()
+  min(@gap(from), @gap(to)) >= @enough
+    and @work.clearance(@pose(from, beside: to.phase), @pose(to, beside: from.phase)) >= @enough
 }
 
 // Splits the tight cells. While there's quota left, it spreads from them to cells of about their
@@ -314,7 +349,7 @@ fn Search.refine(edit self, tight: [Node], quota: Size) {
       other = Node { ..node, cell }
       (gap, radius) = (@gap(other), @radius(other))
       is_doubtful =
-        @most_room(other) >= @wanted and (gap + radius / 5.0 < @enough() or @is_cut(other))
+        @most_room(other) >= @wanted and (gap + radius / 5.0 < @enough or @is_cut(other))
       if is_doubtful and radius >= tight_radius / 2.0 and not seen.has(other) {
         seen.add(other)
         chosen.push((other, tight_radius))

@@ -2,7 +2,7 @@ import random
 import ./geometry { Segment }
 import ./motion { Sweep }
 import ./route { Route }
-import ./samples { at, bend, box, doorway, item, sofa_in }
+import ./samples { at, bend, box, doorway, item, narrow_bend, sofa_in }
 import ./survey { Item, LowCeiling, Shape, Start, Survey }
 
 fn has_route(plan: Survey, carried: Item) -> Bool {
@@ -137,10 +137,10 @@ test "no pose has more room than the search allows for its cell" (seed: u64) {
   work = Job(bend(2400, [shelf]), Item { ..each(Kind.all).item(edit rng), upright: false })
   pose = at(1800 + rng.below(1400), rng.below(1000), rng.below(3600))
   range = rng.below(150)
-  var search = Search(work)
+  var search = Search(work, Phase.all)
   search.partition = Partition(pose, range)
   search.probe_new_cells()
-  node = Node { cell: 0, phase: each([Phase.flat, :on_end]) }
+  node = Node { cell: 0, phase: each([Phase.flat, :on_end, :on_side, :on_end_from_side]) }
   for _ in 0..20 {
     inside = Pose {
       ..search.pose(node),
@@ -179,4 +179,41 @@ test "a route is found wherever one was left open" (seed: u64) {
 
   expect Route.checked(Job(plan, carried), walk) succeeds
   expect has_route(plan, carried)
+}
+
+// The stances that the item goes through, in order.
+fn stances(work: Job, attempt: Attempt) -> List<Stance>? {
+  poses = match find_route(work, 10, [attempt]) {
+    :found(found) => found
+    :missed(:no_way_seen) => return none
+    :missed(miss) => panic("the search didn't finish: {miss}")
+  }
+
+  checked = Route.checked(work, poses) catch flaw { panic("unsafe: {flaw}") }
+  var used = checked.poses.map(pose => pose.stance)
+  used.dedup()
+  used
+}
+
+test "a table top goes through a door on its side, if it may and there's height to roll it" {
+  set_time_limit(120s)
+  top = item(1200, 800, 60)
+  expect stances(Job(doorway(600), top), :side_with_room) == [:flat, :on_side, :flat]
+  expect stances(Job(doorway(600), Item { ..top, never_on: [:side] }), :side_with_room) is none
+  expect stances(Job(Survey { ..doorway(600), ceiling: 802 }, top), :side_with_room) is none
+}
+
+test "a sofa is stood on end from its side, and comes down the same way" {
+  set_time_limit(120s)
+  sofa = item(2000, 850, 600)
+  expect stances(Job(narrow_bend(), sofa), :both_with_room)
+    == [:flat, :on_side, :on_end_from_side, :on_side, :flat]
+  never_on = [each(survey.Face.all)]
+  expect stances(Job(narrow_bend(), Item { ..sofa, never_on }), :both_with_room) is none
+}
+
+test "an attempt that decides how an item is carried takes 16 mm, and no less" {
+  set_time_limit(120s)
+  expect stances(Job(doorway(632), item(900, 600, 700)), :flat_with_room) == [:flat]
+  expect stances(Job(doorway(631), item(900, 600, 700)), :flat_with_room) is none
 }
