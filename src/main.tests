@@ -40,13 +40,23 @@ test "a survey comes from a file or from standard input" with scenarios {
 
 test "the old module's route is called unsafe if it ignores a low ceiling" with scenarios {
   hatch =
-    `"low_ceilings": [{"height": 450, "area": [[2000, 0], [2100, 0], [2100, 1000], [2000, 1000]]}],`
+    `"low_ceilings": [{"height": 400, "area": [[2000, 0], [2100, 0], [2100, 1000], [2000, 1000]]}],`
   with_tool(() => {
     expect run_command("-", input: hall.replace(`"start"`, hatch + `"start"`)) == CommandResult {
       exit_code: 1,
       stdout: "chest\n  Old module: unsafe route (it touches a ceiling in step 1)\n"
         + "  New search: no route found\n",
     }
+  })
+}
+
+test "an item goes on its side under a ceiling that's too low for it flat" with scenarios {
+  hatch =
+    `"low_ceilings": [{"height": 450, "area": [[2000, 0], [2100, 0], [2100, 1000], [2000, 1000]]}],`
+  with_tool(() => {
+    run = run_command("-", input: hall.replace(`"start"`, hatch + `"start"`))
+    expect run.exit_code == 0 and run.stdout.contains("Old module: unsafe route")
+    expect run.stdout.count("Roll it") == 2 and run.stdout.contains("Least headroom: 50 mm")
   })
 }
 
@@ -128,4 +138,15 @@ test "wherever the C code crashes, each item has a route unless both versions br
       expect run.exit_code == if routes.has(false) { 1 } else { 0 }
     })
   }
+}
+
+// The crate has only 10 mm, so every way is tried. It's 980 long once it's on end from its side.
+test "a crash while rolling is tried doesn't lose the route that needs no roll"
+    with OldModule = Crashing { in_collision_test: [980], in_planner: [700] }, scenarios {
+  sim.allow_panics(2)
+  crate = hall.replace(`600, "depth": 400, "height": 500`, `700, "depth": 980, "height": 990`)
+  with_tool(() => {
+    run = run_command("-", input: crate)
+    expect run.exit_code == 0 and run.stdout.contains("New search: route found")
+  })
 }

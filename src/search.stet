@@ -40,7 +40,7 @@ pub table Attempt | wanted: F64 | enough: F64 | inset: F64 | may_roll: Bool | ma
 pub const room = 16.0 - touching
 
 // Tipping is hard work, so it's only tried once the item can't go flat with room to spare.
-const without_rolling: List<Attempt> = [:roomy, :snug, :tipped, :tight, :last]
+pub const without_rolling: List<Attempt> = [:roomy, :snug, :tipped, :tight, :last]
 
 // A tip or a roll costs as much as carrying the item this many millimeters.
 const tip_cost = 2000.0
@@ -122,7 +122,7 @@ pub fn find_route(work: Job, effort: Effort, attempts: [Attempt] = without_rolli
 
 fn body_in(work: Job, phase: Phase) -> read Body { work.body(phase.from, phase.to) }
 
-fn can_roll(work: Job) -> Bool {
+pub fn can_roll(work: Job) -> Bool {
   work.may_go_on_side and work.rolling.fits_under(work.ceiling)
 }
 

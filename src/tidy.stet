@@ -65,7 +65,8 @@ spec fn is_no_worse(work: Job, stops: [Pose], before: [Pose]) -> Bool {
   }
 }
 
-pub fn tidied(work: Job, poses: [Pose]) -> List<Pose> {
+// A route that has `keep` millimeters of clearance doesn't give those up.
+pub fn tidied(work: Job, poses: [Pose], keep: F64 = touching) -> List<Pose> {
   proved require is_safe(work, poses)
   claim is_safe(work, result) by { safe_is_a_clear_plan(work, result) }
 
@@ -77,7 +78,8 @@ pub fn tidied(work: Job, poses: [Pose]) -> List<Pose> {
     widen(work, edit stops)
   }
 
-  least = max(tightest(work, stops) * (1.0 - give), touching)
+  var least = max(tightest(work, stops) * (1.0 - give), touching)
+  if keep > least { least = keep }
   stops = shortened(work, stops, least)
   merge(work, edit stops, least)
   widen(work, edit stops)
@@ -85,7 +87,7 @@ pub fn tidied(work: Job, poses: [Pose]) -> List<Pose> {
   without_long_swings(work, shortened(work, stops, tightest(work, stops)), least)
 }
 
-fn tightest(work: Job, stops: [Pose]) -> F64 {
+pub fn tightest(work: Job, stops: [Pose]) -> F64 {
   claim (result >= touching) == all_clear(work, stops)
 
   var least = ample

@@ -1,5 +1,6 @@
 // What each version says about an item, and which route the surveyor gets.
 import tasks
+import ./handling
 import ./job { Job }
 import ./motion { Pose }
 import ./old_module
@@ -54,12 +55,11 @@ fn search_verdict(work: Job, effort: Effort) -> NewVerdict {
 
   // The rest of the route is tidied by itself, so that it keeps more room than the start has.
   onward = Job { ..work, start: search.eased_start(work) }
-  rough = match search.find_route(onward, effort) {
-    :found(poses) => Route.checked(onward, poses) catch _ { panic("the search's route is unsafe") }
+  var poses = match handling.easiest_route(onward, effort) {
+    :found(found) => found
     :missed(miss) => return :no_route(miss)
   }
 
-  var poses = tidy.tidied(onward, rough.poses)
   if onward.start != work.start { poses.insert(0, work.start) }
   :found(Route.checked(work, poses) catch _ { panic("the slide from the start is unsafe") })
 }
