@@ -16,13 +16,15 @@ pub fn easiest_route(work: Job, effort: Effort) -> Outcome {
   claim if result is :found(poses) { is_safe(work, poses) }
 
   // The search without rolls comes first and has cells of its own, so rolling can't cost a route.
-  claim any search.find_route(asked, given, attempts) returned unrolled {
-    identical(asked, work)
-      and given == effort
-      and attempts == search.without_rolling
-      and if unrolled is :found(_) { result is :found(_) }
-  }
+  claim work.start.stance != :flat
+    or any search.find_route(asked, given, attempts) returned unrolled {
+      identical(asked, work)
+        and given == effort
+        and attempts == search.without_rolling
+        and if unrolled is :found(_) { result is :found(_) }
+    }
 
+  if work.start.stance != :flat { return improve_on(work, effort, :missed(:no_way_seen)) }
   known = tidied(work, search.find_route(work, effort, search.without_rolling), touching)
   if not work.may_go_on_side and not work.may_go_on_end { return known }
   improved = tasks.isolated(() => improve_on(work, effort, known)) catch tasks.StopReport(_) {

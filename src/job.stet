@@ -47,13 +47,14 @@ pub fn Job.new(surveyed: Survey, item: Item) -> Job {
   claim survey.has_shape(result.destination, surveyed.destination)
   claim result.start.x == surveyed.start.x and result.start.y == surveyed.start.y
   claim (result.start.angle - surveyed.start.angle.units) % full_turn == 0
-  claim result.start.stance == :flat
+  claim result.start.stance == if item.starts_on_side { Stance.on_side } else { :flat }
   claim result.flat.height == F64(item.height)
 
   outline = item.footprint()
   size = outline.bounds().high - outline.bounds().low
   (length, depth, height) = (size.x, size.y, F64(item.height))
   start = surveyed.start
+  stance: Stance = if item.starts_on_side { :on_side } else { :flat }
   Job {
     walls: surveyed.wall_segments(),
     ceiling: F64(surveyed.ceiling),
@@ -61,7 +62,7 @@ pub fn Job.new(surveyed: Survey, item: Item) -> Job {
       LowCeiling { height: F64(low.height), area: survey.polygon(low.area) }
     }),
     corridor_centers: surveyed.corridor_centers.map(spot => survey.point(spot)),
-    start: Pose { x: start.x, y: start.y, angle: start.angle.units.floor_mod(full_turn) },
+    start: Pose { x: start.x, y: start.y, angle: start.angle.units.floor_mod(full_turn), stance },
     destination: survey.polygon(surveyed.destination),
     may_go_on_side: item.may_go_on(:side),
     may_go_on_end: item.may_go_on(:end),

@@ -150,3 +150,74 @@ test "a crash while rolling is tried doesn't lose the route that needs no roll"
     expect run.exit_code == 0 and run.stdout.contains("New search: route found")
   })
 }
+
+// A closet that's all destination, so an item that starts on its side only has to be rolled flat.
+fn closet(ceiling: Int, items: [Text]) -> Text {
+  corners = "[0, 0], [3000, 0], [3000, 1200], [0, 1200]"
+  """
+    \{
+      "ceiling": {ceiling},
+      "walls": [[{corners}, [0, 0]]],
+      "start": \{"x": 1500, "y": 600},
+      "destination": [{corners}],
+      "items": [{items.join(", ")}]
+    }
+    """
+}
+
+fn cabinet(depth: Int, height: Int) -> Text {
+  `{"name": "cabinet", "length": 2000, "starts_on_side": true, `
+    + "\"depth\": {depth}, \"height\": {height}}"
+}
+
+const not_asked = "  Old module: no route found (it only carries items flat)\n"
+
+fn rolled_flat(name: Str, clearance: Str, headroom: Str) -> Text {
+  """
+    {name}
+    {not_asked}  New search: route found
+      Start at (1500, 600) pointing at 0°, on its side
+      1. Roll it back flat, keeping its middle over (1500, 600)
+      Tightest clearance: {clearance} mm, in step 1
+      Least headroom: {headroom} mm, in step 1
+
+    """
+}
+
+test "an item that starts on its side in the destination is just rolled flat" with scenarios {
+  desk = `{"name": "corner desk", "height": 600, "starts_on_side": true, "outline": `
+    + `[[0, 0], [2000, 0], [2000, 300], [300, 300], [300, 800], [0, 800]]}`
+  with_tool(() => {
+    expect run_command("-", input: closet(2400, [cabinet(800, 600), desk])) == CommandResult {
+      stdout: rolled_flat("cabinet", "100", "1400")
+        + "\n"
+        + rolled_flat("corner desk", "100", "1400"),
+    }
+  })
+}
+
+test "rolling flat needs a ceiling above the diagonal" with scenarios {
+  items = [cabinet(800, 600), cabinet(801, 600), cabinet(802, 600), cabinet(1001, 100)]
+  reports: List<Text> = [
+    rolled_flat("cabinet", "100", "1"),
+    rolled_flat("cabinet", "99", "under 1"),
+    "cabinet\n{not_asked}  New search: no route found\n",
+    "cabinet\n{not_asked}  New search: no route found (it touches a ceiling at the start)\n",
+  ]
+  with_tool(() => {
+    expect run_command("-", input: closet(1001, items))
+      == CommandResult { exit_code: 1, stdout: reports.join("\n") }
+  })
+}
+
+test "a bad never_on or starts_on_side ends the command with 2, and is named" with scenarios {
+  (fields, named) = each([
+    (`"upright": true, "starts_on_side": true`, "starts_on_side"),
+    (`"never_on": ["side"], "starts_on_side": true`, "starts_on_side"),
+    (`"never_on": ["back"]`, "never_on"),
+  ])
+  with_tool(() => {
+    run = run_command("-", input: hall.replace(`"name"`, fields + `, "name"`))
+    expect run.exit_code == 2 and run.stdout == "" and run.stderr.contains(named)
+  })
+}

@@ -63,7 +63,10 @@ fn flaw_text(flaw: Flaw) -> Text {
 
 fn route_lines(found: Route) -> List<Text> {
   poses = found.poses
-  var lines: List<Text> = ["Start at {place(poses[0])} pointing at {degrees(poses[0].angle)}"]
+  stance = if poses[0].stance == :on_side { ", on its side" } else { "" }
+  var lines: List<Text> = [
+    "Start at {place(poses[0])} pointing at {degrees(poses[0].angle)}{stance}",
+  ]
   for step in 1..poses.size {
     lines.push("{step}. {step_text(poses[step - 1], poses[step])}")
   }
@@ -78,6 +81,7 @@ fn old_text(old_verdict: OldVerdict) -> Text {
     :safe(_) => "route found"
     :unsafe(flaw) => "unsafe route ({flaw_text(flaw)})"
     :no_route => "no route found"
+    :only_carries_flat => "no route found (it only carries items flat)"
     :broke_down => "no route found (it broke down)"
   }
 }

@@ -61,8 +61,6 @@ fn Phase.is_stance(self) -> Bool { @from == @to }
 
 data Node { cell: Size, phase: Phase }
 
-const start_node = Node { cell: 0, phase: :flat }
-
 // What's known about a cell's own pose. Each phase has a gap for the item, and one for its middle.
 data Probe { pose: Pose, gaps: [F64; 7], middle_gaps: [F64; 7], inside: F64 }
 
@@ -106,6 +104,9 @@ pub fn eased_start(work: Job) -> Pose {
 
 // Makes the attempts in order, until one finds a route.
 pub fn find_route(work: Job, effort: Effort, attempts: [Attempt] = without_rolling) -> Outcome {
+  require work.start.stance == :flat or attempts.all(attempt => attempt.may_roll),
+    "an item that starts on its side has to be rolled"
+
   if route.step_flaw(work, 0, work.start, work.start) is some(flaw) {
     return :missed(:blocked_start(flaw))
   }
@@ -122,8 +123,9 @@ pub fn find_route(work: Job, effort: Effort, attempts: [Attempt] = without_rolli
 
 fn body_in(work: Job, phase: Phase) -> read Body { work.body(phase.from, phase.to) }
 
+// An item that starts on its side has no other way, so it's searched for whatever the ceiling.
 pub fn can_roll(work: Job) -> Bool {
-  work.may_go_on_side and work.rolling.fits_under(work.ceiling)
+  work.may_go_on_side and (work.start.stance == :on_side or work.rolling.fits_under(work.ceiling))
 }
 
 // A run of neighboring rows of Phase.
@@ -265,18 +267,14 @@ fn Search.slot(self, node: Node) -> Size {
 data Chain { nodes: List<Node>, visited: Size }
 data Lead { node: Node, estimate: F64 }
 
-data Visit {
-  toll: F64?,
-  cost: F64 = F64.infinity(),
-  previous: Node = start_node,
-  is_done: Bool = false,
-}
+data Visit { toll: F64?, cost: F64 = F64.infinity(), previous: Node? = none, is_done: Bool = false }
 
 fn is_better(a: Lead, b: Lead) -> Bool { a.estimate < b.estimate }
 
 // An A* search from the start to any cell that might be in the destination. Its estimate is on the
 // high side, since a chain that's found soon is worth more than the very cheapest.
 fn Search.cheapest_chain(self) -> Chain? {
+  start_node = Node { cell: 0, phase: if @work.start.stance == :flat { :flat } else { :on_side } }
   if @gap(start_node) < @enough { return none }
   goal = @work.destination.bounds()
   var visits = List<Visit>(), leads = Heap<Lead>(), visited = 0
@@ -294,9 +292,7 @@ fn Search.cheapest_chain(self) -> Chain? {
     own_toll = here.toll else continue
     if node.phase == :flat and @probes[node.cell].inside + @radius(node) >= @inset {
       var nodes: List<Node> = [node]
-      while nodes[nodes.size - 1] != start_node {
-        nodes.push(visits[@slot(nodes[nodes.size - 1])].previous)
-      }
+      while visits[@slot(nodes[nodes.size - 1])].previous is some(previous) { nodes.push(previous) }
 
       return Chain { nodes: nodes.reversed(), visited }
     }

@@ -32,9 +32,12 @@ pub data Item {
   height: Length,
   upright: Bool = false,
   never_on: List<Face> = [],
+  starts_on_side: Bool = false,
 }
   where (length is none) == (depth is none) and (length is none) != (outline is none),
-    "needs either a length and a depth, or an outline"
+    "needs either a length and a depth, or an outline",
+    not starts_on_side or not (upright or never_on.has(:side)),
+    "can't have starts_on_side, since it mustn't be on its side"
 
 pub type Items = List<Item> where it.size > 0, "needs at least one item"
 

@@ -66,3 +66,11 @@ test "anything else in never_on is refused" {
   )
   expect complaint(`"desk"`, `"desk", "never_on": ` + listed).contains("items[1].never_on")
 }
+
+test "an item can't start on its side if it mustn't be on it" {
+  expect complaint(`"desk"`, `"desk", "starts_on_side": true, "never_on": ["end"]`) == "accepted"
+  expect complaint(`"piano"`, `"piano", "starts_on_side": false`) == "accepted"
+  expect complaint(`"piano"`, `"piano", "starts_on_side": true`).contains("starts_on_side")
+  expect complaint(`"desk"`, `"desk", "starts_on_side": true, "never_on": ["side"]`)
+    .contains("starts_on_side")
+}

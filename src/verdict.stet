@@ -8,7 +8,7 @@ import ./route { Flaw, Route, is_safe }
 import ./search { Effort, Miss }
 import ./tidy
 
-pub type OldVerdict = safe(Route) | unsafe(Flaw) | no_route | broke_down
+pub type OldVerdict = safe(Route) | unsafe(Flaw) | no_route | only_carries_flat | broke_down
 
 // There's no case for "impossible", since a search that fails hasn't shown that.
 pub type NewVerdict = found(Route) | no_route(Miss)
@@ -18,13 +18,17 @@ pub data Verdicts { old_module: OldVerdict, new_search: NewVerdict }
 pub fn assess(work: Job, effort: Effort) -> Verdicts {
   claim if result.new_search is :found(chosen) { is_safe(work, chosen.poses) }
 
-  // The old module is always asked about this job, and a safe answer always gives a route.
+  // The old module is asked about every job that starts flat, and a safe answer gives a route.
+  claim (result.old_module is :only_carries_flat) == (work.start.stance != :flat)
   claim (result.old_module is :broke_down) == (ask_old_module(work) failed)
-  claim result.old_module is :broke_down or any old_module.propose_route(asked) returned proposal {
-    identical(asked, work)
-      and (result.old_module is :safe(_)) == (proposal is some(poses) and is_safe(work, poses))
-      and if result.old_module is :safe(known) { proposal is some(poses) and known.poses == poses }
-  }
+  claim result.old_module is :broke_down | :only_carries_flat
+    or any old_module.propose_route(asked) returned proposal {
+      identical(asked, work)
+        and (result.old_module is :safe(_)) == (proposal is some(poses) and is_safe(work, poses))
+        and if result.old_module is :safe(known) {
+          proposal is some(poses) and known.poses == poses
+        }
+    }
 
   claim if result.old_module is :safe(known) {
     result.new_search is :found(chosen)
@@ -40,6 +44,10 @@ pub fn assess(work: Job, effort: Effort) -> Verdicts {
     NewVerdict.no_route(:broke_down)
   }
 
+  if work.start.stance != :flat {
+    return Verdicts { old_module: :only_carries_flat, new_search: searched }
+  }
+
   proposal = ask_old_module(work) catch tasks.StopReport(_) {
     return Verdicts { old_module: :broke_down, new_search: searched }
   }
@@ -53,6 +61,15 @@ fn ask_old_module(work: Job) -> List<Pose>? { tasks.isolated(() => old_module.pr
 fn search_verdict(work: Job, effort: Effort) -> NewVerdict {
   claim if result is :found(fresh) { is_safe(work, fresh.poses) }
 
+  // An item that only has to be rolled flat isn't moved first, however tight that is.
+  claim if work.start.stance == :on_side and is_safe(work, roll_in_place(work)) {
+    result is :found(fresh) and fresh.poses == roll_in_place(work)
+  }
+
+  if work.start.stance == :on_side and checked(work, roll_in_place(work)) is some(roll) {
+    return :found(roll)
+  }
+
   // The rest of the route is tidied by itself, so that it keeps more room than the start has.
   onward = Job { ..work, start: search.eased_start(work) }
   var poses = match handling.easiest_route(onward, effort) {
@@ -62,6 +79,12 @@ fn search_verdict(work: Job, effort: Effort) -> NewVerdict {
 
   if onward.start != work.start { poses.insert(0, work.start) }
   :found(Route.checked(work, poses) catch _ { panic("the slide from the start is unsafe") })
+}
+
+fn roll_in_place(work: Job) -> [Pose; 2] { [work.start, Pose { ..work.start, stance: :flat }] }
+
+fn checked(work: Job, poses: [Pose]) -> Route? {
+  Route.checked(work, poses) catch _ { return none }
 }
 
 fn decide(work: Job, old_proposal: List<Pose>?, take searched: NewVerdict) -> Verdicts {

@@ -1,5 +1,5 @@
 import random
-import ./samples { at, bend, box, item, post_by_the_bend }
+import ./samples { at, bend, box, item, narrow_bend, on_side, post_by_the_bend }
 import ./survey { Item, Shape, Start, Survey }
 
 test "the old module's route is kept when it's too tight for the search" {
@@ -118,4 +118,29 @@ test "the old module's push of a U around a post is kept, though the U's middle 
   push: List<Pose> = [at(3000, 0), at(6000, 0)]
   expect Route.checked(work, push) succeeds
   expect assess(work, 10).new_search is :found(chosen) and chosen.poses == push
+}
+
+fn starting_on_side(plan: Survey, length: Int, depth: Int, height: Int) -> Job {
+  Job(plan, Item { ..item(length, depth, height), starts_on_side: true })
+}
+
+test "an item that can be rolled flat where it starts isn't eased off the wall first" {
+  plan = Survey { ..bend(), start: Start { x: 402, y: 500 }, destination: box(0, 0, 3000, 1000) }
+  expect assess(starting_on_side(plan, 800, 400, 300), 10).new_search is :found(chosen)
+    and chosen.poses == [on_side(402, 500), at(402, 500)]
+}
+
+test "an item that leans on a wall in the destination is slid out before it's rolled flat" {
+  plan = Survey { ..bend(), start: Start { x: 1500, y: 21 }, destination: box(0, 0, 3000, 1000) }
+  expect assess(starting_on_side(plan, 1200, 800, 40), 10).new_search is :found(chosen)
+    and chosen.poses.all(pose => pose.stance is :flat | :on_side)
+}
+
+test "an item that starts on its side can go on end from there" {
+  set_time_limit(120s)
+
+  // The corridor is too narrow to roll it flat in.
+  plan = Survey { ..narrow_bend(), start: Start { x: 2000, y: 400 } }
+  expect assess(starting_on_side(plan, 2000, 850, 600), 10).new_search is :found(chosen)
+    and chosen.poses.any(pose => pose.stance == :on_end_from_side)
 }
