@@ -12,7 +12,7 @@
   "start": {"x": -1500, "y": 1200},
   "destination": [[500, 2500], [5000, 2500], [5000, 6400], [500, 6400]],
   "items": [
-    {"name": "narrow top", "length": 2000, "depth": 745, "height": 40},
-    {"name": "wide top", "length": 2000, "depth": 950, "height": 40}
+    {"name": "narrow top", "length": 2000, "depth": 745, "height": 40, "never_on": ["side"]},
+    {"name": "wide top", "length": 2000, "depth": 950, "height": 40, "never_on": ["side"]}
   ]
 }

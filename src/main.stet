@@ -13,6 +13,7 @@ import ./verdict
 data Options {
   file: cli.FileOrDash,  // the floor plan and the items, as JSON, or - for standard input
   effort: Effort = 10,   // give up on each pass of the search after roughly N seconds
+  brief: Bool,           // say how each item is carried, in place of its steps
 }
 
 Options is cli.Cli { file as "SURVEY", effort as "--effort N" }
@@ -29,7 +30,7 @@ fn main() -> u8 {
     verdicts = verdict.assess(Job(surveyed, item), options.effort)
     if verdicts.new_search is :no_route(_) { exit_code = 1 }
     separator = if index == 0 { "" } else { "\n" }
-    io.write_stdout(separator + report.item_text(item.name, verdicts)) catch e {
+    io.write_stdout(separator + report.item_text(item.name, verdicts, options.brief)) catch e {
       return io.report(3, "sofa-fit: output was lost: {e}")
     }
   }

@@ -221,3 +221,42 @@ test "a bad never_on or starts_on_side ends the command with 2, and is named" wi
     expect run.exit_code == 2 and run.stdout == "" and run.stderr.contains(named)
   })
 }
+
+const landing = """
+  \{
+    "ceiling": 2400,
+    "walls": [[[0, 0], [4000, 0], [4000, -1500], [8000, -1500], [8000, 2500], [4000, 2500],
+      [4000, 1000], [0, 1000], [0, 0]]],
+    "start": \{"x": 1500, "y": 500},
+    "destination": [[4000, -1500], [8000, -1500], [8000, 2500], [4000, 2500]],
+    "items": [
+      \{"name": "flat", "length": 2000, "depth": 1500, "height": 250, "starts_on_side": false},
+      \{"name": "on its side", "length": 2000, "depth": 1500, "height": 250, "starts_on_side": true},
+      \{"name": "chest", "length": 600, "depth": 400, "height": 500, "never_on": ["end", "side"]}
+    ]
+  }
+  """
+
+const brief_landing_report = """
+  flat
+    Old module: no route found
+    New search: no route found (it touches a wall at the start)
+
+  on its side
+    Old module: no route found (it only carries items flat)
+    New search: route found
+    Carried: on its side
+
+  chest
+    Old module: route found
+    New search: route found
+    Carried: flat
+
+  """
+
+test "--brief says how each item is carried, in place of its steps" with scenarios {
+  with_tool(() => {
+    expect run_command("--brief -", input: landing)
+      == CommandResult { exit_code: 1, stdout: brief_landing_report }
+  })
+}

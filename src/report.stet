@@ -76,6 +76,18 @@ fn route_lines(found: Route) -> List<Text> {
   lines
 }
 
+// Every way that's used counts, even if it's only at the start.
+fn ways_text(poses: [Pose]) -> Str {
+  uses_side = poses.any(pose => pose.stance == :on_side)
+  uses_end = poses.any(pose => pose.stance is :on_end | :on_end_from_side)
+  match (uses_side, uses_end) {
+    (false, false) => "flat"
+    (true, false) => "on its side"
+    (false, true) => "on end"
+    (true, true) => "on its side and on end"
+  }
+}
+
 fn old_text(old_verdict: OldVerdict) -> Text {
   match old_verdict {
     :safe(_) => "route found"
@@ -104,11 +116,18 @@ fn new_text(new_verdict: NewVerdict) -> Text {
   }
 }
 
-pub fn item_text(name: Str, verdicts: Verdicts) -> Text {
+pub fn item_text(name: Str, verdicts: Verdicts, is_brief: Bool) -> Text {
   var lines: List<Text> = [
     "Old module: {old_text(verdicts.old_module)}",
     "New search: {new_text(verdicts.new_search)}",
   ]
-  if verdicts.new_search is :found(found) { lines.append(route_lines(found)) }
+  if verdicts.new_search is :found(found) {
+    if is_brief {
+      lines.push("Carried: {ways_text(found.poses)}")
+    } else {
+      lines.append(route_lines(found))
+    }
+  }
+
   "{name}\n  {lines.join("\n  ")}\n"
 }

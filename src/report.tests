@@ -18,6 +18,14 @@ test "rolls, and tips from the side, have their own words" {
   expect step_text(end, side) == "Lower it onto its side, keeping its middle over (1, 2)"
 }
 
+test ways_text {
+  [at(0, 0), at(5, 0)]                              => "flat"
+  [on_side(0, 0), at(0, 0)]                         => "on its side"
+  [at(0, 0), on_end(0, 0), at(0, 0)]                => "on end"
+  [on_side(0, 0), at(0, 0), on_end(0, 0), at(0, 0)] => "on its side and on end"
+  [on_side(0, 0), on_end_from_side(0, 0), on_side(0, 0), at(0, 0)] => "on its side and on end"
+}
+
 test tightest_text {
   Tightest { millimeters: 12.99, step: 3 }          => "12 mm, in step 3"
   Tightest { millimeters: 49.999999999, step: 0 }   => "50 mm, at the start"

@@ -3,12 +3,23 @@
 
 This shares no code with the program. It reads only the survey and the printed text.
 """
-import collections, json, math, os, random, re, subprocess, sys
+import collections, concurrent.futures, json, math, os, random, re, subprocess, sys
 
 NUMBER = r"-?\d+(?:\.\d+)?"
 
 # A development build says this of the search's task, though no other task is waiting to run.
 LONG_TASK_NOTICE = r"A task has held its core .*\n(?:(?:  .*|in a task whose parent is at)\n)*"
+LONG_TASK_NOTICE += r"|It kept that core for \d+ ms in all\.\n"
+
+# Each roll or tip: the stance that it needs, its words, and the stance that it leaves.
+HANDLING = {
+    ("flat", "Stand it on end"): "end",
+    ("end", "Set it back down"): "flat",
+    ("flat", "Roll it onto its side"): "side",
+    ("side", "Roll it back flat"): "flat",
+    ("side", "Stand it on end"): "side end",
+    ("side end", "Lower it onto its side"): "side",
+}
 
 
 def sides(polygon):
@@ -61,21 +72,28 @@ def moments(survey, item, lines):
     length, depth, height = (high - low).real, (high - low).imag, item["height"]
     flat = [p - (low + high) / 2 for p in points(drawn)]
     start = survey["start"]
-    at, angle, is_on_end = complex(start["x"], start["y"]), start["angle"], False
+    at, angle = complex(start["x"], start["y"]), start["angle"]
+    ruled_out = {"side", "end"} if item["upright"] else set(item.get("never_on", []))
+    stance, (along, across, up) = "flat", (length, depth, height)
+    if item.get("starts_on_side"):
+        stance, across, up = "side", up, across
     for line in lines:
         numbers = [float(n) for n in re.findall(NUMBER, line)][1:]
         origin, first_angle = at, angle
         sign = 1 if " left " in line else -1
-        is_tip = "Stand it on end" in line or "Set it back down" in line
-        if is_tip:
-            assert not item["upright"] and is_on_end == ("Set it" in line) and complex(*numbers) == at
-            is_on_end = not is_on_end
+        handling = re.search(r"\. (.*), keeping its middle over", line)
+        if handling:
+            stance = HANDLING[stance, handling[1]]
+            assert not ruled_out & set(stance.split()) and complex(*numbers) == at, line
         for share in (n / 100 for n in range(101)):
-            shape, top = (rectangle(height, depth), length) if is_on_end else (flat, height)
-            if is_tip:
-                tilt = turned(90 * share)
-                shape = rectangle(length * tilt.real + height * tilt.imag, depth)
-                top = length * tilt.imag + height * tilt.real
+            shape, top = flat if stance == "flat" else rectangle(along, across), up
+            tilt = turned(90 * share)
+            if "Roll" in line:
+                shape = rectangle(along, across * tilt.real + up * tilt.imag)
+                top = across * tilt.imag + up * tilt.real
+            elif handling:
+                shape = rectangle(along * tilt.real + up * tilt.imag, across)
+                top = along * tilt.imag + up * tilt.real
             elif "Slide" in line:
                 assert abs(abs(complex(*numbers[1:]) - origin) - numbers[0]) <= 0.5, line
                 at = origin + (complex(*numbers[1:]) - origin) * share
@@ -84,19 +102,24 @@ def moments(survey, item, lines):
                 angle = first_angle + sign * numbers[0] * share
                 at = pivot + (origin - pivot) * turned(angle - first_angle)
             yield [at + p * turned(angle) for p in shape], top
+        if "Roll" in line:
+            across, up = up, across
+        elif handling:
+            along, up = up, along
         if "Swing" in line:
             assert abs(at - complex(*numbers[3:5])) < 0.15, line
             at = complex(*numbers[3:5])
         if "Swing" in line or "Turn" in line:
             assert abs(turned(angle) - turned(numbers[-1])) < 1e-9, line
-    assert not is_on_end
+    assert stance == "flat"
     yield [at + p * turned(angle) for p in flat], height
 
 
 def replay(survey, item, text):
     """Checks the route, and returns what kind of thing it comes nearest to."""
     start = survey["start"]
-    assert f"Start at ({start['x']}, {start['y']}) pointing at {start['angle'] % 360:g}°" in text
+    ending = ", on its side\n" if item.get("starts_on_side") else "\n"
+    assert f"Start at ({start['x']}, {start['y']}) pointing at {start['angle'] % 360:g}°{ending}" in text
     walls = [pair for wall in survey["walls"] for pair in zip(points(wall), points(wall)[1:])]
     to_wall = to_ceiling = headroom = math.inf
     for outline, top in moments(survey, item, re.findall(r"^  \d+\. .*", text, re.M)):
@@ -161,6 +184,27 @@ def with_more_ceilings(survey, rng):
     return {**survey, "low_ceilings": rng.sample(lows, len(lows))}
 
 
+def with_wide_items(survey, rng):
+    """Starts in a hall, with items that are too deep for the corridor and have their own rules."""
+    corridor, room = survey["walls"]
+    first = corridor[1][1]
+    hall = [[0, first], [0, 2500], [-3500, 2500], [-3500, -1500], [0, -1500], [0, 0]]
+    items = []
+    for name, most_height in [("mattress", 300), ("sofa", 750)]:
+        never_on = rng.choice([[], [], [], ["end"], ["side"]])
+        items.append({
+            "name": name,
+            "length": rng.randint(1400, 2000),
+            "depth": rng.randint(700, 1400),
+            "height": rng.randint(most_height // 2, most_height),
+            "upright": False,
+            "never_on": never_on,
+            "starts_on_side": "side" not in never_on and rng.random() < 0.3,
+        })
+    walls = [corridor[:2] + hall + corridor[4:], room]
+    return {**survey, "walls": walls, "start": {**survey["start"], "x": -1750}, "items": items}
+
+
 def askew(survey, rng):
     """Turns the plan by any angle, and moves it and each outline away from the origin."""
     degrees = rng.randrange(3600) / 10
@@ -193,11 +237,17 @@ def surveys(count):
         survey = random_survey(rng)
         yield seed, "square", survey
         yield seed, "askew", askew(with_more_ceilings(survey, rng), rng)
+        yield seed, "wide", askew(with_wide_items(survey, rng), rng)
+
+
+def with_run(case):
+    survey = json.dumps(case[2])
+    return *case, subprocess.run([os.environ["PROGRAM"], "-"], input=survey, capture_output=True, text=True)
 
 
 seen = collections.defaultdict(collections.Counter)
-for seed, kind, survey in surveys(int(sys.argv[1]) if len(sys.argv) > 1 else 16):
-    run = subprocess.run([os.environ["PROGRAM"], "-"], input=json.dumps(survey), capture_output=True, text=True)
+cases = surveys(int(sys.argv[1]) if len(sys.argv) > 1 else 16)
+for seed, kind, survey, run in concurrent.futures.ThreadPoolExecutor(4).map(with_run, cases):
     print(f"seed {seed}, {kind}\n{run.stdout}{run.stderr}")
     assert not re.sub(LONG_TASK_NOTICE, "", run.stderr)
     reports = run.stdout.split("\n\n")
@@ -207,8 +257,9 @@ for seed, kind, survey in surveys(int(sys.argv[1]) if len(sys.argv) > 1 else 16)
             seen[kind][replay(survey, item, text)] += 1
         else:
             assert "New search: no route found" in text and "Old module: route found" not in text
-        seen[kind].update(re.findall(r"Old module: route|New search: no route|Slide|Turn|Swing|Stand", text))
+        seen[kind].update(re.findall(r"Old module: route|New search: no route|Slide|Turn|Swing|Stand|Roll|Lower|Set it|on its side", text))
 print(seen)
 answers = {"Old module: route", "New search: no route", "Slide", "Turn", "Swing", "Stand", "nearest to a wall"}
 assert answers <= set(seen["square"]), "the square plans no longer cover every kind of answer"
-assert answers | {"nearest to a ceiling"} == set(seen["askew"]), "nor do the askew ones"
+assert answers | {"nearest to a ceiling"} <= set(seen["askew"]), "nor do the askew ones"
+assert {"Roll", "Stand", "Lower", "Set it", "on its side"} <= set(seen["wide"]), "nor do the wide items"

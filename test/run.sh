@@ -32,11 +32,17 @@ sofa Old module: no route found New search: route found \
 piano Old module: no route found New search: no route found "
 expect_text out 'Stand it on end'
 
-# Thin items behind doors of 838 and 762 mm. The search has to find the way that leaves 8 mm on each
-# side, and to finish for the one that doesn't fit, well within the default effort.
+# Thin items that mustn't be rolled, behind doors of 838 and 762 mm. The search has to find the way
+# that leaves 8 mm on each side, and to finish for the one that doesn't fit, at a low effort.
 expect_exit 1 "$PROGRAM" --effort 3 "$(dirname "$0")/../examples/table_tops.json"
 test "$(grep -E '^[a-z]|New search' out | tr -s ' \n' ' ')" = \
 "narrow top New search: route found wide top New search: no route found "
+
+# Items that go on their side, on end or both, and the same ones when that's ruled out.
+for name in mattresses narrow_bend; do
+  expect_exit 1 "$PROGRAM" --brief "$(dirname "$0")/../examples/$name.json"
+  diff "$(dirname "$0")/../examples/$name.brief.txt" out
+done
 
 expect_exit 2 "$PROGRAM" --effort 0 "$example"
 expect_exit 3 sh -c '"$PROGRAM" "$0" > /dev/full' "$example"
