@@ -11,8 +11,9 @@ spec fn is_sound(work: Job, outcome: Outcome) -> Bool {
   if outcome is :found(poses) { is_safe(work, poses) }
 }
 
-// A tidied route, in the easiest way that leaves room.
-pub fn easiest_route(work: Job, effort: Effort) -> Outcome {
+// A tidied route, in the easiest way that leaves room. `goes_flat` says that the old module has a
+// flat route with room, so that no other way is needed.
+pub fn easiest_route(work: Job, effort: Effort, goes_flat: Bool = false) -> Outcome {
   claim if result is :found(poses) { is_safe(work, poses) }
 
   // The search without rolls comes first and has cells of its own, so rolling can't cost a route.
@@ -26,7 +27,7 @@ pub fn easiest_route(work: Job, effort: Effort) -> Outcome {
 
   if work.start.stance != :flat { return improve_on(work, effort, :missed(:no_way_seen)) }
   known = tidied(work, search.find_route(work, effort, search.without_rolling), touching)
-  if not work.may_go_on_side and not work.may_go_on_end { return known }
+  if goes_flat or not (work.may_go_on_side or work.may_go_on_end) { return known }
   improved = tasks.isolated(() => improve_on(work, effort, known)) catch tasks.StopReport(_) {
     Outcome.missed(:broke_down)
   }

@@ -39,26 +39,32 @@ pub fn assess(work: Job, effort: Effort) -> Verdicts {
     every pose in chosen.poses { work.allows(pose.stance) }
   }
 
-  // A panic in the search is logged, and costs neither the old module's route nor the later items.
-  searched = tasks.isolated(() => search_verdict(work, effort)) catch tasks.StopReport(_) {
-    NewVerdict.no_route(:broke_down)
-  }
-
   if work.start.stance != :flat {
-    return Verdicts { old_module: :only_carries_flat, new_search: searched }
+    return Verdicts { old_module: :only_carries_flat, new_search: ask_search(work, effort) }
   }
 
   proposal = ask_old_module(work) catch tasks.StopReport(_) {
-    return Verdicts { old_module: :broke_down, new_search: searched }
+    return Verdicts { old_module: :broke_down, new_search: ask_search(work, effort) }
   }
 
-  decide(work, proposal, searched)
+  goes_flat =
+    judge_old(work, proposal) is :safe(known) and known.clearance.millimeters >= search.room
+  decide(work, proposal, ask_search(work, effort, goes_flat))
+}
+
+// A panic in the search is logged, and costs neither the old module's route nor the later items.
+fn ask_search(work: Job, effort: Effort, goes_flat: Bool = false) -> NewVerdict {
+  claim if result is :found(fresh) { is_safe(work, fresh.poses) }
+
+  tasks.isolated(() => search_verdict(work, effort, goes_flat)) catch tasks.StopReport(_) {
+    NewVerdict.no_route(:broke_down)
+  }
 }
 
 // A crash in the C code is a panic in its caller, so this runs it in a task of its own.
 fn ask_old_module(work: Job) -> List<Pose>? { tasks.isolated(() => old_module.propose_route(work)) }
 
-fn search_verdict(work: Job, effort: Effort) -> NewVerdict {
+fn search_verdict(work: Job, effort: Effort, goes_flat: Bool) -> NewVerdict {
   claim if result is :found(fresh) { is_safe(work, fresh.poses) }
 
   // An item that only has to be rolled flat isn't moved first, however tight that is.
@@ -72,7 +78,7 @@ fn search_verdict(work: Job, effort: Effort) -> NewVerdict {
 
   // The rest of the route is tidied by itself, so that it keeps more room than the start has.
   onward = Job { ..work, start: search.eased_start(work) }
-  var poses = match handling.easiest_route(onward, effort) {
+  var poses = match handling.easiest_route(onward, effort, goes_flat) {
     :found(found) => found
     :missed(miss) => return :no_route(miss)
   }

@@ -144,3 +144,15 @@ test "an item that starts on its side can go on end from there" {
   expect assess(starting_on_side(plan, 2000, 850, 600), 10).new_search is :found(chosen)
     and chosen.poses.any(pose => pose.stance == :on_end_from_side)
 }
+
+// The search without rolls finds less room than the old module here, and a further pass finds 18
+// mm.
+test "no other way is tried for an item that the old module carries flat with 16 mm" {
+  set_time_limit(120s)
+  jambs: List<survey.Wall> = [[(4000, 1800), (4236, 1800)], [(5000, 1800), (4764, 1800)]]
+  verdicts = assess(Job(Survey { ..bend(), walls: bend().walls + jambs }, item(837, 484, 200)), 10)
+  expect verdicts.old_module is :safe(known)
+    and known.clearance.millimeters.floor() == 16.0
+    and verdicts.new_search is :found(chosen)
+    and chosen.poses == known.poses
+}
