@@ -26,6 +26,8 @@ Part of what that prints:
       Old module: no route found
       New search: no route found
 
+With `--brief`, one line takes the place of each route: `Carried: flat`, `on its side`, `on end` or `on its side and on end`. It counts every way that's used, including at the start. Try it on [examples/mattresses.json](examples/mattresses.json).
+
 It exits with 0 if every item has a route, 1 if some item has none, 2 for a bad survey or option, and 3 if output was lost.
 
 ## The survey
@@ -39,14 +41,24 @@ A survey is JSON, like [examples/flat.json](examples/flat.json), and `-` reads i
 | `corridor_centers` | Optional. The points at which the old module may turn. |
 | `start` | The `x` and `y` of each item's middle, and the `angle` that its length points at, 0 by default. |
 | `destination` | The shape of the room that each item has to be set down in. |
-| `items` | Each has a `name`, a `height`, and either a `length` and a `depth`, or an `outline` with its length along x. With `"upright": true` it's never tipped. |
+| `items` | Each has a `name`, a `height`, and either a `length` and a `depth`, or an `outline` with its length along x. |
+
+An item may also have these:
+
+| Field | Meaning |
+|-|-|
+| `upright` | If it's `true`, the item stays flat throughout, whatever `never_on` says. |
+| `never_on` | A list of the ways that it mustn't be carried, even for a moment: `"side"`, `"end"`, both or neither. |
+| `starts_on_side` | If it's `true`, the item starts on its side, which has to be allowed. The old module only carries items flat, so it has no route. |
 
 ## Reading the steps
-Positions are of the middle of the item's bounding box. A *slide* is straight and keeps the angle, a *turn* is about the middle, and a *swing* is about the point that's given, which is rounded to 0.1 mm. *Standing on end* makes the length vertical, and needs both floor and ceiling for the diagonal of length and height. Clearance is to walls and to ceilings that are too low to pass under. It and headroom are rounded down, and are those of the printed route, which may not be the roomiest there is.
+Positions are of the middle of the item's bounding box. A *slide* is straight and keeps the angle, a *turn* is about the middle, and a *swing* is about the point that's given, which is rounded to 0.1 mm. *Rolling* turns the item about its length, so that its depth is vertical, and needs both floor and ceiling for the diagonal of depth and height. *Standing on end* makes the length vertical, and needs them for the diagonal of length and height, or of length and depth if it goes up from its side. It comes down the way it went up, and every route ends flat. Clearance is to walls and to ceilings that are too low to pass under. It and headroom are rounded down, and are those of the printed route, which may not be the roomiest there is.
 
-The search tries for 64 mm of clearance, and then 16, 4 and 1, in up to five passes. "No route found" doesn't mean that there's no way: the search can miss a gap of a millimeter or two, and it doesn't tilt, roll or dismantle anything.
+The search prefers flat with 16 mm of clearance, then only the item's side with 16 mm, then on end with 16 mm, and then anything tighter. It first makes up to five passes without rolling, which try for 64 mm, and then 16, 4 and 1. Unless that gives a flat route with 16 mm, up to six more try the other ways. "No route found" doesn't mean that there's no way: the search can miss a gap of a millimeter or two, and it doesn't carry anything at a tilt or dismantle it.
 
-Of 200 random items in a flat of three rooms, half took 0.1 seconds and nine in ten took under a second. But an item that's very thin or that only just fails to fit can take 30 seconds or more. The search may then stop early, even in a small flat, as it may with hundreds of rooms or kilometer-long walls. It says so when it does, and a route may have been missed. `--effort N`, 10 by default, limits the work of each pass. In a flat that's up to roughly N seconds a pass, but it's longer with many walls: a maze of 400 rooms took a minute. It doesn't limit the old module, which took 50 seconds an item on a grid of 900 rooms with a corridor center in each.
+Of 400 random items in small flats, half took under 0.4 seconds and nine in ten took under 3. But an item that's very thin, is L-shaped or only just fails to fit can take 40 seconds or more. The search may then stop early, even in a small flat, as it may with hundreds of rooms. It says so when it does, and a route may have been missed. `--effort N`, 10 by default, limits the work of each pass. In a flat that's up to roughly N seconds a pass, but it's longer with many walls, where an item can take minutes. It doesn't limit the old module, which took 50 seconds an item on a grid of 900 rooms with a corridor center in each.
+
+**Kilometer-long walls are beyond the search,** though a survey may span 2 km. At the default effort it finds a 900 mm door in a wall of 200 m in a second, but in a wall of 2 km it may stop early after two minutes.
 
 If either version panics, crashes in C or reaches the process's memory limit, that's logged to standard error. The item still gets the other version's route if that's safe, and the later items are still assessed. A version that's left with no route this way says that it broke down.
 
@@ -54,22 +66,26 @@ If either version panics, crashes in C or reaches the process's memory limit, th
 Every route, old or new, is checked before it's printed. The check follows each corner's whole line or arc, and doesn't sample. These are proved, for calls that return:
 - A route is only given if the check finds that it begins at the start, keeps clear of walls and ceilings in every step, and ends set down in the destination. The check runs on every route.
 - The check leaves nothing out. In every step it counts each stretch of each wall in the survey, the ceiling, and each low ceiling. At the end it accepts exactly the poses that lie flat, with a corner inside the destination and each of its edges clear.
-- An item that's marked upright is never tipped.
-- The old module is asked about every item that's assessed. Unless that call breaks down, its answer is used: if the route that it returns passes the check, there's a route, and its clearance is no less than the old one's. That holds whatever the search returns, and if it panics. Checking the old route and choosing between the two never panics.
+- An item is never put on a side or an end that the survey rules out, and an upright one stays flat throughout.
+- Rolls and tips are done on the spot, and an item on end only comes down the way it went up.
+- If the passes without rolling find a route, choosing how to carry the item leaves it with one, even if the later passes panic.
+- If an item starts on its side, and rolling it flat there passes the check, that's the search's whole route.
+- The old module is asked about every item that's assessed and starts flat. Unless that call breaks down, its answer is used: if the route that it returns passes the check, there's a route, and its clearance is no less than the old one's. That holds whatever the search returns, and if it panics. Checking the old route and choosing between the two never panics.
 - Tidying a route that passes the check gives one that passes it too.
 - The tightest clearance is the least that the check measured in any step, to any wall or any ceiling that's too low. The least headroom is the least that it measured to any ceiling that the item passes under.
 - The new search's verdict begins "no route found" exactly when it has no route to give.
 
-The proofs stop at the geometry. They take on trust the distance from a moving outline to one wall, the quick estimate by which a far wall is skipped, whether a point is inside a shape, and the item's outline and size when it's flat, on end or being tipped. They also don't show that either version ends, or that the old planner returns every route that it could have found.
+The proofs stop at the geometry. They take on trust the distance from a moving outline to one wall, the quick estimate by which a far wall is skipped, whether a point is inside a shape, and the item's outline and size when it's flat, on its side, on end, or being rolled or tipped. They also don't show that either version ends, or that the old planner returns every route that it could have found.
 
 Checked at run time: that the search's own route is safe, and so is the slide that eases an item off a wall at the start. One that isn't counts as a panic in the search.
 
 Only tested:
 - that geometry, against dense sampling and a plain model with many walls and ceilings
 - reading surveys, the C code, that it's passed the right plan, and carrying on after it crashes
-- that each item is assessed and printed, the wording of steps, which step is named as the tightest, and rounding down for print, which allows a millionth of a millimeter for arithmetic. test/replay.py carries out the printed steps with geometry of its own, on square and askew plans, and compares the printed clearance and headroom with what it measures.
+- that each item is assessed and printed, the wording of steps and of `--brief`, which step is named as the tightest, and rounding down for print, which allows a millionth of a millimeter for arithmetic. test/replay.py carries out the printed steps, including rolls and tips, with geometry of its own, on square and askew plans, and compares the printed clearance and headroom with what it measures.
 - that the search finds a route when there is one, on plans with known answers, for boxes, thin items and L shapes, and for items that start by a wall
+- the order of flat, side and end, and that a flat route with 16 mm is left as it is
 - that the old planner finds a route when one straight push is safe
 
 ## The code
-legacy/ is the old C module, which runs in a sandbox. It's a reconstruction (see [NOTES.md](NOTES.md)). src/search.stet proposes a route with its collision test, src/tidy.stet simplifies that, src/route.stet checks it, and src/verdict.stet chooses between old and new.
+legacy/ is the old C module, which runs in a sandbox. It's a reconstruction from SPEC.md's description. src/search.stet proposes a route with its collision test, src/tidy.stet simplifies that, src/handling.stet chooses between flat, side and end, src/route.stet checks the route, and src/verdict.stet chooses between old and new.
