@@ -64,6 +64,7 @@ fn answers(work: Job, poses: [Pose], attempt: Attempt) -> Bool {
     and tidy.tightest(work, poses) >= room
 }
 
+// If even 1 mm was too much to ask without rolling, there's no point in asking for 16.
 fn is_worth_trying(work: Job, known: Outcome, attempt: Attempt) -> Bool {
   if attempt.may_tip and not work.may_go_on_end { return false }
   if attempt.may_roll { search.can_roll(work) } else { known is :found(_) }
