@@ -128,7 +128,9 @@ fn judge_old(work: Job, proposal: List<Pose>?) -> OldVerdict {
 }
 
 fn is_roomier(fresh: Route, known: Route) -> Bool {
-  claim if result { not (fresh.clearance.millimeters < known.clearance.millimeters) }
+  claim if result {
+    not (fresh.clearance.millimeters < known.clearance.millimeters)
+  }
 
   known.clearance.millimeters < tidy.ample
     and fresh.clearance.millimeters > known.clearance.millimeters + 1.0
