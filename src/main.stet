@@ -4,6 +4,7 @@
 import cli
 import io
 import ./job { Job }
+import ./repeats { Entry, Repeats }
 import ./report
 import ./search { Effort }
 import ./survey
@@ -14,6 +15,7 @@ data Options {
   file: cli.FileOrDash,  // the floor plan and the items, as JSON, or - for standard input
   effort: Effort = 10,   // give up on each pass of the search after roughly N seconds
   brief: Bool,           // say how each item is carried, in place of its steps
+  skip_repeats: Bool,    // for an item of the same size as an earlier one, just name that one
 }
 
 Options is cli.Cli { file as "SURVEY", effort as "--effort N" }
@@ -25,12 +27,17 @@ fn main() -> u8 {
   }
 
   surveyed = survey.parse(source) catch e { return io.report(2, "sofa-fit: {options.file}: {e}") }
-  var exit_code: u8 = 0
+  var exit_code: u8 = 0, seen = Repeats()
   for index, item in surveyed.items {
-    verdicts = verdict.assess(Job(surveyed, item), options.effort)
-    if verdicts.new_search is :no_route(_) { exit_code = 1 }
+    entry: Entry = if options.skip_repeats {
+      seen.enter(surveyed, item, options.effort)
+    } else {
+      :full(verdict.assess(Job(surveyed, item), options.effort))
+    }
+
+    if not entry.has_route() { exit_code = 1 }
     separator = if index == 0 { "" } else { "\n" }
-    io.write_stdout(separator + report.item_text(item.name, verdicts, options.brief)) catch e {
+    io.write_stdout(separator + report.entry_text(item.name, entry, options.brief)) catch e {
       return io.report(3, "sofa-fit: output was lost: {e}")
     }
   }

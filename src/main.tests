@@ -260,3 +260,129 @@ test "--brief says how each item is carried, in place of its steps" with scenari
       == CommandResult { exit_code: 1, stdout: brief_landing_report }
   })
 }
+
+fn on_landing(items: [Text]) -> Text {
+  landing.cut_text(`"items"`).0 + `"items": [` + items.join(", ") + "]}"
+}
+
+fn box(name: Str, length: Int, depth: Int, height: Int, more: Str = "") -> Text {
+  "\{\"name\": \"{name}\", \"length\": {length}, \"depth\": {depth}, \"height\": {height}{more}}"
+}
+
+fn drawn(name: Str, outline: Str, height: Int) -> Text {
+  "\{\"name\": \"{name}\", \"outline\": [{outline}], \"height\": {height}}"
+}
+
+const both_found = "  Old module: route found\n  New search: route found\n"
+
+fn slid(name: Str, clearance: Int, headroom: Int) -> Text {
+  """
+    {name}
+    {both_found}  Start at (1500, 500) pointing at 0°
+      1. Slide it 4500 mm to (6000, 500)
+      Tightest clearance: {clearance} mm, at the start
+      Least headroom: {headroom} mm, at the start
+
+    """
+}
+
+fn carried_flat(name: Str) -> Text { "{name}\n{both_found}  Carried: flat\n" }
+
+fn chairs_and_chests() -> List<Text> {
+  [
+    box("dining chair", 450, 520, 950),
+    box("carver chair", 450, 520, 950),
+    box("chest", 600, 400, 500),
+    box("spare chair", 450, 520, 950),
+    box("toy chest", 600, 400, 500),
+  ]
+}
+
+test "--skip-repeats names the first item of a size, and numbers count repeats" with scenarios {
+  entries: List<Text> = [
+    slid("dining chair", 240, 1450),
+    "carver chair\n  Same as item 1 (dining chair): route found\n",
+    slid("chest", 300, 1900),
+    "spare chair\n  Same as item 1 (dining chair): route found\n",
+    "toy chest\n  Same as item 3 (chest): route found\n",
+  ]
+  with_tool(() => {
+    expect run_command("--skip-repeats -", input: on_landing(chairs_and_chests()))
+      == CommandResult { stdout: entries.join("\n") }
+  })
+}
+
+test "without --skip-repeats, a repeat is printed in full" with scenarios {
+  entries: List<Text> = [
+    slid("dining chair", 240, 1450),
+    slid("carver chair", 240, 1450),
+    slid("chest", 300, 1900),
+  ]
+  with_tool(() => {
+    expect run_command("-", input: on_landing(chairs_and_chests()[..3]))
+      == CommandResult { stdout: entries.join("\n") }
+  })
+}
+
+test "a millimeter makes another size, and so does swapping length and depth" with scenarios {
+  items = [
+    box("box", 600, 400, 500),
+    box("box", 601, 400, 500),
+    box("box", 600, 401, 500),
+    box("box", 600, 400, 501),
+    box("box", 400, 600, 500),
+    box("box", 600, 400, 501),
+  ]
+  with_tool(() => {
+    expect run_command("--skip-repeats --brief -", input: on_landing(items)) == CommandResult {
+      stdout: (carried_flat("box") + "\n").repeat(5) + "box\n  Same as item 4 (box): route found\n",
+    }
+  })
+}
+
+test "an outline only matches one that's listed point for point alike" with scenarios {
+  rest = "[1200, 0], [1200, 300], [400, 300], [400, 600], [0, 600]"
+  items = [
+    drawn("desk", "[0, 0], {rest}", 700),
+    drawn("mirrored desk", "[1200, 0], [0, 0], [0, 300], [800, 300], [800, 600], [1200, 600]", 700),
+    box("table", 1200, 600, 700),
+    drawn("drawn table", "[0, 0], [1200, 0], [1200, 600], [0, 600]", 700),
+    drawn("desk, from another corner", "{rest}, [0, 0]", 700),
+    drawn("higher desk", "[0, 0], {rest}", 701),
+    drawn("closed desk", "[0, 0], {rest}, [0, 0]", 700),
+    drawn("second desk", "[0, 0], {rest}", 700),
+  ]
+  originals = items[..7].map(item => carried_flat(item.split('"').list()[3]))
+  with_tool(() => {
+    expect run_command("--brief --skip-repeats -", input: on_landing(items)) == CommandResult {
+      stdout: originals.join("\n") + "\nsecond desk\n  Same as item 1 (desk): route found\n",
+    }
+  })
+}
+
+test "a repeat of an item with no route has none, and isn't given the reason" with scenarios {
+  items = [
+    box("mattress", 2000, 1500, 250),
+    box("chest", 600, 400, 500),
+    box("guest mattress", 2000, 1500, 250),
+  ]
+  entries: List<Text> = [
+    "mattress\n  Old module: no route found\n"
+      + "  New search: no route found (it touches a wall at the start)\n",
+    slid("chest", 300, 1900),
+    "guest mattress\n  Same as item 1 (mattress): no route found\n",
+  ]
+  with_tool(() => {
+    expect run_command("--skip-repeats -", input: on_landing(items))
+      == CommandResult { exit_code: 1, stdout: entries.join("\n") }
+  })
+}
+
+test "a mistake in a repeat is refused as it is without --skip-repeats" with scenarios {
+  items = [box("chest", 600, 400, 500), box("toy chest", 600, 400, 500, `, "color": "red"`)]
+  with_tool(() => {
+    run = run_command("--skip-repeats -", input: on_landing(items))
+    expect run.exit_code == 2 and run.stdout == "" and run.stderr.contains("items[1]")
+    expect run == run_command("-", input: on_landing(items))
+  })
+}

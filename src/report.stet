@@ -1,5 +1,6 @@
 // The text that the surveyor reads.
 import ./motion { Motion, Pose, Stance }
+import ./repeats { Entry }
 import ./route { Flaw, Route, Tightest }
 import ./search { Miss }
 import ./verdict { NewVerdict, OldVerdict, Verdicts }
@@ -116,7 +117,7 @@ fn new_text(new_verdict: NewVerdict) -> Text {
   }
 }
 
-pub fn item_text(name: Str, verdicts: Verdicts, is_brief: Bool) -> Text {
+fn item_text(name: Str, verdicts: Verdicts, is_brief: Bool) -> Text {
   var lines: List<Text> = [
     "Old module: {old_text(verdicts.old_module)}",
     "New search: {new_text(verdicts.new_search)}",
@@ -130,4 +131,14 @@ pub fn item_text(name: Str, verdicts: Verdicts, is_brief: Bool) -> Text {
   }
 
   "{name}\n  {lines.join("\n  ")}\n"
+}
+
+pub fn entry_text(name: Str, entry: Entry, is_brief: Bool) -> Text {
+  match entry {
+    :full(verdicts) => item_text(name, verdicts, is_brief)
+    :same_as(original) => {
+      outcome = if entry.has_route() { "route found" } else { "no route found" }
+      "{name}\n  Same as item {original.number} ({original.item.name}): {outcome}\n"
+    }
+  }
 }

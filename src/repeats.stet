@@ -1,0 +1,60 @@
+// Which items can share an earlier item's entry, and so needn't be searched for.
+import ./job { Job }
+import ./route { Route }
+import ./search { Effort }
+import ./survey { Item, Survey }
+import ./verdict { NewVerdict, Verdicts }
+
+// An item that has a full entry. Its number counts from 1, in the survey's order.
+pub data Original { number: Size, item: Item, answer: NewVerdict }
+
+pub type Entry = full(Verdicts) | same_as(Original)
+
+pub fn Entry.has_route(self) -> Bool {
+  match self {
+    :full(verdicts) => verdicts.new_search is :found(_)
+    :same_as(original) => original.answer is :found(_)
+  }
+}
+
+// The entries so far, for one survey at one effort.
+pub type Repeats { entered: Size = 0, originals: List<Original> = [] }
+
+pub fn Repeats.new() -> Repeats { Repeats {} }
+
+// The entry for the survey's next item.
+pub fn Repeats.enter(edit self, surveyed: Survey, item: Item, effort: Effort) -> Entry {
+  @entered += 1
+  if @original_for(surveyed, item) is some(original) { return :same_as(original) }
+  verdicts = verdict.assess(Job(surveyed, item), effort)
+  @originals.push(Original { number: @entered, item, answer: verdicts.new_search })
+  :full(verdicts)
+}
+
+fn Repeats.original_for(self, surveyed: Survey, item: Item) -> Original? {
+  @originals.first_where(original => {
+    is_same_size(original.item, item) and original.suits(surveyed, item)
+  })
+}
+
+fn is_same_size(a: Item, b: Item) -> Bool {
+  a.height == b.height and a.length == b.length and a.depth == b.depth and a.outline == b.outline
+}
+
+// An item of the same size may start another way, or have a side or an end ruled out.
+fn Original.suits(self, surveyed: Survey, item: Item) -> Bool {
+  :found(found) = @answer else return Ways.of(@item) == Ways.of(item)
+  _ = Route.checked(Job(surveyed, item), found.poses) catch _ { return false }
+  true
+}
+
+// All but its size that an item's answer depends on.
+data Ways { starts_on_side: Bool, side: Bool, end: Bool }
+
+fn Ways.of(item: Item) -> Ways {
+  Ways {
+    starts_on_side: item.starts_on_side,
+    side: item.may_go_on(:side),
+    end: item.may_go_on(:end),
+  }
+}
