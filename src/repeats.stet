@@ -18,20 +18,35 @@ pub fn Entry.has_route(self) -> Bool {
 }
 
 // The entries so far, for one survey at one effort.
-pub type Repeats { entered: Size = 0, originals: List<Original> = [] }
+pub type Repeats {
+  entered: Size = 0,
+  originals: List<Original> = [],
+  // What `is_owed_a_route` said, by the number of the first item of a size, since it may search.
+  owed: Map<(Size, Ways), Bool> = Map(),
+}
 
 pub fn Repeats.new() -> Repeats { Repeats {} }
 
 // The entry for the survey's next item.
 pub fn Repeats.enter(edit self, surveyed: Survey, item: Item, effort: Effort) -> Entry {
   @entered += 1
-  if @original_for(surveyed, item) is some(original) { return :same_as(original) }
+  if @original_for(surveyed, item, effort) is some(original) { return :same_as(original) }
   verdicts = verdict.assess(Job(surveyed, item), effort)
   @originals.push(Original { number: @entered, item, answer: verdicts.new_search })
   :full(verdicts)
 }
 
-fn Repeats.original_for(self, surveyed: Survey, item: Item) -> Original? {
+// The first item of the same size, unless its answer would break a rule for this one.
+fn Repeats.original_for(edit self, surveyed: Survey, item: Item, effort: Effort) -> Original? {
+  first = try @originals.first_where(original => is_same_size(original.item, item))
+  if first.answer is :no_route(_) {
+    is_owed = @owed.get_or_insert_by((first.number, Ways.of(item)), () => {
+      is_owed_a_route(surveyed, item, Ways.of(first.item), effort)
+    })
+
+    if not is_owed { return first }
+  }
+
   @originals.first_where(original => {
     is_same_size(original.item, item) and original.suits(surveyed, item)
   })
@@ -46,6 +61,18 @@ fn Original.suits(self, surveyed: Survey, item: Item) -> Bool {
   :found(found) = @answer else return Ways.of(@item) == Ways.of(item)
   _ = Route.checked(Job(surveyed, item), found.poses) catch _ { return false }
   true
+}
+
+// An item always gets a route if the old module's is safe, or if its side is allowed and it can be
+// delivered without that. `failed` is how an item of its size was tried, and got no route.
+fn is_owed_a_route(surveyed: Survey, item: Item, failed: Ways, effort: Effort) -> Bool {
+  ways = Ways.of(item)
+  if ways.starts_on_side { return false }
+
+  // If the other item started flat, the old module and the search without rolls have had their try.
+  if not failed.starts_on_side and (not ways.side or ways.end == failed.end) { return false }
+  unrolled = verdict.assess(Job { ..Job(surveyed, item), may_go_on_side: false }, effort)
+  unrolled.old_module is :safe(_) or (ways.side and unrolled.new_search is :found(_))
 }
 
 // All but its size that an item's answer depends on.

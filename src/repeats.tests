@@ -1,3 +1,4 @@
+import ./old_module { OldModule }
 import ./samples { bend, item }
 
 // Says which item each one is the same as, or else whether it has a route of its own.
@@ -47,4 +48,44 @@ test "what's ruled out makes no difference if the route doesn't use it" {
   expect entries(bend(), [upright(chest()), chest()]) == "route, as 1"
   expect entries(bend(), [sofa(), never_on(:side, sofa())]) == "route, as 1"
   expect entries(hatch(), [chest(), never_on(:end, chest())]) == "route, as 1"
+}
+
+test "no route is passed on, whatever's ruled out, if no rule promises the repeat one" {
+  set_time_limit(120s)
+  expect entries(bend(1000), [sofa(), upright(sofa()), never_on(:end, sofa())])
+    == "none, as 1, as 1"
+  expect entries(bend(1000), [upright(sofa()), sofa(), started_on_side(sofa())])
+    == "none, as 1, as 1"
+
+  // By themselves these repeats have routes. NOTES.md has an open question about them.
+  expect entries(hatch(), [never_on(:side, chest()), chest()]) == "none, as 1"
+  expect entries(bend(), [upright(sofa()), never_on(:side, sofa())]) == "none, as 1"
+}
+
+test "an item that can be delivered without its side gets a route after one that had none" {
+  set_time_limit(120s)
+  expect entries(bend(), [upright(sofa()), sofa(), sofa(), upright(sofa())])
+    == "none, route, as 2, as 1"
+  expect entries(bend(), [never_on(:end, sofa()), sofa()]) == "none, route"
+}
+
+test "the old module's safe route isn't lost to an item that was stuck on its side" {
+  // On its side, the tray is taller than the ceiling.
+  tray = item(800, 500, 100)
+  expect entries(bend(450), [started_on_side(tray), upright(tray), tray, started_on_side(tray)])
+    == "none, route, as 2, as 1"
+}
+
+test "the C code isn't called again for a repeat" {
+  set_time_limit(120s)
+  items = [chest(), upright(sofa()), sofa()]
+  var seen = Repeats()
+  for one in items { _ = seen.enter(bend(1000), one, 10) }
+  calls = (OldModule.pivot_route.calls.size, OldModule.outline_gaps.calls.size)
+  expect calls.0 == 3 and calls.1 > 0
+  for one in items[..] + [upright(chest()), never_on(:side, sofa())] {
+    expect seen.enter(bend(1000), one, 10) is :same_as(_)
+  }
+
+  expect (OldModule.pivot_route.calls.size, OldModule.outline_gaps.calls.size) == calls
 }
