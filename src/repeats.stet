@@ -1,6 +1,6 @@
 // Which items can share an earlier item's entry, and so needn't be searched for.
 import ./job { Job }
-import ./route { Route }
+import ./route { Route, is_safe }
 import ./search { Effort }
 import ./survey { Item, Survey }
 import ./verdict { NewVerdict, Verdicts }
@@ -24,11 +24,61 @@ pub type Repeats {
   // What `is_owed_a_route` said, by the number of the first item of a size, since it may search.
   owed: Map<(Size, Ways), Bool> = Map(),
 }
+  claim every original in @originals { 1 <= original.number <= @entered }
 
 pub fn Repeats.new() -> Repeats { Repeats {} }
 
+spec fn measures_alike(a: Item, b: Item) -> Bool {
+  a.height == b.height
+    and if a.outline is none {
+      a.length == b.length and a.depth == b.depth
+    } else {
+      a.outline == b.outline
+    }
+}
+
 // The entry for the survey's next item.
 pub fn Repeats.enter(edit self, surveyed: Survey, item: Item, effort: Effort) -> Entry {
+  spec work = Job(surveyed, item)
+  claim @entered == old @entered + 1
+
+  // A full entry is what the item would get by itself, and only full entries can be named later.
+  claim if result is :full(verdicts) {
+    any verdict.assess(asked, given) returned assessed {
+      identical(asked, work) and given == effort and identical(assessed, verdicts)
+    }
+  }
+
+  claim match result {
+    :full(verdicts) => identical(
+      @originals,
+      old @originals + [Original { number: @entered, item, answer: verdicts.new_search }],
+    )
+    :same_as(_) => identical(@originals, old @originals)
+  }
+
+  claim if result is :same_as(named) {
+    named.number < @entered
+      and measures_alike(named.item, item)
+      and any original in @originals { identical(original, named) }
+  }
+
+  // A route that's safe for the first item of a size and for this one is never searched for again.
+  claim if (old @originals).first_where(one => measures_alike(one.item, item)) is some(first)
+      and first.answer is :found(found)
+      and is_safe(work, found.poses) {
+    result is :same_as(named) and named.number == first.number
+  }
+
+  // The crew can follow the named item's steps with this one, and won't tip a piano by doing so.
+  claim if result is :same_as(named) and named.answer is :found(found) {
+    is_safe(work, found.poses) and every pose in found.poses {
+      (pose.stance == :flat or not item.upright)
+        and (pose.stance is :flat | :on_end or not item.never_on.has(:side))
+        and (pose.stance is :flat | :on_side or not item.never_on.has(:end))
+    }
+  }
+
   @entered += 1
   if @original_for(surveyed, item, effort) is some(original) { return :same_as(original) }
   verdicts = verdict.assess(Job(surveyed, item), effort)
