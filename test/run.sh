@@ -23,6 +23,7 @@ expect_text err 'no such file or folder'
 
 expect_exit 0 "$PROGRAM" --help
 expect_text out usage
+expect_text out --skip-repeats
 
 example=$(dirname "$0")/../examples/flat.json
 expect_exit 1 "$PROGRAM" "$example"
@@ -42,6 +43,32 @@ test "$(grep -E '^[a-z]|New search' out | tr -s ' \n' ' ')" = \
 for name in mattresses narrow_bend; do
   expect_exit 1 "$PROGRAM" --brief "$(dirname "$0")/../examples/$name.json"
   diff "$(dirname "$0")/../examples/$name.brief.txt" out
+done
+
+# Table tops and sofas by turns, in the plan of mattresses.json. Only the first pair is searched for,
+# so even 50,000 pairs take seconds.
+for pairs in 15 50000; do
+  sed '/"items"/q' "$(dirname "$0")/../examples/mattresses.json" > pairs.json
+  seq "$pairs" | sed '
+    s/.*/{"name": "table top &", "length": 2000, "depth": 950, "height": 40}, \
+         {"name": "sofa &", "length": 2100, "depth": 900, "height": 720},/
+    $s/,$/]}/' >> pairs.json
+  cat > expected <<END
+table top 1
+  Old module: no route found
+  New search: route found
+  Carried: on its side
+
+sofa 1
+  Old module: no route found
+  New search: no route found
+END
+  seq 2 "$pairs" | awk '{
+    print "\ntable top " $1 "\n  Same as item 1 (table top 1): route found"
+    print "\nsofa " $1 "\n  Same as item 2 (sofa 1): no route found"
+  }' >> expected
+  expect_exit 1 "$PROGRAM" --skip-repeats --brief pairs.json
+  diff expected out
 done
 
 expect_exit 2 "$PROGRAM" --effort 0 "$example"
