@@ -28,6 +28,19 @@ Part of what that prints:
 
 With `--brief`, one line takes the place of each route: `Carried: flat`, `on its side`, `on end` or `on its side and on end`. It counts every way that's used, including at the start. Try it on [examples/mattresses.json](examples/mattresses.json).
 
+With `--skip-repeats`, an item that's the same size as an earlier one isn't searched for again. Its entry is its name and one line, with or without `--brief`:
+
+    carver chair
+      Same as item 1 (dining chair): route found
+
+The line names the first such item, counting from 1 with repeats included. It ends "no route found" if that item has none, and the repeat counts in the exit code as that item does. The same size means the same `height`, and either the same `length` and `depth`, or the same `outline`, point for point.
+
+If the two differ in `upright`, `never_on` or `starts_on_side`, there are two exceptions. The repeat then gets a full entry, or names another one that suits it:
+- The first item's route would put it on a side or an end that's ruled out, or starts flat when it starts on its side, or the reverse.
+- The first item has no route, but the old module has a safe one for the repeat, or the repeat is allowed on its side and can be delivered without that. Finding that out can take one more search for each way that a size is marked.
+
+Otherwise "no route found" is passed on, **even to a repeat that has more freedom and would get a route by itself,** such as a mattress that only fits on its side, after one that's never on its side. List the freest item of a size first, or leave the option off.
+
 It exits with 0 if every item has a route, 1 if some item has none, 2 for a bad survey or option, and 3 if output was lost.
 
 ## The survey
@@ -74,6 +87,7 @@ Every route, old or new, is checked before it's printed. The check follows each 
 - Tidying a route that passes the check gives one that passes it too.
 - The tightest clearance is the least that the check measured in any step, to any wall or any ceiling that's too low. The least headroom is the least that it measured to any ceiling that the item passes under.
 - The new search's verdict begins "no route found" exactly when it has no route to give.
+- With `--skip-repeats`, an item either gets the verdicts that it would get by itself, or is matched with an earlier item of its size that did. If that one has a route, it passes the check for the repeat too, so it uses no side or end that's ruled out. If the first item of a size has a route that passes for the repeat, that's the item that's matched.
 
 The proofs stop at the geometry. They take on trust the distance from a moving outline to one wall, the quick estimate by which a far wall is skipped, whether a point is inside a shape, and the item's outline and size when it's flat, on its side, on end, or being rolled or tipped. They also don't show that either version ends, or that the old planner returns every route that it could have found.
 
@@ -84,8 +98,9 @@ Only tested:
 - reading surveys, the C code, that it's passed the right plan, and carrying on after it crashes
 - that each item is assessed and printed, the wording of steps and of `--brief`, which step is named as the tightest, and rounding down for print, which allows a millionth of a millimeter for arithmetic. test/replay.py carries out the printed steps, including rolls and tips, with geometry of its own, on square and askew plans, and compares the printed clearance and headroom with what it measures.
 - that the search finds a route when there is one, on plans with known answers, for boxes, thin items and L shapes, and for items that start by a wall
+- when "no route found" is passed on to a repeat, that a repeat isn't searched for, and the wording of "Same as"
 - the order of flat, side and end, and that a flat route with 16 mm is left as it is
 - that the old planner finds a route when one straight push is safe
 
 ## The code
-legacy/ is the old C module, which runs in a sandbox. It's a reconstruction from SPEC.md's description. src/search.stet proposes a route with its collision test, src/tidy.stet simplifies that, src/handling.stet chooses between flat, side and end, src/route.stet checks the route, and src/verdict.stet chooses between old and new.
+legacy/ is the old C module, which runs in a sandbox. It's a reconstruction from SPEC.md's description. src/search.stet proposes a route with its collision test, src/tidy.stet simplifies that, src/handling.stet chooses between flat, side and end, src/route.stet checks the route, src/verdict.stet chooses between old and new, and src/repeats.stet decides which items share an entry.
