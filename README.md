@@ -76,31 +76,36 @@ Of 400 random items in small flats, half took under 0.4 seconds and nine in ten 
 If either version panics, crashes in C or reaches the process's memory limit, that's logged to standard error. The item still gets the other version's route if that's safe, and the later items are still assessed. A version that's left with no route this way says that it broke down.
 
 ## What's proved and what's tested
-Every route, old or new, is checked before it's printed. The check follows each corner's whole line or arc, and doesn't sample. These are proved, for calls that return:
+Every route, old or new, is checked before it's printed. The check follows each corner's whole line or arc, and doesn't sample. These are proved:
 - A route is only given if the check finds that it begins at the start, keeps clear of walls and ceilings in every step, and ends set down in the destination. The check runs on every route.
 - The check leaves nothing out. In every step it counts each stretch of each wall in the survey, the ceiling, and each low ceiling. At the end it accepts exactly the poses that lie flat, with a corner inside the destination and each of its edges clear.
 - An item is never put on a side or an end that the survey rules out, and an upright one stays flat throughout.
-- Rolls and tips are done on the spot, and an item on end only comes down the way it went up.
-- If the passes without rolling find a route, choosing how to carry the item leaves it with one, even if the later passes panic.
+- Rolls and tips are done on the spot. An item on end only comes down the way it went up. The way down is proved, but noting which way it went up is only tested.
+- If the passes without rolling find a route, the search still has one after it has tried the other ways.
 - If an item starts on its side, and rolling it flat there passes the check, that's the search's whole route.
-- The old module is asked about every item that's assessed and starts flat. Unless that call breaks down, its answer is used: if the route that it returns passes the check, there's a route, and its clearance is no less than the old one's. That holds whatever the search returns, and if it panics. Checking the old route and choosing between the two never panics.
-- Tidying a route that passes the check gives one that passes it too.
+- The old module is asked about every item that's assessed and starts flat. If it returns a route that passes the check, the item gets a route with at least as much clearance, whatever the search finds. Checking the old route and choosing between the two never panics.
+- A route that passes the check still passes it once its steps have been simplified.
 - The tightest clearance is the least that the check measured in any step, to any wall or any ceiling that's too low. The least headroom is the least that it measured to any ceiling that the item passes under.
 - The new search's verdict begins "no route found" exactly when it has no route to give.
-- With `--skip-repeats`, an item either gets the verdicts that it would get by itself, or is matched with an earlier item of its size that did. If that one has a route, it passes the check for the repeat too, so it uses no side or end that's ruled out. If the first item of a size has a route that passes for the repeat, that's the item that's matched.
+- With `--skip-repeats`, an item either gets its own verdicts, or is matched with an earlier item of its size that got its own. A route that's shared in this way passes the check for the repeat too, so it uses no side or end that's ruled out.
+- If the route of the first item of a size passes the check for a repeat, the repeat is matched with that item.
 
-The proofs stop at the geometry. They take on trust the distance from a moving outline to one wall, the quick estimate by which a far wall is skipped, whether a point is inside a shape, and the item's outline and size when it's flat, on its side, on end, or being rolled or tipped. They also don't show that either version ends, or that the old planner returns every route that it could have found.
+The proofs stop at the geometry. They take on trust the distance from a moving outline to one wall, the quick estimate by which a far wall is skipped, whether a point is inside a shape, and the item's outline and size when it's flat, on its side, on end, or being rolled or tipped. They also don't show that either version ends, or that the old module returns every route that it could have found.
+
+The proofs say nothing of a run that a panic cuts short. And they follow the search's route only as far as the end of the search, so they don't rule out its being dropped after that.
 
 Checked at run time: that the search's own route is safe, and so is the slide that eases an item off a wall at the start. One that isn't counts as a panic in the search.
 
 Only tested:
 - that geometry, against dense sampling and a plain model with many walls and ceilings
-- reading surveys, the C code, that it's passed the right plan, and carrying on after it crashes
-- that each item is assessed and printed, the wording of steps and of `--brief`, which step is named as the tightest, and rounding down for print, which allows a millionth of a millimeter for arithmetic. test/replay.py carries out the printed steps, including rolls and tips, with geometry of its own, on square and askew plans, and compares the printed clearance and headroom with what it measures.
+- reading surveys, the C code, and that it's passed the right plan
+- that a crash or a panic in one version loses neither the other's route nor the later items, and that one in the search's later passes doesn't lose the route from its first ones
+- that the search's route isn't dropped before it's printed
+- that each item is assessed and printed, the exit code, the wording of steps and of `--brief`, which step is named as the tightest, and rounding down for print, which allows a millionth of a millimeter for arithmetic. test/replay.py carries out the printed steps, including rolls and tips, with geometry of its own, on square and askew plans, and compares the printed clearance and headroom with what it measures.
 - that the search finds a route when there is one, on plans with known answers, for boxes, thin items and L shapes, and for items that start by a wall
 - when "no route found" is passed on to a repeat, that a repeat isn't searched for, and the wording of "Same as"
 - the order of flat, side and end, and that a flat route with 16 mm is left as it is
-- that the old planner finds a route when one straight push is safe
+- that the old module finds a route when one straight push is safe
 
 ## The code
 legacy/ is the old C module, which runs in a sandbox. It's a reconstruction from SPEC.md's description. src/search.stet proposes a route with its collision test, src/tidy.stet simplifies that, src/handling.stet chooses between flat, side and end, src/route.stet checks the route, src/verdict.stet chooses between old and new, and src/repeats.stet decides which items share an entry.
