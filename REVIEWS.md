@@ -38,3 +38,51 @@ These are in README.md or NOTES.md already, but could hurt a user.
 - 76 surveys of 8 items with and without `--skip-repeats`. Full entries, numbers and exit codes were right, and every shared route was safe for the repeat.
 - Round and oval outlines of up to 360 corners, thin items, a hotel floor of 80 rooms (56 seconds for three items), 39 hairpin bends, a 2 km wall, no walls, a wall that's one point, heights at a lintel's, and a start in the destination.
 - Odd names, a byte order mark, repeated keys, nulls, huge angles, a file that's cut short, doubled or linked, and the program piped into itself. Each was read rightly, or refused with a reason. A name with a tab or a right-to-left mark is refused as not "one line of text".
+
+## 2027-01-09, of 2a02b00
+A second review of the same code, which looked where the first didn't. Two more bugs, and the two above are still open. I saw no unsafe step, overstated clearance or panic.
+
+### Bugs
+**1. The search stops early without saying so, and stands an item on end that could go on its side.**
+
+    {"ceiling": 2400,
+     "walls": [[[0, 0], [30000, 0], [30000, 20000], [0, 20000], [0, 0]],
+               [[25000, 0], [25000, 19000]], [[25000, 19900], [25000, 20000]],
+               [[26000, 0], [26000, 100]], [[26000, 786], [26000, 20000]]],
+     "start": {"x": 1500, "y": 1500},
+     "destination": [[26000, 0], [30000, 0], [30000, 20000], [26000, 20000]],
+     "items": [{"name": "box", "length": 1700, "depth": 1000, "height": 350},
+               {"name": "L", "height": 350,
+                "outline": [[0, 0], [1700, 0], [1700, 30], [30, 30], [30, 1000], [0, 1000]]}]}
+
+- Right: the L goes on its side, or its entry says that the search stopped early. The box goes on its side with 19 mm, and the L fits inside the box, so that route suits it too. README.md and NOTES.md put the side with 16 mm before on end. README.md allows the search to stop early on an L, but adds "It says so when it does".
+- Got: after 36 seconds, a plain "New search: route found" for the L, whose second step is "Stand it on end". The crew carries it that way for over 25 m. With `--effort 30` it goes on its side with 19 mm, but nothing tells the surveyor to try that.
+- It isn't a near miss. It also happens with the corridor widened from 1000 to 1200 mm, and for an L with arms of 300 mm in a hall of 50 × 40 m.
+- At the default effort I only saw it in halls of 25 × 20 m or more. At `--effort 1` it happened in 4 of 400 small flats. In one, an L with arms of 300 mm went on end with 9 mm, where the default effort has it on its side with 41.
+
+**2. A route has two steps in a row that undo each other.** This is harmless, and no written rule forbids it, but no owner would hand it to a crew.
+
+    {"ceiling": 2400,
+     "walls": [[[-400, -305], [300, -305], [300, -2000], [4000, -2000], [4000, -1500], [4100, -1500],
+                [4100, -2000], [8000, -2000], [8000, 2000], [4100, 2000], [4100, -600], [4000, -600],
+                [4000, 2000], [300, 2000], [300, 305], [-400, 305], [-400, -305]]],
+     "start": {"x": 0, "y": 0},
+     "destination": [[4100, -2000], [8000, -2000], [8000, 2000], [4100, 2000]],
+     "items": [{"name": "fridge", "length": 650, "depth": 600, "height": 1800}]}
+
+- Right: the same route without steps 3 and 4, since they leave the fridge just as it was.
+- Got: "3. Turn it 15° left on the spot, to point at 15°", and then "4. Turn it 15° right on the spot, to point at 0°".
+- Two turns in a row on one spot came up in 9 of 666 routes in random flats. One was "Turn it 180° left", and then "Turn it 4° right".
+
+### For the owner to decide
+- **An item that starts in a recess loses the 16 mm preference for its whole route.** In the plan of bug 2, narrow the door to 604 mm (-600 becomes -896), and carry a 700 × 600 × 400 item that's `never_on` its end. If the recess leaves 20 mm on each side (305 becomes 320), it's rolled onto its side, and its tightest place is the start. If the recess leaves 15 mm, it's squeezed through the door flat with 1 mm. Without `never_on`, it's stood on end. This follows NOTES.md, since no way then has 16 mm, but the recess has nothing to do with the door. I'd count the 16 mm from where the item first has them.
+- **Many routes have a swing about a point that's too far away to use.** In 278 of 730 routes, a swing's center was over 5 m from the item. One was "Swing it 0.2° left about (6811.3, 826600)", which is 824 m away. The printed clearance is for that exact arc, and nothing says how much is left if the crew just goes straight.
+
+### What I tried
+- 400 flats of up to nine rooms, with thick walls, lintels and ordinary furniture, some of it parked by a wall or starting on its side. Each was also mirrored, and given a stray wall 60 m away. Neither change ever gained or lost a route.
+- 241 flats with an item 6 to 30 mm narrower than a door, both free and upright. Seven were stood on end with under 16 mm though they could go flat, as NOTES.md allows.
+- 400 flats with an L, a U, a triangle or a thin panel, at `--effort 1`, and again at the default if that was slow to find a route. I replayed 730 routes from these three sets with test/replay.py's geometry. At least 140 more Ls and Us were compared with their bounding boxes, and none lost the box's route.
+- 232 bends, corridors, round halls and marked spots that leave 3 to 10 mm, mostly askew, with items of up to 6 m. Three got "no route found". Each was 4 m or longer, and had 3 mm before the plan was rounded to whole millimeters.
+- Round tables that only just fit or fail, a curved corridor, a 150 m driveway, an office of 60 rooms, and walls in line with a triangle's slanted edge.
+- The release build: run through a link, without its C module, with standard input or output closed, with 16 MB of memory, and with the C process crashed ten times in a run. Each gave the right answers or said what had gone wrong. A list of 4,000 items took 54 seconds and 20 MB.
+- Sixteen fields that were misspelled or of an odd type, and names with joiners or soft hyphens. Each was read rightly, or refused with a reason.
