@@ -261,9 +261,11 @@ test "--brief says how each item is carried, in place of its steps" with scenari
   })
 }
 
-fn on_landing(items: [Text]) -> Text {
-  landing.cut_text(`"items"`).0 + `"items": [` + items.join(", ") + "]}"
+fn with_items(plan: Str, items: [Text]) -> Text {
+  plan.cut_text(`"items"`).0 + `"items": [` + items.join(", ") + "]}"
 }
+
+fn on_landing(items: [Text]) -> Text { with_items(landing, items) }
 
 fn box(name: Str, length: Int, depth: Int, height: Int, more: Str = "") -> Text {
   "\{\"name\": \"{name}\", \"length\": {length}, \"depth\": {depth}, \"height\": {height}{more}}"
@@ -384,5 +386,68 @@ test "a mistake in a repeat is refused as it is without --skip-repeats" with sce
     run = run_command("--skip-repeats -", input: on_landing(items))
     expect run.exit_code == 2 and run.stdout == "" and run.stderr.contains("items[1]")
     expect run == run_command("-", input: on_landing(items))
+  })
+}
+
+const two_doors: [u8] = embed "../examples/mattresses.json"
+
+fn no_route(name: Str, reason: Str = "") -> Text {
+  "{name}\n  Old module: no route found\n  New search: no route found{reason}\n"
+}
+
+// The entry, with --brief, of an item that only the search has a route for.
+fn carried(name: Str, way: Str) -> Text {
+  "{name}\n  Old module: no route found\n  New search: route found\n  Carried: {way}\n"
+}
+
+fn mattress(name: Str, more: Str = "") -> Text { box(name, 2000, 1500, 250, more) }
+
+test "a repeat that may go on its side isn't turned down like one that mayn't" with scenarios {
+  set_time_limit(120s)
+  items = [
+    mattress("foam mattress", `, "never_on": ["side"]`),
+    mattress("sprung mattress"),
+    mattress("guest mattress", `, "never_on": ["end"]`),
+    mattress("second foam mattress", `, "never_on": ["side", "side"]`),
+    mattress("water bed", `, "upright": true`),
+    mattress("second water bed", `, "never_on": ["end", "side"]`),
+  ]
+  entries: List<Text> = [
+    no_route("foam mattress"),
+    carried("sprung mattress", "on its side"),
+    "guest mattress\n  Same as item 2 (sprung mattress): route found\n",
+    "second foam mattress\n  Same as item 1 (foam mattress): no route found\n",
+    no_route("water bed"),
+    "second water bed\n  Same as item 5 (water bed): no route found\n",
+  ]
+  with_tool(() => {
+    expect run_command("--skip-repeats --brief -", input: with_items(two_doors.utf8_lossy(), items))
+      == CommandResult { exit_code: 1, stdout: entries.join("\n") }
+  })
+}
+
+test "a repeat that starts on its side isn't turned down like one that's stuck flat"
+    with scenarios {
+  items = [
+    mattress("flat"),
+    mattress("on its side", `, "starts_on_side": true`),
+    mattress("on its side again", `, "starts_on_side": true`),
+    mattress("flat again", `, "starts_on_side": false, "never_on": []`),
+    mattress("flat, never on end", `, "never_on": ["end"]`),
+    box("chest", 600, 400, 500, `, "upright": true`),
+    box("toy chest", 600, 400, 500),
+  ]
+  entries: List<Text> = [
+    no_route("flat", " (it touches a wall at the start)"),
+    "on its side\n{not_asked}  New search: route found\n  Carried: on its side\n",
+    "on its side again\n  Same as item 2 (on its side): route found\n",
+    "flat again\n  Same as item 1 (flat): no route found\n",
+    no_route("flat, never on end", " (it touches a wall at the start)"),
+    carried_flat("chest"),
+    "toy chest\n  Same as item 6 (chest): route found\n",
+  ]
+  with_tool(() => {
+    expect run_command("--skip-repeats --brief -", input: on_landing(items))
+      == CommandResult { exit_code: 1, stdout: entries.join("\n") }
   })
 }
