@@ -37,6 +37,21 @@ spec fn measures_alike(a: Item, b: Item) -> Bool {
     }
 }
 
+spec fn is_marked_alike(a: Item, b: Item) -> Bool {
+  a.starts_on_side == b.starts_on_side
+    and (a.upright or a.never_on.has(:side)) == (b.upright or b.never_on.has(:side))
+    and (a.upright or a.never_on.has(:end)) == (b.upright or b.never_on.has(:end))
+}
+
+spec fn can_be_named(original: Original, surveyed: Survey, item: Item) -> Bool {
+  measures_alike(original.item, item)
+    and if original.answer is :found(found) {
+      is_safe(Job(surveyed, item), found.poses)
+    } else {
+      is_marked_alike(original.item, item)
+    }
+}
+
 // The entry for the survey's next item.
 pub fn Repeats.enter(edit self, surveyed: Survey, item: Item, effort: Effort) -> Entry {
   spec work = Job(surveyed, item)
@@ -63,11 +78,15 @@ pub fn Repeats.enter(edit self, surveyed: Survey, item: Item, effort: Effort) ->
       and any original in @originals { identical(original, named) }
   }
 
-  // A route that's safe for the first item of a size and for this one is never searched for again.
-  claim if (old @originals).first_where(one => measures_alike(one.item, item)) is some(first)
-      and first.answer is :found(found)
-      and is_safe(work, found.poses) {
-    result is :same_as(named) and named.number == first.number
+  // The earliest entry that can be named is, and an item is only searched for if there's none.
+  claim match (old @originals).first_where(one => can_be_named(one, surveyed, item)) {
+    some(earliest) => result is :same_as(named) and identical(named, earliest)
+    none => result is :full(_)
+  }
+
+  // An item is only turned down unseen if the very job that it would pose has been tried.
+  claim if result is :same_as(named) and named.answer is :no_route(_) {
+    identical(Job(surveyed, named.item), work)
   }
 
   // The crew can follow the named item's steps with this one, and won't tip a piano by doing so.
