@@ -1,7 +1,7 @@
 # Notes
 
 ## Open questions
-1. Should `--skip-repeats` only match items that also have the same `upright`, `never_on` and `starts_on_side`? Its ticket matches by size alone, which would have the crew tip an upright piano like the sideboard before it. I follow the ticket except where that would break rule 2, 4, 5 or 8 below. So one poor answer is left: "no route found" is passed on to a freer item that would have a route by itself, if neither rule 5 nor rule 8 promises it one. A mattress that only fits on its side gets it after one that's `never_on` its side. Matching on those fields too would end that, and I'd recommend it.
+None.
 
 ## What must always hold
 1. No step touches a wall at any moment of its motion.
@@ -15,6 +15,7 @@
 9. Every item has its own entry, in the survey's order.
 10. A "Same as" line names an earlier item whose entry is just what it would be without `--skip-repeats`.
 11. Rules 1 to 8 hold for a repeat too, with the route that its line names.
+12. `--skip-repeats` never says "no route found" for an item that has a route without it.
 
 ## Other rules
 - The reconstruction in legacy/ is the old module. It "validly delivers" an item if the one route that it returns passes the check.
@@ -36,5 +37,4 @@
 - An item that touches something at the start gets "no route found", with the reason.
 - A version that breaks down counts as no route in the exit code, unless the other has a safe one.
 - A survey with an unknown field is refused, so that a misspelled `upright` isn't ignored.
-- A repeat that can't take the answer of the first item of its size names the earliest full entry of that size that has a route it can follow, or that has none and the same start and allowed ways. If there's no such entry, it's searched for.
 - An outline that ends by repeating its first corner is another size than one that doesn't.

@@ -33,13 +33,9 @@ With `--skip-repeats`, an item that's the same size as an earlier one isn't sear
     carver chair
       Same as item 1 (dining chair): route found
 
-The line names the first such item, counting from 1 with repeats included. It ends "no route found" if that item has none, and the repeat counts in the exit code as that item does. The same size means the same `height`, and either the same `length` and `depth`, or the same `outline`, point for point.
+The line names the earliest full entry of that size that either has a route that's safe for the repeat, or has no route and the same start and allowed ways. `upright` counts as never on side or end. If there's no such entry, the item gets a full one of its own.
 
-If the two differ in `upright`, `never_on` or `starts_on_side`, there are two exceptions. The repeat then gets a full entry, or names another one that suits it:
-- The first item's route would put it on a side or an end that's ruled out, or starts flat when it starts on its side, or the reverse.
-- The first item has no route, but the old module has a safe one for the repeat, or the repeat is allowed on its side and can be delivered without that. Finding that out can take one more search for each way that a size is marked.
-
-Otherwise "no route found" is passed on, **even to a repeat that has more freedom and would get a route by itself,** such as a mattress that only fits on its side, after one that's never on its side. List the freest item of a size first, or leave the option off.
+Items are counted from 1, with repeats included. The line ends "no route found" if the item that it names has none, and the repeat counts in the exit code as that item does. The same size means the same `height`, and either the same `length` and `depth`, or the same `outline`, point for point.
 
 It exits with 0 if every item has a route, 1 if some item has none, 2 for a bad survey or option, and 3 if output was lost.
 
@@ -88,7 +84,7 @@ Every route, old or new, is checked before it's printed. The check follows each 
 - The tightest clearance is the least that the check measured in any step, to any wall or any ceiling that's too low. The least headroom is the least that it measured to any ceiling that the item passes under.
 - The new search's verdict begins "no route found" exactly when it has no route to give.
 - With `--skip-repeats`, an item either gets its own verdicts, or is matched with an earlier item of its size that got its own. A route that's shared in this way passes the check for the repeat too, so it uses no side or end that's ruled out.
-- If the route of the first item of a size passes the check for a repeat, the repeat is matched with that item.
+- A repeat is matched with the earliest entry that it can name, and only gets its own verdicts if there's none. It only shares "no route found" with an item that has the same shape, start and allowed ways.
 
 The proofs stop at the geometry. They take on trust the distance from a moving outline to one wall, the quick estimate by which a far wall is skipped, whether a point is inside a shape, and the item's outline and size when it's flat, on its side, on end, or being rolled or tipped. They also don't show that either version ends, or that the old module returns every route that it could have found.
 
@@ -103,7 +99,7 @@ Only tested:
 - that the search's route isn't dropped before it's printed
 - that each item is assessed and printed, the exit code, the wording of steps and of `--brief`, which step is named as the tightest, and rounding down for print, which allows a millionth of a millimeter for arithmetic. test/replay.py carries out the printed steps, including rolls and tips, with geometry of its own, on square and askew plans, and compares the printed clearance and headroom with what it measures.
 - that the search finds a route when there is one, on plans with known answers, for boxes, thin items and L shapes, and for items that start by a wall
-- when "no route found" is passed on to a repeat, that a repeat isn't searched for, and the wording of "Same as"
+- that a repeat isn't searched for, and the wording of "Same as"
 - the order of flat, side and end, and that a flat route with 16 mm is left as it is
 - that the old module finds a route when one straight push is safe
 

@@ -18,12 +18,7 @@ pub fn Entry.has_route(self) -> Bool {
 }
 
 // The entries so far, for one survey at one effort.
-pub type Repeats {
-  entered: Size = 0,
-  originals: List<Original> = [],
-  // What `is_owed_a_route` said, by the number of the first item of a size, since it may search.
-  owed: Map<(Size, Ways), Bool> = Map(),
-}
+pub type Repeats { entered: Size = 0, originals: List<Original> = [] }
   claim every original in @originals { 1 <= original.number <= @entered }
 
 pub fn Repeats.new() -> Repeats { Repeats {} }
@@ -79,9 +74,14 @@ pub fn Repeats.enter(edit self, surveyed: Survey, item: Item, effort: Effort) ->
   }
 
   // The earliest entry that can be named is, and an item is only searched for if there's none.
-  claim match (old @originals).first_where(one => can_be_named(one, surveyed, item)) {
-    some(earliest) => result is :same_as(named) and identical(named, earliest)
-    none => result is :full(_)
+  claim if result is :same_as(named) {
+    any at, one in @originals {
+      identical(one, named)
+        and can_be_named(one, surveyed, item)
+        and every earlier in 0..at { not can_be_named(@originals[earlier], surveyed, item) }
+    }
+  } else {
+    every one in old @originals { not can_be_named(one, surveyed, item) }
   }
 
   // An item is only turned down unseen if the very job that it would pose has been tried.
@@ -99,26 +99,13 @@ pub fn Repeats.enter(edit self, surveyed: Survey, item: Item, effort: Effort) ->
   }
 
   @entered += 1
-  if @original_for(surveyed, item, effort) is some(original) { return :same_as(original) }
+  if @originals.first_where(one => one.suits(surveyed, item)) is some(original) {
+    return :same_as(original)
+  }
+
   verdicts = verdict.assess(Job(surveyed, item), effort)
   @originals.push(Original { number: @entered, item, answer: verdicts.new_search })
   :full(verdicts)
-}
-
-// The first item of the same size, unless its answer would break a rule for this one.
-fn Repeats.original_for(edit self, surveyed: Survey, item: Item, effort: Effort) -> Original? {
-  first = try @originals.first_where(original => is_same_size(original.item, item))
-  if first.answer is :no_route(_) {
-    is_owed = @owed.get_or_insert_by((first.number, Ways.of(item)), () => {
-      is_owed_a_route(surveyed, item, Ways.of(first.item), effort)
-    })
-
-    if not is_owed { return first }
-  }
-
-  @originals.first_where(original => {
-    is_same_size(original.item, item) and original.suits(surveyed, item)
-  })
 }
 
 fn is_same_size(a: Item, b: Item) -> Bool {
@@ -127,21 +114,12 @@ fn is_same_size(a: Item, b: Item) -> Bool {
 
 // An item of the same size may start another way, or have a side or an end ruled out.
 fn Original.suits(self, surveyed: Survey, item: Item) -> Bool {
+  claim result == can_be_named(self, surveyed, item)
+
+  if not is_same_size(@item, item) { return false }
   :found(found) = @answer else return Ways.of(@item) == Ways.of(item)
   _ = Route.checked(Job(surveyed, item), found.poses) catch _ { return false }
   true
-}
-
-// An item always gets a route if the old module's is safe, or if its side is allowed and it can be
-// delivered without that. `failed` is how an item of its size was tried, and got no route.
-fn is_owed_a_route(surveyed: Survey, item: Item, failed: Ways, effort: Effort) -> Bool {
-  ways = Ways.of(item)
-  if ways.starts_on_side { return false }
-
-  // If the other item started flat, the old module and the search without rolls have had their try.
-  if not failed.starts_on_side and (not ways.side or ways.end == failed.end) { return false }
-  unrolled = verdict.assess(Job { ..Job(surveyed, item), may_go_on_side: false }, effort)
-  unrolled.old_module is :safe(_) or (ways.side and unrolled.new_search is :found(_))
 }
 
 // All but its size that an item's answer depends on.

@@ -50,16 +50,16 @@ test "what's ruled out makes no difference if the route doesn't use it" {
   expect entries(hatch(), [chest(), never_on(:end, chest())]) == "route, as 1"
 }
 
-test "no route is passed on, whatever's ruled out, if no rule promises the repeat one" {
+test "no route is only passed on to an item with the same start and allowed ways" {
   set_time_limit(120s)
-  expect entries(bend(1000), [sofa(), upright(sofa()), never_on(:end, sofa())])
-    == "none, as 1, as 1"
+  expect entries(bend(1000), [sofa(), upright(sofa()), never_on(:end, sofa()), sofa()])
+    == "none, none, none, as 1"
   expect entries(bend(1000), [upright(sofa()), sofa(), started_on_side(sofa())])
-    == "none, as 1, as 1"
-
-  // By themselves these repeats have routes. NOTES.md has an open question about them.
-  expect entries(hatch(), [never_on(:side, chest()), chest()]) == "none, as 1"
-  expect entries(bend(), [upright(sofa()), never_on(:side, sofa())]) == "none, as 1"
+    == "none, none, none"
+  expect entries(bend(1000), [upright(sofa()), Item { ..sofa(), never_on: [:end, :side] }])
+    == "none, as 1"
+  expect entries(hatch(), [never_on(:side, chest()), chest()]) == "none, route"
+  expect entries(bend(), [upright(sofa()), never_on(:side, sofa())]) == "none, route"
 }
 
 test "an item that can be delivered without its side gets a route after one that had none" {
@@ -83,7 +83,7 @@ test "the C code isn't called again for a repeat" {
   for one in items { _ = seen.enter(bend(1000), one, 10) }
   calls = (OldModule.pivot_route.calls.size, OldModule.outline_gaps.calls.size)
   expect calls.0 == 3 and calls.1 > 0
-  for one in items[..] + [upright(chest()), never_on(:side, sofa())] {
+  for one in items[..] + [upright(chest()), Item { ..sofa(), never_on: [:side, :end] }] {
     expect seen.enter(bend(1000), one, 10) is :same_as(_)
   }
 
