@@ -451,3 +451,40 @@ test "a repeat that starts on its side isn't turned down like one that's stuck f
       == CommandResult { exit_code: 1, stdout: entries.join("\n") }
   })
 }
+
+// A corridor that's 800 wide joins two rooms. The destination is a spot of 1520 by 780.
+fn marked_spot(bottom: Int, items: [Text]) -> Text {
+  top = bottom + 780
+  """
+    \{
+      "ceiling": 2400,
+      "walls": [[[0, 400], [8000, 400], [8000, 2000], [12000, 2000], [12000, -2000], [8000, -2000],
+        [8000, -400], [0, -400], [0, -2000], [-4000, -2000], [-4000, 2000], [0, 2000], [0, 400]]],
+      "start": \{"x": -2000, "y": 0},
+      "destination": [[9240, {bottom}], [10760, {bottom}], [10760, {top}], [9240, {top}]],
+      "items": [{items.join(", ")}]
+    }
+    """
+}
+
+test "a chest isn't stood on end for a destination that it barely fits" with scenarios {
+  set_time_limit(120s)
+  chest = box("chest", 1500, 760, 400)
+  one_slide = """
+    chest
+    {both_found}  Start at (-2000, 0) pointing at 0°
+      1. Slide it 12000 mm to (10000, 0)
+      Tightest clearance: 20 mm, in step 1
+      Least headroom: 2000 mm, at the start
+
+    """
+  never_on_end = box("never on end", 1500, 760, 400, `, "never_on": ["end"]`)
+  with_tool(() => {
+    expect run_command("-", input: marked_spot(-390, [chest]))
+      == CommandResult { stdout: one_slide }
+
+    // The old module can't reach a spot that isn't in line with the corridor.
+    expect run_command("--brief -", input: marked_spot(610, [chest, never_on_end]))
+      == CommandResult { stdout: carried("chest", "flat") + "\n" + carried("never on end", "flat") }
+  })
+}
