@@ -39,6 +39,13 @@ pub fn assess(work: Job, effort: Effort) -> Verdicts {
     every pose in chosen.poses { work.allows(pose.stance) }
   }
 
+  // Nobody rolls or tips an item that the old module carries flat with 16 mm.
+  claim if result.old_module is :safe(known)
+      and known.clearance.millimeters >= search.room
+      and known.poses.all(pose => pose.stance == :flat) {
+    result.new_search is :found(chosen) and every pose in chosen.poses { pose.stance == :flat }
+  }
+
   if work.start.stance != :flat {
     return Verdicts { old_module: :only_carries_flat, new_search: ask_search(work, effort) }
   }

@@ -156,3 +156,37 @@ test "no other way is tried for an item that the old module carries flat with 16
     and verdicts.new_search is :found(chosen)
     and chosen.poses == known.poses
 }
+
+fn is_flat_with_room(verdicts: Verdicts) -> Bool {
+  verdicts.new_search is :found(chosen)
+    and chosen.poses.all(pose => pose.stance == :flat)
+    and chosen.clearance.millimeters >= 15.999
+}
+
+// A long corridor leads to the spot. The old module only gets there if the two are in line.
+test "an item that has 16 mm flat goes flat, however little the destination leaves" (seed: u64) {
+  set_time_limit(120s)
+  var rng = random.new(seed)
+  (half_length, half_depth) = (600 + rng.below(200), 300 + rng.below(100))
+  (side, margin) = (half_depth + 17 + rng.below(10), 1 + rng.below(12))
+  (along, across, y) = (half_length + margin, half_depth + margin, each(0, 1000))
+  plan = Survey {
+    ..bend(),
+    walls: [1, -1].map(sign => {
+      [
+        (-4000, 0),
+        (-4000, 2000),
+        (0, 2000),
+        (0, side),
+        (8000, side),
+        (8000, 2000),
+        (12000, 2000),
+      ].map(((x, north)) => (x, sign * north))
+    }),
+    corridor_centers: [],
+    start: Start { x: -2000, y: 0 },
+    destination: box(10000 - along, y - across, 10000 + along, y + across),
+  }
+
+  expect is_flat_with_room(assess(Job(plan, item(2 * half_length, 2 * half_depth, 400)), 10))
+}
