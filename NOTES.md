@@ -25,7 +25,7 @@ None.
 - If an item starts within 16 mm of something, the search's first step slides it away, by up to 128 mm along each axis, where that gains room.
 - The search prefers flat with 16 mm of clearance, then only the item's side with 16 mm, then on end with 16 mm, and then anything tighter. The 16 mm are counted from after that first slide, and not to the destination's edge.
 - If no way has 16 mm, a route that needs no roll comes first.
-- If the old module's route is safe and has 16 mm, the item goes flat with room, so the search doesn't try its side.
+- If the old module's route is safe and has 16 mm, the item goes flat with room, so it's neither rolled nor tipped, however much more room that would give.
 - Of the ways to stand an item on end with 16 mm, one that doesn't also use its side comes first.
 - An item on end only comes down the way it went up, so one that's never on its side can only go on end from flat.
 - If an item starts on its side, and rolling it flat there is safe and delivers it, that's the whole route, however tight it is.

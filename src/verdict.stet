@@ -122,7 +122,7 @@ fn decide(work: Job, old_proposal: List<Pose>?, take searched: NewVerdict) -> Ve
 
   // The old module's pushes and turns are the easier to follow, so they win unless they're tighter.
   if old_verdict is :safe(known)
-      and not (new_verdict is :found(fresh) and is_roomier(fresh, known)) {
+      and not (new_verdict is :found(fresh) and is_better(fresh, known)) {
     new_verdict = :found(known)
   }
 
@@ -132,6 +132,12 @@ fn decide(work: Job, old_proposal: List<Pose>?, take searched: NewVerdict) -> Ve
 fn judge_old(work: Job, proposal: List<Pose>?) -> OldVerdict {
   poses = proposal else return :no_route
   :safe(Route.checked(work, poses) catch flaw { return :unsafe(flaw) })
+}
+
+// More room isn't worth a roll or a tip once there's 16 mm.
+fn is_better(fresh: Route, known: Route) -> Bool {
+  is_roomier(fresh, known)
+    and (known.clearance.millimeters < search.room or fresh.poses.all(pose => pose.stance == :flat))
 }
 
 fn is_roomier(fresh: Route, known: Route) -> Bool {
