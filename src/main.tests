@@ -488,3 +488,18 @@ test "a chest isn't stood on end for a destination that it barely fits" with sce
       == CommandResult { stdout: carried("chest", "flat") + "\n" + carried("never on end", "flat") }
   })
 }
+
+const example_flat: [u8] = embed "../examples/flat.json"
+
+test "marking an item upright doesn't cost it room" with scenarios {
+  set_time_limit(120s)
+  (length, depth) = each([(1818, 450), (1628, 550)])
+  marks = each("", `, "upright": true`, `, "never_on": ["side", "end"]`)
+  surveyed = with_items(example_flat.utf8_lossy(), [box("piano", length, depth, 1250, marks)])
+  with_tool(() => {
+    run = run_command("-", input: surveyed)
+    expect run.exit_code == 0 and not run.stdout.contains("keeping its middle")
+    expect run.stdout.cut_text("Tightest clearance: ").1?.cut(' ').0.to_int() is some(clearance)
+      and clearance >= 16
+  })
+}
