@@ -190,3 +190,18 @@ test "an item that has 16 mm flat goes flat, however little the destination leav
 
   expect is_flat_with_room(assess(Job(plan, item(2 * half_length, 2 * half_depth, 400)), 10))
 }
+
+// The roomiest way round the bend leaves (2 * sqrt(2) * 1000 - length - 2 * depth) / 4.83.
+test "an item that has a little over 16 mm flat goes that way, however it's marked" (seed: u64) {
+  set_time_limit(120s)
+  var rng = random.new(seed)
+  (depth, spare) = (450 + rng.below(200), 19 + rng.below(4))
+  free = item(2828 - 2 * depth - spare * 483 / 100, depth, 300)
+  marked = each([
+    free,
+    Item { ..free, upright: true },
+    Item { ..free, never_on: [:side] },
+    Item { ..free, never_on: [:end] },
+  ])
+  expect is_flat_with_room(assess(Job(bend(), marked), 10))
+}
