@@ -16,6 +16,7 @@ None.
 10. A "Same as" line names an earlier item whose entry is just what it would be without `--skip-repeats`.
 11. Rules 1 to 8 hold for a repeat too, with the route that its line names.
 12. `--skip-repeats` never says "no route found" for an item that has a route without it.
+13. When the search can carry an item flat with 16 mm, it goes that way, however it's marked, unless it starts on its side.
 
 ## Other rules
 - The reconstruction in legacy/ is the old module. It "validly delivers" an item if the one route that it returns passes the check.

@@ -27,7 +27,7 @@ pub fn easiest_route(work: Job, effort: Effort, goes_flat: Bool = false) -> Outc
 
   if work.start.stance != :flat { return improve_on(work, effort, :missed(:no_way_seen)) }
   known = tidied(work, search.find_route(work, effort, search.without_rolling), touching)
-  if goes_flat or not (work.may_go_on_side or work.may_go_on_end) { return known }
+  if goes_flat { return known }
   improved = tasks.isolated(() => improve_on(work, effort, known)) catch tasks.StopReport(_) {
     Outcome.missed(:broke_down)
   }
@@ -52,10 +52,21 @@ fn improve_on(work: Job, effort: Effort, known: Outcome) -> Outcome {
     if not is_worth_trying(work, known, attempt) { continue }
     outcome = search.find_route(work, effort, [attempt])
     if outcome is :found(_) { return tidied(work, outcome, room) }
+    if attempt == :flat_with_room and outcome is :missed(:out_of_effort) and search.can_tip(work) {
+      upright = as_if_upright(work, effort)
+      if upright is :found(poses) and answers(work, poses, attempt) { return upright }
+    }
   }
 
   if known is :found(_) or not search.can_roll(work) { return known }
   tidied(work, search.find_route(work, effort, [:tight_rolled, :last_rolled]), touching)
+}
+
+// An item that can't be tipped spends all of the first passes on going flat, so it gets farther.
+fn as_if_upright(work: Job, effort: Effort) -> Outcome {
+  claim is_sound(work, result)
+
+  tidied(work, search.find_route(Job { ..work, may_go_on_end: false }, effort), touching)
 }
 
 // Whether a route that has no roll is already what the attempt would look for.
@@ -67,7 +78,7 @@ fn answers(work: Job, poses: [Pose], attempt: Attempt) -> Bool {
 // If even 1 mm was too much to ask without rolling, there's no point in asking for 16.
 fn is_worth_trying(work: Job, known: Outcome, attempt: Attempt) -> Bool {
   if attempt.may_tip and not work.may_go_on_end { return false }
-  if attempt.may_roll { search.can_roll(work) } else { known is :found(_) }
+  if attempt.may_roll { search.can_roll(work) } else { known is not :missed(:no_way_seen) }
 }
 
 fn tidied(work: Job, outcome: Outcome, keep: F64) -> Outcome {

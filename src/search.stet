@@ -128,16 +128,17 @@ pub fn can_roll(work: Job) -> Bool {
   work.may_go_on_side and (work.start.stance == :on_side or work.rolling.fits_under(work.ceiling))
 }
 
+pub fn can_tip(work: Job) -> Bool { work.may_go_on_end and work.tipping.fits_under(work.ceiling) }
+
 // A run of neighboring rows of Phase.
 fn phases_for(work: Job, may_roll: Bool, may_tip: Bool) -> List<Phase> {
   claim every phase in result { work.allows(phase.from) and work.allows(phase.to) }
 
-  tips = may_tip and work.may_go_on_end
   var phases: List<Phase> = [:flat]
-  if tips and work.tipping.fits_under(work.ceiling) { phases = [:on_end, :tipping, :flat] }
+  if may_tip and can_tip(work) { phases = [:on_end, :tipping, :flat] }
   if may_roll and can_roll(work) {
     phases.extend([:rolling, :on_side])
-    if tips and work.tipping_from_side.fits_under(work.ceiling) {
+    if may_tip and work.may_go_on_end and work.tipping_from_side.fits_under(work.ceiling) {
       phases.extend([:tipping_from_side, :on_end_from_side])
     }
   }

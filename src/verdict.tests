@@ -192,10 +192,9 @@ test "an item that has 16 mm flat goes flat, however little the destination leav
 }
 
 // The roomiest way round the bend leaves (2 * sqrt(2) * 1000 - length - 2 * depth) / 4.83.
-test "an item that has a little over 16 mm flat goes that way, however it's marked" (seed: u64) {
+test "an item that has a little over 16 mm flat goes that way, however it's marked" {
   set_time_limit(120s)
-  var rng = random.new(seed)
-  (depth, spare) = (450 + rng.below(200), 19 + rng.below(4))
+  (depth, spare) = (each(450, 510, 570, 633), each(19, 22))
   free = item(2828 - 2 * depth - spare * 483 / 100, depth, 300)
   marked = each([
     free,

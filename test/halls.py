@@ -1,6 +1,6 @@
 #!/usr/bin/env python3
 """Runs the built program at the least effort, in halls so large that passes stop early."""
-import json, os, re, subprocess
+import concurrent.futures, json, os, re, subprocess
 
 
 def hall(width, height, corridor, door, item):
@@ -33,11 +33,14 @@ def entry(survey, *options):
 
 # An upright item spends all of its passes on going flat, and these need more than two of them.
 # With tipping, the same passes find the first a way on end, and the second none.
-for plan, shape in [
-    ((20000, 12000, 1341, 755), ell(1700, 695, 100)),
-    ((30000, 20000, 1382, 943), ell(1093, 916, 300)),
-]:
-    for upright in [True, False]:
-        text = entry(hall(*plan, {**shape, "upright": upright}))
-        assert "New search: route found\n" in text and "keeping its middle" not in text
-        assert int(re.search(r"Tightest clearance: (\d+)", text)[1]) >= 16
+flat_halls = [
+    hall(*plan, {**shape, "upright": upright})
+    for plan, shape in [
+        ((20000, 12000, 1341, 755), ell(1700, 695, 100)),
+        ((30000, 20000, 1382, 943), ell(1093, 916, 300)),
+    ]
+    for upright in [True, False]
+]
+for text in concurrent.futures.ThreadPoolExecutor(2).map(entry, flat_halls):
+    assert "New search: route found\n" in text and "keeping its middle" not in text
+    assert int(re.search(r"Tightest clearance: (\d+)", text)[1]) >= 16
