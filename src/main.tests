@@ -503,3 +503,43 @@ test "marking an item upright doesn't cost it room" with scenarios {
       and clearance >= 16
   })
 }
+
+// An item that's 600 deep starts in a recess with 15 mm on each side, a large room from the door.
+fn from_a_recess(door: Int, items: [Text]) -> Text {
+  jamb = door - 1500
+  """
+    \{
+      "ceiling": 2400,
+      "walls": [[[-400, -315], [300, -315], [300, -2000], [4000, -2000], [4000, -1500],
+        [4100, -1500], [4100, -2000], [8000, -2000], [8000, 2000], [4100, 2000], [4100, {jamb}],
+        [4000, {jamb}], [4000, 2000], [300, 2000], [300, 315], [-400, 315], [-400, -315]]],
+      "start": \{"x": 0, "y": 0},
+      "destination": [[4100, -2000], [8000, -2000], [8000, 2000], [4100, 2000]],
+      "items": [{items.join(", ")}]
+    }
+    """
+}
+
+test "a tight start doesn't get an item squeezed through a door" with scenarios {
+  set_time_limit(120s)
+  (door, marks, way) = each([
+    (604, `, "never_on": ["end"]`, "on its side"),
+    (604, "", "on its side"),
+    (604, `, "never_on": ["side"]`, "on end"),
+    (604, `, "upright": true`, "flat"),
+    (700, "", "flat"),
+    (700, `, "never_on": ["end"]`, "flat"),
+  ])
+  with_tool(() => {
+    expect run_command("--brief -", input: from_a_recess(door, [box("box", 700, 600, 400, marks)]))
+      == CommandResult { stdout: carried("box", way) }
+  })
+}
+
+test "the printed clearance still counts a tight start" with scenarios {
+  set_time_limit(120s)
+  with_tool(() => {
+    run = run_command("-", input: from_a_recess(604, [box("box", 700, 600, 400)]))
+    expect run.stdout.contains("Tightest clearance: 15 mm, at the start")
+  })
+}
