@@ -73,3 +73,40 @@ pub fn doorway(width: Int) -> Survey {
     items: [item(800, 400, 500)],
   }
 }
+
+// An item that's 700 by 600 starts in a passage with `spare` on each side, and leaves it after
+// `depth`. It crosses a room to a door whose middle is `door_y`. The passage is closed behind it.
+pub fn recess(spare: Int, depth: Int, door: Int, door_y: Int = -1200) -> Survey {
+  (side, mouth) = (300 + spare, depth - 350)
+  (wall, end) = (mouth + 2500, mouth + 4500)
+  Survey {
+    ceiling: 2400,
+    walls: [1, -1].map(sign => {
+      [(-400, 0), (-400, side), (mouth, side), (mouth, 2000), (end, 2000), (end, 0)].map(
+        ((x, y)) => (x, sign * y)
+      )
+    }) + [[(wall, -2000), (wall, door_y - door / 2)], [(wall, 2000), (wall, door_y + door / 2)]],
+    start: Start { x: 0, y: 0 },
+    destination: box(wall, -2000, end, 2000),
+    items: [item(700, 600, 400)],
+  }
+}
+
+// Turns a plan that starts at the origin, and has no low ceilings or corridor centers.
+pub fn askew(plan: Survey, degrees: Int) -> Survey {
+  Survey {
+    ..plan,
+    walls: plan.walls.map(wall => turned(wall, degrees)),
+    start: Start { ..plan.start, angle: plan.start.angle + survey.Degrees(degrees) },
+    destination: turned(plan.destination, degrees),
+  }
+}
+
+fn turned(spots: [survey.Spot], degrees: Int) -> List<survey.Spot> {
+  spots.map(spot => {
+    point = at(0, 0, 10 * degrees).locate(survey.point(spot))
+    (whole(point.x), whole(point.y))
+  })
+}
+
+fn whole(millimeters: F64) -> Int { millimeters.round().to_int() else panic("a plan is small") }

@@ -204,3 +204,37 @@ test "an item that has a little over 16 mm flat goes that way, however it's mark
   ])
   expect is_flat_with_room(assess(Job(bend(), marked), 10))
 }
+
+// The stances that the route uses besides flat, and its clearance to walls far from the origin.
+fn handled(work: Job, beyond: F64) -> (List<motion.Stance>, F64) {
+  :found(chosen) = assess(work, 10).new_search else panic("no route")
+  poses = chosen.poses
+  var stances = poses.map(pose => pose.stance).filter(stance => stance != :flat)
+  stances.dedup()
+  far_walls = work.walls.filter(wall => wall.from.length() > beyond and wall.to.length() > beyond)
+  (stances, tidy.tightest(Job { ..work, walls: far_walls }, poses))
+}
+
+type Recess = Int where 0 <= it < 24
+
+// If the door is in line with the recess, the old module pushes the item through it flat.
+test "how tight the start is makes no difference to how an item is carried" (seed: Recess) {
+  set_time_limit(120s)
+  var rng = random.new(u64(seed))
+  (spare, depth) = (2 + rng.below(14), [400, 700, 3000][rng.below(3)])
+  (door, door_y) = ([606, 620, 650][rng.below(3)], [0, -1200][rng.below(2)])
+  plan = samples.askew(samples.recess(spare, depth, door, door_y), [0, rng.below(360)][seed % 2])
+  markings: List<List<survey.Face>> = [[], [:end], [:side]]
+  never_on = markings[seed % 3]
+  expected: List<motion.Stance> = if door == 650 {
+    []
+  } else if never_on.has(:side) {
+    [:on_end]
+  } else {
+    [:on_side]
+  }
+
+  work = Job(plan, Item { ..plan.items[0], never_on })
+  (stances, at_the_door) = handled(work, F64(depth + 1500))
+  expect stances == expected and at_the_door >= 15.999
+}
