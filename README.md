@@ -63,7 +63,7 @@ An item may also have these:
 ## Reading the steps
 Positions are of the middle of the item's bounding box. A *slide* is straight and keeps the angle, a *turn* is about the middle, and a *swing* is about the point that's given, which is rounded to 0.1 mm. *Rolling* turns the item about its length, so that its depth is vertical, and needs both floor and ceiling for the diagonal of depth and height. *Standing on end* makes the length vertical, and needs them for the diagonal of length and height, or of length and depth if it goes up from its side. It comes down the way it went up, and every route ends flat. Clearance is to walls and to ceilings that are too low to pass under. It and headroom are rounded down, and are those of the printed route, which may not be the roomiest there is.
 
-The search prefers flat with 16 mm of clearance, then only the item's side with 16 mm, then on end with 16 mm, and then anything tighter. It first makes up to five passes without rolling, which try for 64 mm, and then 16, 4 and 1. Unless that gives a flat route with 16 mm, up to six more try the other ways. "No route found" doesn't mean that there's no way: the search can miss a gap of a millimeter or two, and it doesn't carry anything at a tilt or dismantle it.
+The search prefers flat with 16 mm of clearance, then only the item's side with 16 mm, then on end with 16 mm, and then anything tighter. The 16 mm count from where the item can first have them, such as the mouth of a recess that it starts in, and never to the destination's edge. The printed clearance does count the start. The search first makes up to five passes without rolling, which try for 64 mm, and then 16, 4 and 1. Unless that gives a flat route with 16 mm, up to six more try each way in turn. From a tight start, those that ask for 16 mm are made from each way out. If the start is tight or the flat pass stops early, the first five are also made as for an upright item. "No route found" doesn't mean that there's no way: the search can miss a gap of a millimeter or two, and it doesn't carry anything at a tilt or dismantle it.
 
 Of 400 random items in small flats, half took under 0.4 seconds and nine in ten took under 3. But an item that's very thin, is L-shaped or only just fails to fit can take 40 seconds or more. The search may then stop early, even in a small flat, as it may with hundreds of rooms. It says so when it does, and a route may have been missed. `--effort N`, 10 by default, limits the work of each pass. In a flat that's up to roughly N seconds a pass, but it's longer with many walls, where an item can take minutes. It doesn't limit the old module, which took 50 seconds an item on a grid of 900 rooms with a corridor center in each.
 
@@ -79,7 +79,8 @@ Every route, old or new, is checked before it's printed. The check follows each 
 - Rolls and tips are done on the spot. An item on end only comes down the way it went up. The way down is proved, but noting which way it went up is only tested.
 - If the passes without rolling find a route, the search still has one after it has tried the other ways.
 - If an item starts on its side, and rolling it flat there passes the check, that's the search's whole route.
-- The old module is asked about every item that's assessed and starts flat. If it returns a route that passes the check, the item gets a route with at least as much clearance, whatever the search finds. Checking the old route and choosing between the two never panics.
+- The old module is asked about every item that's assessed and starts flat. If it returns a route that passes the check, the item gets a route, whatever the search finds. That has at least as much clearance, unless the start has under 16 mm and only the search's route keeps 16 mm once it's out. Checking the old route and choosing between the two never panics.
+- If the old module's route passes the check and is flat with 16 mm, the item is neither rolled nor tipped.
 - A route that passes the check still passes it once its steps have been simplified.
 - The tightest clearance is the least that the check measured in any step, to any wall or any ceiling that's too low. The least headroom is the least that it measured to any ceiling that the item passes under.
 - The new search's verdict begins "no route found" exactly when it has no route to give.
@@ -100,8 +101,9 @@ Only tested:
 - that each item is assessed and printed, the exit code, the wording of steps and of `--brief`, which step is named as the tightest, and rounding down for print, which allows a millionth of a millimeter for arithmetic. test/replay.py carries out the printed steps, including rolls and tips, with geometry of its own, on square and askew plans, and compares the printed clearance and headroom with what it measures.
 - that the search finds a route when there is one, on plans with known answers, for boxes, thin items and L shapes, and for items that start by a wall
 - that a repeat isn't searched for, and the wording of "Same as"
-- the order of flat, side and end, and that a flat route with 16 mm is left as it is
+- the order of flat, side and end, that a flat route with 16 mm is left as it is, and that an item gets one under every marking and however little the destination leaves
+- where an item with a tight start can first have 16 mm, whether a route keeps them from there, and that the start doesn't change how the item is carried
 - that the old module finds a route when one straight push is safe
 
 ## The code
-legacy/ is the old C module, which runs in a sandbox. It's a reconstruction from SPEC.md's description. src/search.stet proposes a route with its collision test, src/tidy.stet simplifies that, src/handling.stet chooses between flat, side and end, src/route.stet checks the route, src/verdict.stet chooses between old and new, and src/repeats.stet decides which items share an entry.
+legacy/ is the old C module, which runs in a sandbox. It's a reconstruction from SPEC.md's description. src/search.stet proposes a route with its collision test, src/tidy.stet simplifies that, src/lead_in.stet gets out of a tight start, src/ways.stet ranks flat, side and end, src/handling.stet tries them in turn, src/route.stet checks the route, src/verdict.stet chooses between old and new, and src/repeats.stet decides which items share an entry.

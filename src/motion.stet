@@ -68,6 +68,27 @@ pub fn Motion.between(from: Pose, to: Pose) -> Motion {
   :turn(from.position() + to_pivot / 2.0, tenths)
 }
 
+// The same pose with its middle at the nearest whole millimeters to a point.
+pub fn Pose.moved_to(self, point: Point) -> Pose {
+  Pose { ..self, x: nearest_whole(point.x), y: nearest_whole(point.y) }
+}
+
+// The nearest pose to where the item is after some share of the step to another.
+pub fn Pose.toward(self, other: Pose, share: F64) -> Pose {
+  match Motion.between(self, other) {
+    :slide(offset) => @moved_to(@position() + offset * share)
+    :turn(pivot, tenths) => {
+      turned = radians(tenths) * share
+      moved = @moved_to(pivot + (@position() - pivot).rotate(vec2(turned.cos(), turned.sin())))
+      Pose { ..moved, angle: (@angle + nearest_whole(F64(tenths) * share)).floor_mod(full_turn) }
+    }
+  }
+}
+
+fn nearest_whole(number: F64) -> Int {
+  number.round().to_int() else panic("a plan's size is limited")
+}
+
 // The area that an outline covers on its way from one pose to another.
 pub type Sweep {
   start: Polygon,

@@ -90,3 +90,9 @@ test "the quick estimate is never more than the distance to a wall" (seed: u64) 
     expect sweep.distance_at_least(obstacle) <= sweep.distance_to_wall(obstacle) + 1e-9
   }
 }
+
+test "part of the way through a step is on its line or its arc" {
+  from = Pose { x: 0, y: -100, angle: 3500 }
+  expect from.toward(Pose { ..from, x: 400, y: 101 }, 0.25) == Pose { ..from, x: 100, y: -50 }
+  expect from.toward(Pose { x: 100, y: 0, angle: 800 }, 0.5) == Pose { x: 71, y: -71, angle: 350 }
+}

@@ -36,6 +36,10 @@ pub table Attempt | wanted: F64 | enough: F64 | inset: F64 | may_roll: Bool | ma
   last_rolled     | 1.0         | 0.5         | 1.0        | true           | true
 }
 
+pub fn Attempt.allows(self, stance: Stance) -> Bool {
+  (@may_roll or stance is :flat | :on_end) and (@may_tip or stance is :flat | :on_side)
+}
+
 // The 16 mm that decide how an item is carried, less an allowance for rounding.
 pub const room = 16.0 - touching
 
@@ -59,6 +63,13 @@ table Phase         | from: Stance      | to: Stance {
 
 fn Phase.is_stance(self) -> Bool { @from == @to }
 
+table phase_in(stance: Stance) -> Phase {
+  :flat             => :flat
+  :on_end           => :on_end
+  :on_side          => :on_side
+  :on_end_from_side => :on_end_from_side
+}
+
 data Node { cell: Size, phase: Phase }
 
 // What's known about a cell's own pose. Each phase has a gap for the item, and one for its middle.
@@ -81,19 +92,27 @@ type Search {
 }
 
 // Where to search from. An attempt wants its clearance at the start too, so an item that's parked
-// by a wall is first eased off it, by a short slide that comes no nearer to anything.
+// by a wall is first eased off it.
 pub fn eased_start(work: Job) -> Pose {
   start = work.start
+  if work.clearance(start, start) >= Attempt.snug.wanted or work.is_delivered(start) {
+    return start
+  }
+
+  eased(work, start)
+}
+
+// The roomiest pose that's reached by a short slide that comes no nearer to anything.
+pub fn eased(work: Job, start: Pose) -> Pose {
   parked = work.clearance(start, start)
-  if parked >= Attempt.snug.wanted or work.is_delivered(start) { return start }
   var best = start, most = parked
   for size in [1, 2, 4, 8, 16, 32, 64, 128] {
     for x in [start.x, start.x - size, start.x + size] {
       for y in [start.y, start.y - size, start.y + size] {
-        eased = Pose { ..start, x, y }
-        gap = min(work.clearance(eased, eased), Attempt.roomy.wanted)
-        if gap > most + 0.25 and work.clearance(start, eased) >= max(parked - touching, touching) {
-          (best, most) = (eased, gap)
+        slid = Pose { ..start, x, y }
+        gap = min(work.clearance(slid, slid), Attempt.roomy.wanted)
+        if gap > most + 0.25 and work.clearance(start, slid) >= max(parked - touching, touching) {
+          (best, most) = (slid, gap)
         }
       }
     }
@@ -104,8 +123,8 @@ pub fn eased_start(work: Job) -> Pose {
 
 // Makes the attempts in order, until one finds a route.
 pub fn find_route(work: Job, effort: Effort, attempts: [Attempt] = without_rolling) -> Outcome {
-  require work.start.stance == :flat or attempts.all(attempt => attempt.may_roll),
-    "an item that starts on its side has to be rolled"
+  require attempts.all(attempt => attempt.allows(work.start.stance)),
+    "an item that starts on its side or on end has to be set flat"
 
   if route.step_flaw(work, 0, work.start, work.start) is some(flaw) {
     return :missed(:blocked_start(flaw))
@@ -275,7 +294,7 @@ fn is_better(a: Lead, b: Lead) -> Bool { a.estimate < b.estimate }
 // An A* search from the start to any cell that might be in the destination. Its estimate is on the
 // high side, since a chain that's found soon is worth more than the very cheapest.
 fn Search.cheapest_chain(self) -> Chain? {
-  start_node = Node { cell: 0, phase: if @work.start.stance == :flat { :flat } else { :on_side } }
+  start_node = Node { cell: 0, phase: phase_in(@work.start.stance) }
   if @gap(start_node) < @enough { return none }
   goal = @work.destination.bounds()
   var visits = List<Visit>(), leads = Heap<Lead>(), visited = 0

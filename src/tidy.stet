@@ -3,6 +3,7 @@ import ./geometry { touching }
 import ./job { Job }
 import ./motion { Motion, Pose, full_turn, radians, reach }
 import ./route { is_safe, is_safe_step }
+import ./search { room }
 
 // More clearance than this isn't worth an extra step.
 pub const ample = 100.0
@@ -87,8 +88,13 @@ pub fn tidied(work: Job, poses: [Pose], keep: F64 = touching) -> List<Pose> {
   without_long_swings(work, shortened(work, stops, tightest(work, stops)), least)
 }
 
+pub spec fn keeps(work: Job, stops: [Pose], gap: F64) -> Bool {
+  every at in 1..stops.size { work.clearance(stops[at - 1], stops[at]) >= gap }
+}
+
 pub fn tightest(work: Job, stops: [Pose]) -> F64 {
   claim (result >= touching) == all_clear(work, stops)
+  claim (result >= room) == keeps(work, stops, room)
 
   var least = ample
   for at in 1..stops.size { least = min(least, work.clearance(stops[at - 1], stops[at])) }

@@ -7,6 +7,7 @@ import ./old_module
 import ./route { Flaw, Route, is_safe }
 import ./search { Effort, Miss }
 import ./tidy
+import ./ways { Way }
 
 pub type OldVerdict = safe(Route) | unsafe(Flaw) | no_route | only_carries_flat | broke_down
 
@@ -14,6 +15,17 @@ pub type OldVerdict = safe(Route) | unsafe(Flaw) | no_route | only_carries_flat 
 pub type NewVerdict = found(Route) | no_route(Miss)
 
 pub data Verdicts { old_module: OldVerdict, new_search: NewVerdict }
+
+// What the search found, and the way that each version's safe route carries the item. The ways are
+// worked out in the search's task, so that a panic there can't lose the old module's route.
+data Findings { verdict: NewVerdict, new_way: Way? = none, old_way: Way? = none }
+
+// A route's clearance is 16 mm or more just when its start and each of its steps have them.
+spec fn is_measured(work: Job, checked_route: Route) -> Bool {
+  (checked_route.clearance.millimeters >= search.room)
+    == (work.clearance(work.start, work.start) >= search.room
+      and tidy.keeps(work, checked_route.poses, search.room))
+}
 
 pub fn assess(work: Job, effort: Effort) -> Verdicts {
   claim if result.new_search is :found(chosen) { is_safe(work, chosen.poses) }
@@ -30,9 +42,14 @@ pub fn assess(work: Job, effort: Effort) -> Verdicts {
         }
     }
 
+  // It has no less clearance, unless that's on the way out of a tight start, and gains the 16 mm.
   claim if result.old_module is :safe(known) {
     result.new_search is :found(chosen)
-      and not (chosen.clearance.millimeters < known.clearance.millimeters)
+      and if chosen.clearance.millimeters < known.clearance.millimeters {
+        not (work.clearance(work.start, work.start) >= search.room)
+          and Way.of(work, chosen.poses).has_room
+          and not Way.of(work, known.poses).has_room
+      }
   }
 
   claim if result.new_search is :found(chosen) {
@@ -46,33 +63,78 @@ pub fn assess(work: Job, effort: Effort) -> Verdicts {
     result.new_search is :found(chosen) and every pose in chosen.poses { pose.stance == :flat }
   }
 
+  // That holds from a tight start too.
+  claim if result.old_module is :safe(known) and Way.of(work, known.poses) == :flat {
+    result.new_search is :found(chosen) and Way.of(work, chosen.poses) == :flat
+  }
+
   if work.start.stance != :flat {
-    return Verdicts { old_module: :only_carries_flat, new_search: ask_search(work, effort) }
+    return Verdicts { old_module: :only_carries_flat, new_search: ask_search(work, effort).verdict }
   }
 
   proposal = ask_old_module(work) catch tasks.StopReport(_) {
-    return Verdicts { old_module: :broke_down, new_search: ask_search(work, effort) }
+    return Verdicts { old_module: :broke_down, new_search: ask_search(work, effort).verdict }
   }
 
-  goes_flat =
-    judge_old(work, proposal) is :safe(known) and known.clearance.millimeters >= search.room
-  decide(work, proposal, ask_search(work, effort, goes_flat))
+  old_route = if judge_old(work, proposal) is :safe(_) { proposal } else { none }
+  searched = ask_search(work, effort, old_route)
+  verdicts = decide(work, proposal, searched)
+  prove if verdicts.old_module is :safe(known) {
+    old_route is some(poses) and identical(poses, known.poses)
+  }
+
+  prove if verdicts.old_module is :safe(known) and searched.verdict is :found(_) {
+    searched.old_way == Way.of(work, known.poses)
+  }
+
+  verdicts
 }
 
 // A panic in the search is logged, and costs neither the old module's route nor the later items.
-fn ask_search(work: Job, effort: Effort, goes_flat: Bool = false) -> NewVerdict {
-  claim if result is :found(fresh) { is_safe(work, fresh.poses) }
-
-  tasks.isolated(() => search_verdict(work, effort, goes_flat)) catch tasks.StopReport(_) {
-    NewVerdict.no_route(:broke_down)
+fn ask_search(work: Job, effort: Effort, old_route: List<Pose>? = none) -> Findings {
+  claim if result.verdict is :found(fresh) {
+    is_safe(work, fresh.poses)
+      and is_measured(work, fresh)
+      and result.new_way is some(new_way)
+      and new_way == Way.of(work, fresh.poses)
+      and new_way.describes(work, fresh.poses)
+      and if old_route is some(poses) {
+        result.old_way is some(old_way)
+          and old_way == Way.of(work, poses)
+          and old_way.describes(work, poses)
+      }
   }
+
+  tasks.isolated(() => findings(work, effort, old_route)) catch tasks.StopReport(_) {
+    Findings { verdict: :no_route(:broke_down) }
+  }
+}
+
+fn findings(work: Job, effort: Effort, old_route: List<Pose>?) -> Findings {
+  claim if result.verdict is :found(fresh) {
+    is_safe(work, fresh.poses)
+      and is_measured(work, fresh)
+      and result.new_way is some(new_way)
+      and new_way == Way.of(work, fresh.poses)
+      and new_way.describes(work, fresh.poses)
+      and if old_route is some(poses) {
+        result.old_way is some(old_way)
+          and old_way == Way.of(work, poses)
+          and old_way.describes(work, poses)
+      }
+  }
+
+  old_way = old_route.map(poses => Way.of(work, poses))
+  verdict = search_verdict(work, effort, goes_flat: old_way == :flat)
+  new_way = if verdict is :found(fresh) { Way.of(work, fresh.poses) } else { none }
+  Findings { verdict, new_way, old_way }
 }
 
 // A crash in the C code is a panic in its caller, so this runs it in a task of its own.
 fn ask_old_module(work: Job) -> List<Pose>? { tasks.isolated(() => old_module.propose_route(work)) }
 
 fn search_verdict(work: Job, effort: Effort, goes_flat: Bool) -> NewVerdict {
-  claim if result is :found(fresh) { is_safe(work, fresh.poses) }
+  claim if result is :found(fresh) { is_safe(work, fresh.poses) and is_measured(work, fresh) }
 
   // An item that only has to be rolled flat isn't moved first, however tight that is.
   claim if work.start.stance == :on_side and is_safe(work, roll_in_place(work)) {
@@ -100,29 +162,37 @@ fn checked(work: Job, poses: [Pose]) -> Route? {
   Route.checked(work, poses) catch _ { return none }
 }
 
-fn decide(work: Job, old_proposal: List<Pose>?, take searched: NewVerdict) -> Verdicts {
-  proved require if searched is :found(fresh) { is_safe(work, fresh.poses) }
+fn decide(work: Job, old_proposal: List<Pose>?, searched: Findings) -> Verdicts {
+  proved require if searched.verdict is :found(fresh) { is_safe(work, fresh.poses) }
 
   claim never panics
   claim (result.old_module is :safe(_)) == (old_proposal is some(poses) and is_safe(work, poses))
-  claim (result.new_search is :found(_)) == (result.old_module is :safe(_) or searched is :found(_))
+  claim (result.new_search is :found(_))
+    == (result.old_module is :safe(_) or searched.verdict is :found(_))
   claim if result.new_search is :found(chosen) { is_safe(work, chosen.poses) }
 
-  // A piano is never tipped, and nobody is left with less room than the old module gave them.
+  // A piano is never tipped.
   claim if result.new_search is :found(chosen) {
     every pose in chosen.poses { work.allows(pose.stance) }
   }
 
-  claim if result.old_module is :safe(known) and result.new_search is :found(chosen) {
-    not (chosen.clearance.millimeters < known.clearance.millimeters)
+  claim if result.old_module is :safe(known) {
+    is_measured(work, known) and old_proposal == known.poses
+  }
+
+  claim if result.old_module is :safe(known) {
+    identical(result.new_search, NewVerdict.found(known))
+      or (identical(result.new_search, searched.verdict)
+        and searched.verdict is :found(fresh)
+        and is_better(searched, fresh, known))
   }
 
   old_verdict = judge_old(work, old_proposal)
-  var new_verdict = searched
+  var new_verdict = searched.verdict
 
   // The old module's pushes and turns are the easier to follow, so they win unless they're tighter.
   if old_verdict is :safe(known)
-      and not (new_verdict is :found(fresh) and is_better(fresh, known)) {
+      and not (new_verdict is :found(fresh) and is_better(searched, fresh, known)) {
     new_verdict = :found(known)
   }
 
@@ -134,10 +204,13 @@ fn judge_old(work: Job, proposal: List<Pose>?) -> OldVerdict {
   :safe(Route.checked(work, poses) catch flaw { return :unsafe(flaw) })
 }
 
-// More room isn't worth a roll or a tip once there's 16 mm.
-fn is_better(fresh: Route, known: Route) -> Bool {
-  is_roomier(fresh, known)
-    and (known.clearance.millimeters < search.room or fresh.poses.all(pose => pose.stance == :flat))
+// A tight start is the tightest place on both routes, so their clearances can't tell them apart.
+fn is_better(searched: Findings, fresh: Route, known: Route) -> Bool {
+  if searched.old_way?.has_room == true {
+    return searched.new_way == :flat and is_roomier(fresh, known)
+  }
+
+  searched.new_way?.has_room == true or is_roomier(fresh, known)
 }
 
 fn is_roomier(fresh: Route, known: Route) -> Bool {

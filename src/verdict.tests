@@ -20,13 +20,15 @@ test "the old module's route is kept when it's too tight for the search" {
 
 test "the old module's route is kept when the search runs out of effort" {
   work = Job(bend(), item(800, 400, 500))
-  verdicts = decide(work, old_module.propose_route(work), :no_route(:out_of_effort))
+  verdicts =
+    decide(work, old_module.propose_route(work), Findings { verdict: :no_route(:out_of_effort) })
   expect verdicts.new_search is :found(_)
 }
 
 test "the old module's unsafe route is never passed on" {
   work = Job(post_by_the_bend(), item(800, 400, 500))
-  verdicts = decide(work, old_module.propose_route(work), :no_route(:no_way_seen))
+  verdicts =
+    decide(work, old_module.propose_route(work), Findings { verdict: :no_route(:no_way_seen) })
   expect verdicts.old_module is :unsafe(:hits_wall(2)) and verdicts.new_search is :no_route(_)
   expect assess(work, 10).new_search is :found(_)
 }
@@ -47,7 +49,9 @@ test "an item that starts in the destination needs no steps" {
 fn chosen_clearance(old_clearance: Int, new_clearance: Int) -> F64 {
   work = Job(Survey { ..bend(), destination: box(2000, 0, 4000, 1000) }, item(800, 400, 500))
   fresh = Route.checked(work, [work.start, at(3000, 200 + new_clearance)])
-  verdicts = decide(work, [work.start, at(3000, 200 + old_clearance)], :found(fresh))
+  pushed: List<Pose> = [work.start, at(3000, 200 + old_clearance)]
+  (new_way, old_way) = (Way.of(work, fresh.poses), Way.of(work, pushed))
+  verdicts = decide(work, pushed, Findings { verdict: :found(fresh), new_way, old_way })
   :found(chosen) = verdicts.new_search else panic("both are safe")
   chosen.clearance.millimeters
 }
@@ -237,4 +241,97 @@ test "how tight the start is makes no difference to how an item is carried" (see
   work = Job(plan, Item { ..plan.items[0], never_on })
   (stances, at_the_door) = handled(work, F64(depth + 1500))
   expect stances == expected and at_the_door >= 15.999
+}
+
+fn stances_in(plan: Survey, carried: Item) -> List<motion.Stance> {
+  handled(Job(plan, carried), 0.0).0
+}
+
+// This puts a room behind the passage, in place of its back wall.
+fn open_behind(plan: Survey) -> Survey {
+  (north, south) = (copy plan.walls[0][1..], copy plan.walls[1][1..])
+  room: survey.Wall = [
+    north[0],
+    (-400, 1500),
+    (-3000, 1500),
+    (-3000, -1500),
+    (-400, -1500),
+    south[0],
+  ]
+  Survey { ..plan, walls: plan.walls[2..] + [north, south, room] }
+}
+
+test "an item goes on through a tight passage, though there's room sooner behind it" {
+  set_time_limit(120s)
+  plan = open_behind(samples.recess(15, 3000, 700))
+  expect stances_in(plan, plan.items[0]).is_empty()
+}
+
+test "an item backs out of a tight passage that ends in a much tighter door" {
+  set_time_limit(120s)
+  open = open_behind(samples.recess(15, 1500, 700))
+  plan = Survey {
+    ..open,
+    walls: open.walls + [[(1150, 302), (1150, 315)], [(1150, -302), (1150, -315)]],
+  }
+
+  expect stances_in(plan, plan.items[0]) == [:on_side]
+}
+
+test "the 16 mm count from the end of a tight passage that bends" {
+  set_time_limit(120s)
+
+  // A square item is slid north and then east, with 10 mm on each side.
+  straight = samples.recess(10, 1500, 606)
+  walls: List<survey.Wall> = [
+    [(-400, 310), (-400, -1500), (220, -1500), (220, -310)] + straight.walls[1][2..],
+    copy straight.walls[0][1..],
+  ]
+  plan = Survey {
+    ..straight,
+    walls: walls + straight.walls[2..],
+    start: Start { x: -90, y: -1100 },
+  }
+
+  expect stances_in(plan, item(600, 600, 400)) == [:on_side]
+}
+
+test "an item that starts on its side in a recess has 16 mm once it's out" {
+  set_time_limit(120s)
+
+  // On its side it has 3 mm at the door, and flat it has 103.
+  work = starting_on_side(samples.recess(10, 700, 606), 700, 400, 600)
+  (stances, at_the_door) = handled(work, 2200.0)
+  expect stances == [:on_side] and at_the_door >= 15.999
+}
+
+test "an item that's stood on end to get out of a tight passage has 16 mm from there on" {
+  set_time_limit(120s)
+
+  // Flat it doesn't get round the bend, so it first has room on end. The gap then leaves 18 mm.
+  jambs: List<survey.Wall> = [[(2380, 1500), (2634, 1500)], [(3000, 1500), (2770, 1500)]]
+  plan = Survey {
+    ..bend(),
+    walls: jambs + [
+      [(2380, 2000), (2380, 620), (0, 620), (0, 0), (3000, 0), (3000, 2000)],
+      [(2380, 2000), (1000, 2000), (1000, 4500), (4500, 4500), (4500, 2000), (3000, 2000)],
+    ],
+    corridor_centers: [],
+    start: Start { x: 1000, y: 310 },
+    destination: box(1000, 2000, 4500, 4500),
+  }
+
+  work = Job(plan, Item { ..item(1500, 600, 100), never_on: [:side] })
+  :found(chosen) = assess(work, 10).new_search else panic("it fits on end")
+  at_the_gap = tidy.tightest(Job { ..work, walls: work.walls[..2] }, chosen.poses)
+  expect Way.of(work, chosen.poses) == :end and at_the_gap >= 15.999
+}
+
+test "the old module's route is kept if it leaves a wall at once, and not if it scrapes along it" {
+  (first_stop, is_kept) = each([(at(4000, 500), true), (at(4000, 205), false)])
+  plan = Survey { ..bend(), start: Start { x: 1500, y: 205 } }
+  work = Job(plan, item(600, 400, 500))
+  pushed: List<Pose> = [work.start, first_stop, at(4500, 500), at(4500, 3500)]
+  expect decide(work, pushed, ask_search(work, 10, pushed)).new_search is :found(chosen)
+    and (chosen.poses == pushed) == is_kept
 }

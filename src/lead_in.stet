@@ -1,0 +1,125 @@
+// How an item gets from a tight start to where it can first have 16 mm, which count from there on.
+import vectors { vec2 }
+import ./geometry { touching }
+import ./job { Job }
+import ./motion { Pose, reach }
+import ./search { room }
+import ./tidy
+
+// How often a way out is looked for, in millimeters of travel.
+const stride = 64.0
+
+// How far an item may go between where it could have room and where it does. That covers a stride
+// and the longest easing slide.
+const grace = 256.0
+
+// A way out that's over twice as tight as another is a squeeze, which the start doesn't excuse.
+const squeeze = 0.5
+
+pub fn has_room(work: Job, pose: Pose) -> Bool { work.clearance(pose, pose) >= room }
+
+// A pose with room, at most one short slide away.
+fn room_near(work: Job, pose: Pose) -> Pose? {
+  if has_room(work, pose) { return pose }
+  eased = search.eased(work, pose)
+  if has_room(work, eased) { eased } else { none }
+}
+
+// Whether a route has 16 mm from where the item can first have them. One that scrapes along a wall
+// doesn't, though it may never have had more.
+pub fn keeps_room(work: Job, poses: [Pose]) -> Bool {
+  claim if has_room(work, work.start) { result == tidy.keeps(work, poses, room) }
+
+  tightest = tidy.tightest(work, poses)
+  if has_room(work, work.start) { return tightest >= room }
+  if tightest < squeeze * roomiest(work, slides_out(work)) { return false }
+  places = places_along(work, poses)
+  chance = places.first_where(place => room_near(work, place.pose) is not none) else return false
+  for place in places {
+    if has_room(work, place.pose) {
+      return tidy.tightest(work, [place.pose] + poses[place.step..]) >= room
+    }
+
+    if place.travel > chance.travel + grace { return false }
+  }
+
+  true
+}
+
+// The roomiest way to each place where the item can first have room, along one of some safe routes
+// or straight out. Those that end nearest to where the first route gets out come first.
+pub fn ways_out(work: Job, routes: [List<Pose>]) -> List<List<Pose>> {
+  var leads = routes.filter_map(poses => along(work, poses))
+  first = end_of(leads.first() else return []).position()
+  leads.append(slides_out(work))
+  least = squeeze * roomiest(work, leads)
+  var kept = List<List<Pose>>()
+  for lead in leads.sorted_by(lead => -tidy.tightest(work, lead)) {
+    is_new = not kept.any(other => is_one_move(work, end_of(other), end_of(lead)))
+    if is_new and tidy.tightest(work, lead) >= least { kept.push(lead) }
+  }
+
+  kept.sorted_by(lead => (end_of(lead).position() - first).length())
+}
+
+pub fn end_of(lead: [Pose]) -> Pose { lead[lead.size - 1] }
+
+fn is_one_move(work: Job, from: Pose, to: Pose) -> Bool {
+  from.stance == to.stance and work.clearance(from, to) >= room
+}
+
+fn roomiest(work: Job, leads: [List<Pose>]) -> F64 {
+  var most = 0.0
+  for lead in leads { most = max(most, tidy.tightest(work, lead)) }
+  most
+}
+
+// The route as far as it has to be followed. Rounding can take a place in the middle of a step
+// nearer to a wall than the step goes.
+fn along(work: Job, poses: [Pose]) -> List<Pose>? {
+  for place in places_along(work, poses) {
+    free = room_near(work, place.pose) else continue
+    var lead = poses[..place.step] + [place.pose, free]
+    lead.dedup()
+    least = max(squeeze * tidy.tightest(work, poses[..=place.step]), touching)
+    if tidy.tightest(work, lead) >= least { return lead }
+  }
+
+  none
+}
+
+// Forward, backward and to each side. Each slide ends at a wall, or at the latest beyond the plan.
+fn slides_out(work: Job) -> List<List<Pose>> {
+  start = work.start
+  [vec2(1.0, 0.0), vec2(-1.0, 0.0), vec2(0.0, 1.0), vec2(0.0, -1.0)].filter_map(direction => {
+    var travel = stride
+    loop {
+      slid = start.moved_to(start.locate(direction * travel))
+      if work.clearance(start, slid) < touching { return none }
+      if room_near(work, slid) is not none { return along(work, [start, slid]) }
+      travel += stride
+    }
+  })
+}
+
+// A pose that's reached in a step, or at the start in step 0, and how far the item has gone.
+data Place { pose: Pose, step: Size, travel: F64 }
+
+// Each stop of a route, and enough poses between them that none is over a stride from the next.
+fn places_along(work: Job, poses: [Pose]) -> List<Place> {
+  var places: List<Place> = [Place { pose: poses[0], step: 0, travel: 0.0 }], travel = 0.0
+  for step in 1..poses.size {
+    (from, to) = (poses[step - 1], poses[step])
+    length = from.travel_to(to, reach(work.flat.outline))
+    var gone = stride
+    while gone < length {
+      places.push(Place { pose: from.toward(to, gone / length), step, travel: travel + gone })
+      gone += stride
+    }
+
+    travel += length
+    places.push(Place { pose: to, step, travel })
+  }
+
+  places
+}

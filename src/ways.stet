@@ -1,0 +1,42 @@
+// The ways to carry an item, from the easiest to the hardest.
+import ./job { Job }
+import ./lead_in
+import ./motion { Pose }
+import ./search { Attempt, room }
+import ./tidy
+
+// `attempt` is the search's first pass that looks for just that way.
+pub table Way  | has_room: Bool | attempt: Attempt {
+  flat         | true           | :flat_with_room
+  side         | true           | :side_with_room
+  end          | true           | :end_with_room
+  side_and_end | true           | :both_with_room
+  tight        | false          | :tight
+  tight_rolled | false          | :tight_rolled
+}
+
+pub fn Way.is_easier_than(self, other: Way) -> Bool { Int(self) < Int(other) }
+
+// What a way says in plain terms. From a tight start, that leaves open whether it has room.
+pub spec fn Way.describes(self, work: Job, poses: [Pose]) -> Bool {
+  (self == :flat) == (@has_room and every pose in poses { pose.stance == :flat })
+    and if work.clearance(work.start, work.start) >= room {
+      @has_room == tidy.keeps(work, poses, room)
+    }
+}
+
+// How a safe route carries the item.
+pub fn Way.of(work: Job, poses: [Pose]) -> Way {
+  claim result.describes(work, poses)
+
+  uses_side = poses.any(pose => pose.stance is :on_side | :on_end_from_side)
+  uses_end = poses.any(pose => pose.stance is :on_end | :on_end_from_side)
+  match (lead_in.keeps_room(work, poses), uses_side, uses_end) {
+    (true, false, false) => :flat
+    (true, true, false) => :side
+    (true, false, true) => :end
+    (true, true, true) => :side_and_end
+    (false, false, _) => :tight
+    (false, true, _) => :tight_rolled
+  }
+}
