@@ -44,3 +44,15 @@ flat_halls = [
 for text in concurrent.futures.ThreadPoolExecutor(2).map(entry, flat_halls):
     assert "New search: route found\n" in text and "keeping its middle" not in text
     assert int(re.search(r"Tightest clearance: (\d+)", text)[1]) >= 16
+
+STOPPED_EARLY = (
+    "  New search: route found (the search stopped early, and a higher --effort may find an easier one)\n"
+)
+
+# At the default effort this goes on its side. A repeat's line doesn't carry the warning.
+survey = hall(30000, 20000, 1000, 686, {"length": 1700, "depth": 1000})
+assert STOPPED_EARLY + "  Start at" in entry(survey)
+assert entry({**survey, "items": survey["items"] * 2}, "--brief", "--skip-repeats") == (
+    f"item\n  Old module: no route found\n{STOPPED_EARLY}  Carried: on end\n\n"
+    "item\n  Same as item 1 (item): route found\n"
+)
