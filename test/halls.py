@@ -1,6 +1,8 @@
 #!/usr/bin/env python3
 """Runs the built program at the least effort, in halls so large that passes stop early."""
-import concurrent.futures, json, os, re, subprocess
+import concurrent.futures, json, os, random, re, subprocess
+
+pool = concurrent.futures.ThreadPoolExecutor(2)
 
 
 def hall(width, height, corridor, door, item):
@@ -23,8 +25,8 @@ def ell(length, depth, arm):
     return {"outline": [[0, 0], [length, 0], [length, arm], [arm, arm], [arm, depth], [0, depth]]}
 
 
-def entry(survey, *options):
-    command = [os.environ["PROGRAM"], "--effort", "1", *options, "-"]
+def entry(survey, *options, effort=1):
+    command = [os.environ["PROGRAM"], "--effort", str(effort), *options, "-"]
     run = subprocess.run(command, input=json.dumps(survey), capture_output=True, text=True)
     print(run.stdout)
     assert run.returncode == 0
@@ -41,7 +43,7 @@ flat_halls = [
     ]
     for upright in [True, False]
 ]
-for text in concurrent.futures.ThreadPoolExecutor(2).map(entry, flat_halls):
+for text in pool.map(entry, flat_halls):
     assert "New search: route found\n" in text and "keeping its middle" not in text
     assert int(re.search(r"Tightest clearance: (\d+)", text)[1]) >= 16
 
@@ -56,3 +58,29 @@ assert entry({**survey, "items": survey["items"] * 2}, "--brief", "--skip-repeat
     f"item\n  Old module: no route found\n{STOPPED_EARLY}  Carried: on end\n\n"
     "item\n  Same as item 1 (item): route found\n"
 )
+
+
+def hardship(text):
+    """Ranks the printed route of an item whose start has room, as README.md does."""
+    if int(re.search(r"Tightest clearance: (\d*)", text)[1] or 0) < 16:
+        return 4 + ("Roll" in text)
+    return ("Roll" in text) + 2 * ("Stand" in text)
+
+
+def drawn_hall(seed):
+    """The first box is short enough to go flat, and the others need their side or their end."""
+    rng = random.Random(seed)
+    width = rng.choice([30000, 45000, 60000])
+    box = {"length": 1000 if seed == 0 else rng.randint(1690, 1720), "depth": rng.randint(360, 600)}
+    return hall(width, width * 2 // 3, 1000, rng.randint(680, 700), box)
+
+
+# If more effort finds an easier route, the first entry has to say that it might. One that's flat
+# with 16 mm can't be bettered, and at the default effort these boxes are searched to the end.
+cut_short = 0
+for hasty, thorough in pool.map(lambda one: (entry(one), entry(one, effort=10)), map(drawn_hall, range(5))):
+    assert STOPPED_EARLY not in thorough and (hardship(hasty) > 0 or STOPPED_EARLY not in hasty)
+    if hardship(thorough) < hardship(hasty):
+        assert STOPPED_EARLY in hasty
+        cut_short += 1
+assert cut_short > 0, "no case is cut short any more"
