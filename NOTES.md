@@ -17,6 +17,7 @@ None.
 11. Rules 1 to 8 hold for a repeat too, with the route that its line names.
 12. `--skip-repeats` never says "no route found" for an item that has a route without it.
 13. When the search can carry an item flat with 16 mm, it goes that way, however it's marked, unless it starts on its side.
+14. If stopping early may have cost an item an easier route, its full entry says so.
 
 ## Other rules
 - The reconstruction in legacy/ is the old module. It "validly delivers" an item if the one route that it returns passes the check.
@@ -37,6 +38,7 @@ None.
 - The old module tests a push every 50 mm and a turn every 5°, ignores ceilings, and treats the middle of the destination as one more corridor center.
 - A route may go around the outside of the plan if the walls leave that open.
 - An item that touches something at the start gets "no route found", with the reason.
+- A route is easier if it comes earlier in README.md's order of ways, or as the rules above order rolls. More clearance in the same way isn't easier, so a flat route with 16 mm never has the warning about stopping early. The old module's route can have it.
 - A version that breaks down counts as no route in the exit code, unless the other has a safe one.
 - A survey with an unknown field is refused, so that a misspelled `upright` isn't ignored.
 - An outline that ends by repeating its first corner is another size than one that doesn't.

@@ -63,9 +63,15 @@ An item may also have these:
 ## Reading the steps
 Positions are of the middle of the item's bounding box. A *slide* is straight and keeps the angle, a *turn* is about the middle, and a *swing* is about the point that's given, which is rounded to 0.1 mm. *Rolling* turns the item about its length, so that its depth is vertical, and needs both floor and ceiling for the diagonal of depth and height. *Standing on end* makes the length vertical, and needs them for the diagonal of length and height, or of length and depth if it goes up from its side. It comes down the way it went up, and every route ends flat. Clearance is to walls and to ceilings that are too low to pass under. It and headroom are rounded down, and are those of the printed route, which may not be the roomiest there is.
 
-The search prefers flat with 16 mm of clearance, then only the item's side with 16 mm, then on end with 16 mm, and then anything tighter. The 16 mm count from where the item can first have them, such as the mouth of a recess that it starts in, and never to the destination's edge. The printed clearance does count the start. The search first makes up to five passes without rolling, which try for 64 mm, and then 16, 4 and 1. Unless that gives a flat route with 16 mm, up to six more try each way in turn. From a tight start, those that ask for 16 mm are made from each way out. If the start is tight or the flat pass stops early, the first five are also made as for an upright item. "No route found" doesn't mean that there's no way: the search can miss a gap of a millimeter or two, and it doesn't carry anything at a tilt or dismantle it.
+The search prefers flat with 16 mm of clearance, then only the item's side with 16 mm, then on end with 16 mm, and then anything tighter. The 16 mm count from where the item can first have them, such as the mouth of a recess that it starts in, and never to the destination's edge. The printed clearance does count the start. The search first makes up to five passes without rolling, which try for 64 mm, and then 16, 4 and 1. Unless that gives a flat route with 16 mm, up to six more try each way in turn. From a tight start, those that ask for 16 mm are made from each way out. If the start is tight or a flat pass stops early, the first five are also made as for an upright item. "No route found" doesn't mean that there's no way: the search can miss a gap of a millimeter or two, and it doesn't carry anything at a tilt or dismantle it.
 
-Of 400 random items in small flats, half took under 0.4 seconds and nine in ten took under 3. But an item that's very thin, is L-shaped or only just fails to fit can take 40 seconds or more. The search may then stop early, even in a small flat, as it may with hundreds of rooms. It says so when it does, and a route may have been missed. `--effort N`, 10 by default, limits the work of each pass. In a flat that's up to roughly N seconds a pass, but it's longer with many walls, where an item can take minutes. It doesn't limit the old module, which took 50 seconds an item on a grid of 900 rooms with a corridor center in each.
+Of 400 random items in small flats, half took under 0.4 seconds and nine in ten took under 3. But an item that's very thin, is L-shaped or only just fails to fit can take 40 seconds or more. The search may then stop early, even in a small flat, as it may with hundreds of rooms. If that leaves an item with no route, its verdict says so. If it stopped while trying a way that it prefers to the printed route, the verdict is this, with or without `--brief`:
+
+    New search: route found (the search stopped early, and a higher --effort may find an easier one)
+
+That counts as a route in the exit code, and a "Same as" line for it just ends "route found".
+
+`--effort N`, 10 by default, limits the work of each pass. In a flat that's up to roughly N seconds a pass, but it's longer with many walls, where an item can take minutes. It doesn't limit the old module, which took 50 seconds an item on a grid of 900 rooms with a corridor center in each.
 
 **Kilometer-long walls are beyond the search,** though a survey may span 2 km. At the default effort it finds a 900 mm door in a wall of 200 m in a second, but in a wall of 2 km it may stop early after two minutes.
 
@@ -84,6 +90,7 @@ Every route, old or new, is checked before it's printed. The check follows each 
 - A route that passes the check still passes it once its steps have been simplified.
 - The tightest clearance is the least that the check measured in any step, to any wall or any ceiling that's too low. The least headroom is the least that it measured to any ceiling that the item passes under.
 - The new search's verdict begins "no route found" exactly when it has no route to give.
+- Each pass that stops early is noted, and a route is marked for the warning exactly when a way that the search reports as unfinished is easier than the route's. Passing those notes on from the one to the other, and printing the warning, are only tested.
 - With `--skip-repeats`, an item either gets its own verdicts, or is matched with an earlier item of its size that got its own. A route that's shared in this way passes the check for the repeat too, so it uses no side or end that's ruled out.
 - A repeat is matched with the earliest entry that it can name, and only gets its own verdicts if there's none. It only shares "no route found" with an item that has the same shape, start and allowed ways.
 
@@ -103,6 +110,7 @@ Only tested:
 - that a repeat isn't searched for, and the wording of "Same as"
 - the order of flat, side and end, that a flat route with 16 mm is left as it is, and that an item gets one under every marking and however little the destination leaves
 - where an item with a tight start can first have 16 mm, whether a route keeps them from there, and that the start doesn't change how the item is carried
+- that an entry warns whenever more effort finds an easier route. test/halls.py tries that at `--effort 1`, and slow/thin_l.sh, which is run by hand, at the default.
 - that the old module finds a route when one straight push is safe
 
 ## The code

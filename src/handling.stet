@@ -5,7 +5,7 @@ import ./job { Job }
 import ./lead_in
 import ./motion { Pose }
 import ./route { Route, is_safe }
-import ./search { Effort, Miss, Outcome, room }
+import ./search { Attempt, Effort, Outcome, room }
 import ./tidy
 import ./ways { Way }
 
@@ -13,10 +13,13 @@ spec fn is_sound(work: Job, outcome: Outcome) -> Bool {
   if outcome is :found(poses) { is_safe(work, poses) }
 }
 
+// `cut_short` has each way that the search was trying when it stopped early.
+pub data Choice { outcome: Outcome, cut_short: List<Way> }
+
 // A tidied route, in the easiest way that leaves room. `goes_flat` says that the old module has a
 // flat route with room, so that no other way is needed.
-pub fn easiest_route(work: Job, effort: Effort, goes_flat: Bool = false) -> Outcome {
-  claim if result is :found(poses) { is_safe(work, poses) }
+pub fn easiest_route(work: Job, effort: Effort, goes_flat: Bool = false) -> Choice {
+  claim if result.outcome is :found(poses) { is_safe(work, poses) }
 
   // The search without rolls comes first and has cells of its own, so rolling can't cost a route.
   claim work.start.stance != :flat
@@ -24,68 +27,95 @@ pub fn easiest_route(work: Job, effort: Effort, goes_flat: Bool = false) -> Outc
       identical(asked, work)
         and given == effort
         and attempts == search.without_rolling
-        and if unrolled is :found(_) { result is :found(_) }
+        and if unrolled.outcome is :found(_) { result.outcome is :found(_) }
     }
 
-  if work.start.stance != :flat { return improve_on(work, effort, :missed(:no_way_seen)) }
-  known = tidied(work, search.find_route(work, effort, search.without_rolling), touching)
-  if goes_flat { return known }
-  improved = tasks.isolated(() => improve_on(work, effort, known)) catch tasks.StopReport(_) {
-    Outcome.missed(:broke_down)
+  // Every pass goes through the one function that notes whether it stopped early.
+  claim never uses search.find_route except [make_passes]
+
+  var cut_short = List<Way>()
+  if work.start.stance != :flat {
+    outcome = improve_on(work, effort, :missed(:no_way_seen), edit cut_short)
+    return Choice { outcome, cut_short }
   }
 
-  if known is :found(_) and improved is :missed(_) { known } else { improved }
+  known = make_passes(work, effort, search.without_rolling, touching, edit cut_short)
+  if goes_flat { return Choice { outcome: known, cut_short } }
+  improved = tasks.isolated(() => {
+    var all_cut_short = cut_short
+    outcome = improve_on(work, effort, known, edit all_cut_short)
+    Choice { outcome, cut_short: all_cut_short }
+  }) catch tasks.StopReport(_) {
+    Choice { outcome: :missed(:broke_down), cut_short }
+  }
+
+  if known is :found(_) and improved.outcome is :missed(_) {
+    Choice { ..improved, outcome: known }
+  } else {
+    improved
+  }
 }
 
 // `known` is what the search found without rolling.
-fn improve_on(work: Job, effort: Effort, known: Outcome) -> Outcome {
+fn improve_on(work: Job, effort: Effort, known: Outcome, edit cut_short: List<Way>) -> Outcome {
   proved require is_sound(work, known)
   claim is_sound(work, result)
 
-  // From a tight start, it takes a route of some kind to show the way out.
+  wanted = Way.all.filter(way => way.has_room and is_worth_trying(work, known, way))
   is_tight = not lead_in.has_room(work, work.start)
   var best = known, leads: List<List<Pose>> = [[work.start]]
+
+  // From a tight start, it takes a route of some kind to show the way out.
   if is_tight {
-    best = rolled_if_need_be(work, effort, known)
-    :found(poses) = best else return best
-    if Way.of(work, poses) == :flat { return best }
-    var routes: List<List<Pose>> = [poses]
-    if is_worth_trying(work, known, :flat) and as_if_upright(work, effort) is some(flat) {
+    best = rolled_if_need_be(work, effort, known, edit cut_short)
+    var routes = List<List<Pose>>()
+    if best is :found(poses) {
+      if Way.of(work, poses) == :flat { return best }
+      routes.push(poses)
+    }
+
+    if wanted.has(:flat) and as_if_upright(work, effort, edit cut_short) is some(flat) {
       if Way.of(work, flat) == :flat { return :found(flat) }
       routes.push(flat)
     }
 
+    // So a pass that stopped early may have missed the way out for any of them.
+    if not cut_short.is_empty() { cut_short.extend(wanted) }
     leads = lead_in.ways_out(work, routes)
   }
 
-  for way in Way.all.filter(way => way.has_room and is_worth_trying(work, known, way)) {
+  for way in wanted {
     if best is :found(poses) and not way.is_easier_than(Way.of(work, poses)) { break }
-    outcome = with_room(work, effort, way, leads)
-    if outcome is :found(_) { return outcome }
-    if way == :flat and outcome is :missed(:out_of_effort) and not is_tight {
-      if as_if_upright(work, effort) is some(flat) and Way.of(work, flat) == :flat {
+    if with_room(work, effort, way, leads, edit cut_short) is some(poses) { return :found(poses) }
+    if way == :flat and cut_short.has(:flat) and not is_tight {
+      if as_if_upright(work, effort, edit cut_short) is some(flat) and Way.of(work, flat) == :flat {
         return :found(flat)
       }
     }
   }
 
-  rolled_if_need_be(work, effort, best)
+  if is_tight { best } else { rolled_if_need_be(work, effort, known, edit cut_short) }
 }
 
 // Looks for one way with 16 mm, from the end of each lead-in in turn.
-fn with_room(work: Job, effort: Effort, way: Way, leads: [List<Pose>]) -> Outcome {
-  claim is_sound(work, result)
+fn with_room(
+  work: Job,
+  effort: Effort,
+  way: Way,
+  leads: [List<Pose>],
+  edit cut_short: List<Way>,
+) -> List<Pose>? {
+  claim if result is some(poses) { is_safe(work, poses) }
 
-  var miss = Miss.no_way_seen, onward = copy work
+  var onward = copy work
   for lead in leads {
     if not lead.all(pose => way.attempt.allows(pose.stance)) { continue }
     onward.start = lead_in.end_of(lead)
-    outcome = tidied(onward, search.find_route(onward, effort, [way.attempt]), room)
-    if outcome is :found(rest) { return :found(joined(work, lead, rest, way)) }
-    if outcome is :missed(:out_of_effort) { miss = :out_of_effort }
+    :found(rest) = make_passes(onward, effort, [way.attempt], room, edit cut_short) else continue
+    return joined(work, lead, rest, way)
   }
 
-  :missed(miss)
+  none
 }
 
 // The rest was tidied by itself, so that it keeps more room than the lead-in has. Tidying the whole
@@ -99,22 +129,28 @@ fn joined(work: Job, lead: [Pose], rest: [Pose], way: Way) -> List<Pose> {
   if way.is_easier_than(Way.of(work, shorter)) { whole.poses } else { shorter }
 }
 
-fn rolled_if_need_be(work: Job, effort: Effort, known: Outcome) -> Outcome {
+fn rolled_if_need_be(
+  work: Job,
+  effort: Effort,
+  known: Outcome,
+  edit cut_short: List<Way>,
+) -> Outcome {
   proved require is_sound(work, known)
   claim is_sound(work, result)
 
   if known is :found(_) or not search.can_roll(work) { return known }
-  tidied(work, search.find_route(work, effort, [:tight_rolled, :last_rolled]), touching)
+  make_passes(work, effort, [:tight_rolled, :last_rolled], touching, edit cut_short)
 }
 
 // What the first passes would find if the item couldn't be tipped, unless that's how they ran.
 // They then spend all their effort on going flat, and get farther.
-fn as_if_upright(work: Job, effort: Effort) -> List<Pose>? {
+fn as_if_upright(work: Job, effort: Effort, edit cut_short: List<Way>) -> List<Pose>? {
   claim if result is some(poses) { is_safe(work, poses) }
 
   if not search.can_tip(work) { return none }
-  outcome = search.find_route(Job { ..work, may_go_on_end: false }, effort)
-  :found(poses) = tidied(work, outcome, touching) else return none
+  upright = Job { ..work, may_go_on_end: false }
+  :found(poses) =
+    make_passes(upright, effort, search.without_rolling, touching, edit cut_short) else return none
   poses
 }
 
@@ -124,10 +160,26 @@ fn is_worth_trying(work: Job, known: Outcome, way: Way) -> Bool {
   if way.attempt.may_roll { search.can_roll(work) } else { known is not :missed(:no_way_seen) }
 }
 
-fn tidied(work: Job, outcome: Outcome, keep: F64) -> Outcome {
-  claim is_sound(work, result) and (result is :found(_)) == (outcome is :found(_))
+// Searches, and tidies the route without giving up `keep` millimeters.
+fn make_passes(
+  work: Job,
+  effort: Effort,
+  attempts: [Attempt],
+  keep: F64,
+  edit cut_short: List<Way>,
+) -> Outcome {
+  claim is_sound(work, result)
+  claim any search.find_route(asked, given, tried) returned searched {
+    identical(asked, work)
+      and given == effort
+      and tried == attempts
+      and (result is :found(_)) == (searched.outcome is :found(_))
+      and cut_short == old cut_short + searched.stopped_early.map(one => ways.sought_by(one))
+  }
 
-  :found(poses) = outcome else return outcome
+  searched = search.find_route(work, effort, attempts)
+  cut_short.append(searched.stopped_early.map(attempt => ways.sought_by(attempt)))
+  :found(poses) = searched.outcome else return searched.outcome
   rough = Route.checked(work, poses) catch _ { panic("the search's route is unsafe") }
   :found(tidy.tidied(work, rough.poses, keep))
 }

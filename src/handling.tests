@@ -3,7 +3,7 @@ import ./samples { bend, box, doorway, item, narrow_bend, sofa_in }
 import ./survey { Item, Survey }
 
 fn chosen(work: Job) -> Route {
-  :found(poses) = easiest_route(work, 10) else panic("no route")
+  :found(poses) = easiest_route(work, 10).outcome else panic("no route")
   Route.checked(work, poses) catch flaw { panic("unsafe: {flaw}") }
 }
 
@@ -69,6 +69,6 @@ test "a flat route with room to spare is the one that's found without rolling" {
   set_time_limit(120s)
   destination = each([box(2000, 0, 4000, 2000), box(2500, 500, 3406, 1066)])
   work = Job(Survey { ..doorway(632), destination }, item(900, 560, 200))
-  :found(poses) = search.find_route(work, 10) else panic("it fits")
-  expect easiest_route(work, 10) == :found(tidy.tidied(work, poses))
+  :found(poses) = search.find_route(work, 10).outcome else panic("it fits")
+  expect easiest_route(work, 10).outcome == :found(tidy.tidied(work, poses))
 }

@@ -108,10 +108,13 @@ fn miss_text(miss: Miss) -> Text {
   }
 }
 
-fn new_text(new_verdict: NewVerdict) -> Text {
+const may_be_easier = " (the search stopped early, and a higher --effort may find an easier one)"
+
+fn new_text(new_verdict: NewVerdict, may_have_missed_easier: Bool) -> Text {
   claim result.starts_with("no route found") == (new_verdict is :no_route(_))
 
   match new_verdict {
+    :found(_) if may_have_missed_easier => "route found" + may_be_easier
     :found(_) => "route found"
     :no_route(miss) => "no route found" + miss_text(miss)
   }
@@ -120,7 +123,7 @@ fn new_text(new_verdict: NewVerdict) -> Text {
 fn item_text(name: Str, verdicts: Verdicts, is_brief: Bool) -> Text {
   var lines: List<Text> = [
     "Old module: {old_text(verdicts.old_module)}",
-    "New search: {new_text(verdicts.new_search)}",
+    "New search: {new_text(verdicts.new_search, verdicts.may_have_missed_easier)}",
   ]
   if verdicts.new_search is :found(found) {
     if is_brief {

@@ -14,6 +14,9 @@ import ./route { Flaw }
 pub type Outcome = found(List<Pose>) | missed(Miss)
 pub type Miss = blocked_start(Flaw) | no_way_seen | out_of_effort | broke_down
 
+// An outcome only tells how the last attempt ended, so this lists each that ran out of effort.
+pub data Searched { outcome: Outcome, stopped_early: List<Attempt> = [] }
+
 // Each unit lets an attempt work for roughly a second. It's counted, so that results repeat.
 pub type Effort = Int where 1 <= it <= 1_000_000
 const work_per_effort = 10_000_000
@@ -122,22 +125,28 @@ pub fn eased(work: Job, start: Pose) -> Pose {
 }
 
 // Makes the attempts in order, until one finds a route.
-pub fn find_route(work: Job, effort: Effort, attempts: [Attempt] = without_rolling) -> Outcome {
+pub fn find_route(work: Job, effort: Effort, attempts: [Attempt] = without_rolling) -> Searched {
   require attempts.all(attempt => attempt.allows(work.start.stance)),
     "an item that starts on its side or on end has to be set flat"
 
+  claim every Search.run(_, attempt, _) returned ended {
+    if ended is :missed(:out_of_effort) { result.stopped_early.has(attempt) }
+  }
+
   if route.step_flaw(work, 0, work.start, work.start) is some(flaw) {
-    return :missed(:blocked_start(flaw))
+    return Searched { outcome: :missed(:blocked_start(flaw)) }
   }
 
   probed = phases_for(work, attempts.any(one => one.may_roll), attempts.any(one => one.may_tip))
   var search = Search(work, probed), outcome = Outcome.missed(:no_way_seen)
+  var stopped_early = List<Attempt>()
   for attempt in attempts {
     outcome = search.run(attempt, effort)
     if outcome is :found(_) { break }
+    if outcome is :missed(:out_of_effort) { stopped_early.push(attempt) }
   }
 
-  outcome
+  Searched { outcome, stopped_early }
 }
 
 fn body_in(work: Job, phase: Phase) -> read Body { work.body(phase.from, phase.to) }

@@ -7,7 +7,7 @@ import ./survey { Item, LowCeiling, Shape, Start, Survey }
 
 fn has_route(plan: Survey, carried: Item) -> Bool {
   work = Job(plan, carried)
-  match find_route(work, 10) {
+  match find_route(work, 10).outcome {
     :found(poses) => Route.checked(work, poses).poses.size > 0
     :missed(:no_way_seen) => false
     :missed(miss) => panic("the search didn't finish: {miss}")
@@ -55,13 +55,13 @@ test "a destination that's barely larger than the item is found, and a smaller o
 }
 
 test "an item that doesn't fit where it starts isn't searched for" {
-  expect find_route(sofa_in(Survey { ..bend(), start: Start { x: 900, y: 500 } }), 10)
+  expect find_route(sofa_in(Survey { ..bend(), start: Start { x: 900, y: 500 } }), 10).outcome
     == :missed(:blocked_start(:hits_wall(0)))
-  expect find_route(sofa_in(bend(600)), 10) == :missed(:blocked_start(:hits_ceiling(0)))
+  expect find_route(sofa_in(bend(600)), 10).outcome == :missed(:blocked_start(:hits_ceiling(0)))
 }
 
 fn tips(work: Job) -> Int? {
-  :found(poses) = find_route(work, 10) else return none
+  :found(poses) = find_route(work, 10).outcome else return none
   checked = Route.checked(work, poses) catch flaw { panic("unsafe: {flaw}") }
   List
     .filled_by(checked.poses.size - 1, at => poses[at].stance != poses[at + 1].stance)
@@ -183,7 +183,7 @@ test "a route is found wherever one was left open" (seed: u64) {
 
 // The stances that the item goes through, in order.
 fn stances(work: Job, attempt: Attempt) -> List<Stance>? {
-  poses = match find_route(work, 10, [attempt]) {
+  poses = match find_route(work, 10, [attempt]).outcome {
     :found(found) => found
     :missed(:no_way_seen) => return none
     :missed(miss) => panic("the search didn't finish: {miss}")

@@ -18,7 +18,7 @@ test "a wandering walk becomes one slide" {
 test "the search's moves round a tight bend become a few steps, with most of the possible room" {
   set_time_limit(120s)
   work = Job(bend(), item(1500, 600, 500, upright: true))
-  :found(poses) = search.find_route(work, 10) else panic("it fits")
+  :found(poses) = search.find_route(work, 10).outcome else panic("it fits")
   tidy = Route.checked(work, tidied(work, poses))
 
   // No route has more than 26.6: (2 * sqrt(2) * 1000 - 1500 - 2 * 600) / (2 + 2 * sqrt(2)).

@@ -14,11 +14,21 @@ pub type OldVerdict = safe(Route) | unsafe(Flaw) | no_route | only_carries_flat 
 // There's no case for "impossible", since a search that fails hasn't shown that.
 pub type NewVerdict = found(Route) | no_route(Miss)
 
-pub data Verdicts { old_module: OldVerdict, new_search: NewVerdict }
+// `may_have_missed_easier` says that the search stopped early on an easier way than the route's.
+pub data Verdicts { old_module: OldVerdict, new_search: NewVerdict, may_have_missed_easier: Bool }
 
 // What the search found, and the way that each version's safe route carries the item. The ways are
 // worked out in the search's task, so that a panic there can't lose the old module's route.
-data Findings { verdict: NewVerdict, new_way: Way? = none, old_way: Way? = none }
+data Findings {
+  verdict: NewVerdict,
+  new_way: Way? = none,
+  old_way: Way? = none,
+  cut_short: List<Way> = [],
+}
+
+fn Findings.may_have_missed_easier(self, chosen: Way?) -> Bool {
+  chosen is some(way) and @cut_short.any(tried => tried.is_easier_than(way))
+}
 
 // A route's clearance is 16 mm or more just when its start and each of its steps have them.
 spec fn is_measured(work: Job, checked_route: Route) -> Bool {
@@ -68,12 +78,18 @@ pub fn assess(work: Job, effort: Effort) -> Verdicts {
     result.new_search is :found(chosen) and Way.of(work, chosen.poses) == :flat
   }
 
-  if work.start.stance != :flat {
-    return Verdicts { old_module: :only_carries_flat, new_search: ask_search(work, effort).verdict }
+  // It's the chosen route that the ways left unfinished are compared with, whoever found it.
+  claim if result.new_search is :found(chosen) {
+    any ask_search(_, _, _) returned searched {
+      result.may_have_missed_easier
+        == any tried in searched.cut_short { tried.is_easier_than(Way.of(work, chosen.poses)) }
+    }
   }
 
+  if work.start.stance != :flat { return search_alone(work, effort, :only_carries_flat) }
+
   proposal = ask_old_module(work) catch tasks.StopReport(_) {
-    return Verdicts { old_module: :broke_down, new_search: ask_search(work, effort).verdict }
+    return search_alone(work, effort, :broke_down)
   }
 
   old_route = if judge_old(work, proposal) is :safe(_) { proposal } else { none }
@@ -83,11 +99,21 @@ pub fn assess(work: Job, effort: Effort) -> Verdicts {
     old_route is some(poses) and identical(poses, known.poses)
   }
 
-  prove if verdicts.old_module is :safe(known) and searched.verdict is :found(_) {
+  prove if verdicts.old_module is :safe(known)
+      and (searched.verdict is :found(_) or searched.cut_short.size > 0) {
     searched.old_way == Way.of(work, known.poses)
   }
 
   verdicts
+}
+
+fn search_alone(work: Job, effort: Effort, old_verdict: OldVerdict) -> Verdicts {
+  searched = ask_search(work, effort)
+  Verdicts {
+    old_module: old_verdict,
+    new_search: searched.verdict,
+    may_have_missed_easier: searched.may_have_missed_easier(searched.new_way),
+  }
 }
 
 // A panic in the search is logged, and costs neither the old module's route nor the later items.
@@ -98,11 +124,12 @@ fn ask_search(work: Job, effort: Effort, old_route: List<Pose>? = none) -> Findi
       and result.new_way is some(new_way)
       and new_way == Way.of(work, fresh.poses)
       and new_way.describes(work, fresh.poses)
-      and if old_route is some(poses) {
-        result.old_way is some(old_way)
-          and old_way == Way.of(work, poses)
-          and old_way.describes(work, poses)
-      }
+  }
+
+  claim if old_route is some(poses) and (result.verdict is :found(_) or result.cut_short.size > 0) {
+    result.old_way is some(old_way)
+      and old_way == Way.of(work, poses)
+      and old_way.describes(work, poses)
   }
 
   tasks.isolated(() => findings(work, effort, old_route)) catch tasks.StopReport(_) {
@@ -117,23 +144,30 @@ fn findings(work: Job, effort: Effort, old_route: List<Pose>?) -> Findings {
       and result.new_way is some(new_way)
       and new_way == Way.of(work, fresh.poses)
       and new_way.describes(work, fresh.poses)
-      and if old_route is some(poses) {
-        result.old_way is some(old_way)
-          and old_way == Way.of(work, poses)
-          and old_way.describes(work, poses)
-      }
+  }
+
+  claim if old_route is some(poses) and (result.verdict is :found(_) or result.cut_short.size > 0) {
+    result.old_way is some(old_way)
+      and old_way == Way.of(work, poses)
+      and old_way.describes(work, poses)
   }
 
   old_way = old_route.map(poses => Way.of(work, poses))
-  verdict = search_verdict(work, effort, goes_flat: old_way == :flat)
+  var cut_short = List<Way>()
+  verdict = search_verdict(work, effort, old_way == :flat, edit cut_short)
   new_way = if verdict is :found(fresh) { Way.of(work, fresh.poses) } else { none }
-  Findings { verdict, new_way, old_way }
+  Findings { verdict, new_way, old_way, cut_short }
 }
 
 // A crash in the C code is a panic in its caller, so this runs it in a task of its own.
 fn ask_old_module(work: Job) -> List<Pose>? { tasks.isolated(() => old_module.propose_route(work)) }
 
-fn search_verdict(work: Job, effort: Effort, goes_flat: Bool) -> NewVerdict {
+fn search_verdict(
+  work: Job,
+  effort: Effort,
+  goes_flat: Bool,
+  edit cut_short: List<Way>,
+) -> NewVerdict {
   claim if result is :found(fresh) { is_safe(work, fresh.poses) and is_measured(work, fresh) }
 
   // An item that only has to be rolled flat isn't moved first, however tight that is.
@@ -147,7 +181,9 @@ fn search_verdict(work: Job, effort: Effort, goes_flat: Bool) -> NewVerdict {
 
   // The rest of the route is tidied by itself, so that it keeps more room than the start has.
   onward = Job { ..work, start: search.eased_start(work) }
-  var poses = match handling.easiest_route(onward, effort, goes_flat) {
+  choice = handling.easiest_route(onward, effort, goes_flat)
+  cut_short = choice.cut_short
+  var poses = match take choice.outcome {
     :found(found) => found
     :missed(miss) => return :no_route(miss)
   }
@@ -180,23 +216,29 @@ fn decide(work: Job, old_proposal: List<Pose>?, searched: Findings) -> Verdicts 
     is_measured(work, known) and old_proposal == known.poses
   }
 
-  claim if result.old_module is :safe(known) {
+  claim if result.old_module is :safe(known)
+      and not (searched.verdict is :found(fresh) and is_better(searched, fresh, known)) {
     identical(result.new_search, NewVerdict.found(known))
-      or (identical(result.new_search, searched.verdict)
-        and searched.verdict is :found(fresh)
-        and is_better(searched, fresh, known))
+      and result.may_have_missed_easier == searched.may_have_missed_easier(searched.old_way)
+  } else {
+    identical(result.new_search, searched.verdict)
+      and result.may_have_missed_easier == searched.may_have_missed_easier(searched.new_way)
   }
 
   old_verdict = judge_old(work, old_proposal)
-  var new_verdict = searched.verdict
+  var new_verdict = searched.verdict, way = searched.new_way
 
   // The old module's pushes and turns are the easier to follow, so they win unless they're tighter.
   if old_verdict is :safe(known)
       and not (new_verdict is :found(fresh) and is_better(searched, fresh, known)) {
-    new_verdict = :found(known)
+    (new_verdict, way) = (:found(known), searched.old_way)
   }
 
-  Verdicts { old_module: old_verdict, new_search: new_verdict }
+  Verdicts {
+    old_module: old_verdict,
+    new_search: new_verdict,
+    may_have_missed_easier: searched.may_have_missed_easier(way),
+  }
 }
 
 fn judge_old(work: Job, proposal: List<Pose>?) -> OldVerdict {

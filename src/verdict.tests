@@ -13,7 +13,7 @@ test "the old module's route is kept when it's too tight for the search" {
   }
 
   work = Job(plan, item(800, 600, 500, upright: true))
-  expect search.find_route(work, 10) == :missed(:no_way_seen)
+  expect search.find_route(work, 10).outcome == :missed(:no_way_seen)
   expect assess(work, 10).new_search is :found(chosen)
     and chosen.poses == [at(3600, 300), at(4800, 300)]
 }
@@ -41,7 +41,8 @@ test "a roomier route replaces the old module's" {
 
 test "an item that starts in the destination needs no steps" {
   work = Job(Survey { ..bend(), destination: box(1099, 299, 1901, 701) }, item(800, 400, 500))
-  expect search.find_route(work, 10) is :found(poses) and tidy.tidied(work, poses) == [work.start]
+  expect search.find_route(work, 10).outcome is :found(poses)
+    and tidy.tidied(work, poses) == [work.start]
   expect assess(work, 10).new_search is :found(chosen) and chosen.poses == [work.start]
 }
 
@@ -334,4 +335,22 @@ test "the old module's route is kept if it leaves a wall at once, and not if it 
   pushed: List<Pose> = [work.start, first_stop, at(4500, 500), at(4500, 3500)]
   expect decide(work, pushed, ask_search(work, 10, pushed)).new_search is :found(chosen)
     and (chosen.poses == pushed) == is_kept
+}
+
+test "an early stop is only mentioned if it was on an easier way than that of the chosen route" {
+  work = Job(Survey { ..bend(), destination: box(2000, 0, 4000, 1000) }, item(800, 400, 500))
+  (old_clearance, tried, expected) = each([
+    (10, Way.flat, true),
+    (10, Way.side_and_end, true),
+    (10, Way.tight, false),
+    (16, Way.flat, false),
+  ])
+  pushed: List<Pose> = [work.start, at(3000, 200 + old_clearance)]
+  searched = Findings {
+    verdict: :no_route(:out_of_effort),
+    old_way: Way.of(work, pushed),
+    cut_short: [tried],
+  }
+
+  expect decide(work, pushed, searched).may_have_missed_easier == expected
 }

@@ -15,6 +15,15 @@ pub table Way  | has_room: Bool | attempt: Attempt {
   tight_rolled | false          | :tight_rolled
 }
 
+pub table sought_by(attempt: Attempt) -> Way {
+  :roomy or :snug or :flat_with_room => :flat
+  :side_with_room                    => :side
+  :tipped or :end_with_room          => :end
+  :both_with_room                    => :side_and_end
+  :tight or :last                    => :tight
+  :tight_rolled or :last_rolled      => :tight_rolled
+}
+
 pub fn Way.is_easier_than(self, other: Way) -> Bool { Int(self) < Int(other) }
 
 // What a way says in plain terms. From a tight start, that leaves open whether it has room.
