@@ -1,7 +1,7 @@
 # Notes
 
 ## Open questions
-None.
+1. Should a tight end be excused as a tight start is? The destination's edge doesn't count toward the 16 mm, but its walls do. So an item that's bound for an alcove with under 16 mm has no way with 16 mm, and may be sent through a door on the way with 1 mm. For now that's so.
 
 ## What must always hold
 1. No step touches a wall at any moment of its motion.
@@ -25,15 +25,14 @@ None.
 - Each item is carried alone. Items that were delivered earlier aren't obstacles, and the carriers take up no room.
 - An item is as tall as its `height` over its whole outline. Unless it's flat, it counts as its bounding box.
 - If an item starts within 16 mm of something, the search's first step slides it away, by up to 128 mm along each axis, where that gains room.
-- The item can first have 16 mm at the first place on its way out from which such a slide, or none, gives it them. A route then has 256 mm of travel to take them, so one that scrapes along a wall doesn't count as having 16 mm.
+- An item "can first have" 16 mm where it has them, or where such a slide would get them. A route has 256 mm of travel from there to take them, so one that scrapes along a wall doesn't count as having 16 mm.
 - A tight start may be left at either end. A way out that has under half the clearance of a straight slide out doesn't count, so an item may back out and be rolled rather than be squeezed on.
 - If no way has 16 mm, a route that needs no roll comes first.
-- If the old module's route is safe and has 16 mm, the item goes flat with room, so it's neither rolled nor tipped, however much more room that would give.
 - Of the ways to stand an item on end with 16 mm, one that doesn't also use its side comes first.
 - An item on end only comes down the way it went up, so one that's never on its side can only go on end from flat.
 - If an item starts on its side, and rolling it flat there is safe and delivers it, that's the whole route, however tight it is.
 - The old module isn't asked about an item that starts on its side.
-- When both versions have a safe route, the old one is printed, unless only the new one has 16 mm, or the old one has under 100 mm of clearance and the new one has over 1 mm more.
+- When both versions have a safe route, the old one is printed, unless only the new one has 16 mm, or the old one has under 100 mm of clearance and the new one has over 1 mm more. An old one with 16 mm only gives way to another flat one.
 - An unsafe route from the old module is reported with its first fault, and its steps aren't printed.
 - The old module tests a push every 50 mm and a turn every 5°, ignores ceilings, and treats the middle of the destination as one more corridor center.
 - A route may go around the outside of the plan if the walls leave that open.

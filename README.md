@@ -108,7 +108,7 @@ Only tested:
 - that each item is assessed and printed, the exit code, the wording of steps and of `--brief`, which step is named as the tightest, and rounding down for print, which allows a millionth of a millimeter for arithmetic. test/replay.py carries out the printed steps, including rolls and tips, with geometry of its own, on square and askew plans, and compares the printed clearance and headroom with what it measures.
 - that the search finds a route when there is one, on plans with known answers, for boxes, thin items and L shapes, and for items that start by a wall
 - that a repeat isn't searched for, and the wording of "Same as"
-- the order of flat, side and end, that a flat route with 16 mm is left as it is, and that an item gets one under every marking and however little the destination leaves
+- the order of flat, side and end, that a flat route with 16 mm is left as it is, and that neither an item's marks nor a small destination cost it such a route
 - where an item with a tight start can first have 16 mm, whether a route keeps them from there, and that the start doesn't change how the item is carried
 - that an entry warns whenever more effort finds an easier route. test/halls.py tries that at `--effort 1`, and slow/thin_l.sh, which is run by hand, at the default.
 - that the old module finds a route when one straight push is safe

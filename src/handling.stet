@@ -79,7 +79,7 @@ fn improve_on(work: Job, effort: Effort, known: Outcome, edit cut_short: List<Wa
       routes.push(flat)
     }
 
-    // So a pass that stopped early may have missed the way out for any of them.
+    // A pass that stopped early may have missed a way out, and so any of the ways with room.
     if not cut_short.is_empty() { cut_short.extend(wanted) }
     leads = lead_in.ways_out(work, routes)
   }
@@ -87,6 +87,9 @@ fn improve_on(work: Job, effort: Effort, known: Outcome, edit cut_short: List<Wa
   for way in wanted {
     if best is :found(poses) and not way.is_easier_than(Way.of(work, poses)) { break }
     if with_room(work, effort, way, leads, edit cut_short) is some(poses) { return :found(poses) }
+
+    // Being free to tip mustn't cost an item a flat route. From a tight start, this was tried
+    // above.
     if way == :flat and cut_short.has(:flat) and not is_tight {
       if as_if_upright(work, effort, edit cut_short) is some(flat) and Way.of(work, flat) == :flat {
         return :found(flat)

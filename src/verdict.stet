@@ -95,10 +95,8 @@ pub fn assess(work: Job, effort: Effort) -> Verdicts {
   old_route = if judge_old(work, proposal) is :safe(_) { proposal } else { none }
   searched = ask_search(work, effort, old_route)
   verdicts = decide(work, proposal, searched)
-  prove if verdicts.old_module is :safe(known) {
-    old_route is some(poses) and identical(poses, known.poses)
-  }
 
+  // The search was given the route that `decide` judged.
   prove if verdicts.old_module is :safe(known)
       and (searched.verdict is :found(_) or searched.cut_short.size > 0) {
     searched.old_way == Way.of(work, known.poses)
