@@ -168,10 +168,15 @@ fn is_flat_with_room(verdicts: Verdicts) -> Bool {
     and chosen.clearance.millimeters >= 15.999
 }
 
+// Each case takes a second or two.
+type FewSeeds = Int where 0 <= it < 24
+
 // A long corridor leads to the spot. The old module only gets there if the two are in line.
-test "an item that has 16 mm flat goes flat, however little the destination leaves" (seed: u64) {
+test "an item that has 16 mm flat goes flat, however little the destination leaves" (
+  seed: FewSeeds,
+) {
   set_time_limit(120s)
-  var rng = random.new(seed)
+  var rng = random.new(u64(seed))
   (half_length, half_depth) = (600 + rng.below(200), 300 + rng.below(100))
   (side, margin) = (half_depth + 17 + rng.below(10), 1 + rng.below(12))
   (along, across, y) = (half_length + margin, half_depth + margin, each(0, 1000))
@@ -220,10 +225,8 @@ fn handled(work: Job, beyond: F64) -> (List<motion.Stance>, F64) {
   (stances, tidy.tightest(Job { ..work, walls: far_walls }, poses))
 }
 
-type Recess = Int where 0 <= it < 24
-
 // If the door is in line with the recess, the old module pushes the item through it flat.
-test "how tight the start is makes no difference to how an item is carried" (seed: Recess) {
+test "how tight the start is makes no difference to how an item is carried" (seed: FewSeeds) {
   set_time_limit(120s)
   var rng = random.new(u64(seed))
   (spare, depth) = (2 + rng.below(14), [400, 700, 3000][rng.below(3)])
