@@ -33,6 +33,9 @@ sofa Old module: no route found New search: route found \
 piano Old module: no route found New search: no route found "
 expect_text out 'Stand it on end'
 
+# README.md shows all that this example prints.
+sed -n '/^    chest$/,/^[^ ]/p' "$(dirname "$0")/../README.md" | sed '$d' | sed '$d; s/^    //' | diff - out
+
 # Thin items that mustn't be rolled, behind doors of 838 and 762 mm. The search has to find the way
 # that leaves 8 mm on each side, and to finish for the one that doesn't fit, at a low effort.
 expect_exit 1 "$PROGRAM" --effort 3 "$(dirname "$0")/../examples/table_tops.json"
