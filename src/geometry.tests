@@ -1,8 +1,6 @@
-fn point(x: Int, y: Int) -> Point { vec2(F64(x), F64(y)) }
+import ./samples { segment }
 
-fn segment(x1: Int, y1: Int, x2: Int, y2: Int) -> Segment {
-  Segment { from: point(x1, y1), to: point(x2, y2) }
-}
+fn point(x: Int, y: Int) -> Point { vec2(F64(x), F64(y)) }
 
 fn polygon(corners: [(Int, Int)]) -> Polygon {
   Polygon { corners: corners.map(((x, y)) => point(x, y)) }

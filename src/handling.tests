@@ -1,5 +1,8 @@
 import ./motion { Stance }
-import ./samples { bend, box, doorway, item, narrow_bend, sofa_in }
+import ./samples {
+  bend, doorway, flat, item, narrow_bend, rectangle, rolled, rolled_and_tipped, sofa_in, stances,
+  tipped,
+}
 import ./survey { Item, Survey }
 
 fn chosen(work: Job) -> Route {
@@ -7,15 +10,7 @@ fn chosen(work: Job) -> Route {
   Route.checked(work, poses) catch flaw { panic("unsafe: {flaw}") }
 }
 
-fn stances(found: Route) -> List<Stance> {
-  var used = found.poses.map(pose => pose.stance)
-  used.dedup()
-  used
-}
-
-const flat: List<Stance> = [:flat]
-const rolled: List<Stance> = [:flat, :on_side, :flat]
-const tipped: List<Stance> = [:flat, :on_end, :flat]
+fn chosen_stances(work: Job) -> List<Stance> { stances(chosen(work).poses) }
 
 // Through a door of 632, this has (632 - depth) / 2 flat, and (632 - height) / 2 on its side or
 // end.
@@ -34,7 +29,7 @@ test "flat with 16 mm comes first, then the side, and then the end" {
     (at_the_door(700, 200, [:side]), tipped),
   ])
   found = chosen(work)
-  expect stances(found) == expected and found.clearance.millimeters >= 15.999
+  expect stances(found.poses) == expected and found.clearance.millimeters >= 15.999
 }
 
 test "standing on end with 16 mm comes before a side that has less" {
@@ -42,32 +37,31 @@ test "standing on end with 16 mm comes before a side that has less" {
 
   // On its side this gets round the bend with 11 mm at most, and flat it doesn't.
   work = Job(bend(), item(1575, 700, 600))
-  expect stances(chosen(work)) == tipped
-  expect stances(chosen(Job { ..work, may_go_on_end: false })) == rolled
+  expect chosen_stances(work) == tipped
+  expect chosen_stances(Job { ..work, may_go_on_end: false }) == rolled
 }
 
 test "a tighter route is taken when no way has 16 mm" {
   set_time_limit(120s)
-  expect stances(chosen(at_the_door(620, 700))) == flat
-  expect stances(chosen(at_the_door(700, 626, [:end]))) == rolled
+  expect chosen_stances(at_the_door(620, 700)) == flat
+  expect chosen_stances(at_the_door(700, 626, [:end])) == rolled
 }
 
 test "an item is rolled and also stood on end only if neither will do alone" {
   set_time_limit(120s)
-  expect stances(chosen(sofa_in(bend()))) == tipped
-  expect stances(chosen(Job(narrow_bend(), item(2000, 850, 600))))
-    == [:flat, :on_side, :on_end_from_side, :on_side, :flat]
+  expect chosen_stances(sofa_in(bend())) == tipped
+  expect chosen_stances(Job(narrow_bend(), item(2000, 850, 600))) == rolled_and_tipped
 }
 
 test "the order is the same for a destination that's barely larger than the item" {
   set_time_limit(120s)
-  plan = Survey { ..doorway(632), destination: box(2500, 500, 3406, 1206) }
-  expect stances(chosen(Job(plan, item(900, 700, 200)))) == rolled
+  plan = Survey { ..doorway(632), destination: rectangle(2500, 500, 3406, 1206) }
+  expect chosen_stances(Job(plan, item(900, 700, 200))) == rolled
 }
 
 test "a flat route with room to spare is the one that's found without rolling" {
   set_time_limit(120s)
-  destination = each([box(2000, 0, 4000, 2000), box(2500, 500, 3406, 1066)])
+  destination = each([rectangle(2000, 0, 4000, 2000), rectangle(2500, 500, 3406, 1066)])
   work = Job(Survey { ..doorway(632), destination }, item(900, 560, 200))
   :found(poses) = search.find_route(work, 10).outcome else panic("it fits")
   expect easiest_route(work, 10).outcome == :found(tidy.tidied(work, poses))

@@ -1,7 +1,7 @@
-import ./samples { at, bend, box, item, on_end }
+import ./samples { at, bend, item, on_end, rectangle }
 
 fn beam(height: Int, left: Int, bottom: Int, right: Int, top: Int) -> survey.LowCeiling {
-  survey.LowCeiling { height, area: box(left, bottom, right, top) }
+  survey.LowCeiling { height, area: rectangle(left, bottom, right, top) }
 }
 
 const every_order = [[0, 1, 2], [0, 2, 1], [1, 0, 2], [1, 2, 0], [2, 0, 1], [2, 1, 0]]

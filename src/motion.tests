@@ -1,8 +1,5 @@
 import random
-
-fn wall(x1: Int, y1: Int, x2: Int, y2: Int) -> Segment {
-  Segment { from: vec2(F64(x1), F64(y1)), to: vec2(F64(x2), F64(y2)) }
-}
+import ./samples { segment }
 
 const origin = Pose { x: 0, y: 0, angle: 0 }
 
@@ -15,15 +12,15 @@ test turn_between {
 
 test "a slide through a thin wall hits it, though both ends are clear" {
   sweep = Sweep(Polygon.rectangle(10.0, 10.0), origin, Pose { ..origin, x: 1000 })
-  expect sweep.distance_to([wall(500, -100, 500, 100)]) == 0.0
-  expect sweep.distance_to([wall(500, 4, 500, 4)]) == 0.0
-  expect sweep.distance_to([wall(500, 8, 500, 100)]) == 3.0
+  expect sweep.distance_to([segment(500, -100, 500, 100)]) == 0.0
+  expect sweep.distance_to([segment(500, 4, 500, 4)]) == 0.0
+  expect sweep.distance_to([segment(500, 8, 500, 100)]) == 3.0
 }
 
 test "a turn needs room for the diagonal" {
   sweep = Sweep(Polygon.rectangle(800.0, 600.0), origin, Pose { ..origin, angle: 900 })
-  expect sweep.distance_to([wall(-900, 499, 900, 499)]) == 0.0
-  expect sweep.distance_to([wall(-900, 507, 900, 507)]).is_near(7.0, 1e-9)
+  expect sweep.distance_to([segment(-900, 499, 900, 499)]) == 0.0
+  expect sweep.distance_to([segment(-900, 507, 900, 507)]).is_near(7.0, 1e-9)
 }
 
 test "an outline that stays inside an area is touching it" {
@@ -36,7 +33,7 @@ test "the slightest turn across the largest plan is still measured to well withi
   sweep = Sweep(Polygon.rectangle(2.0, 2.0), from, Pose { x: 1_000_000, y: 0, angle: 1 })
 
   // The middle dips by 436.33234, and the lower corners are then 1.00087 below it.
-  expect sweep.distance_to([wall(-9000, -440, 9000, -440)]).is_near(2.66679, 0.00002)
+  expect sweep.distance_to([segment(-9000, -440, 9000, -440)]).is_near(2.66679, 0.00002)
 }
 
 type Near = Int where -40 <= it <= 40
@@ -52,7 +49,7 @@ test "a sweep is as near as the nearest of many poses along it" (
 
   first = Pose { x: from.0, y: from.1, angle: from.2 }
   last = Pose { x: to.0, y: to.1, angle: to.2 }
-  obstacle = wall(ends.0, ends.1, ends.2, ends.3)
+  obstacle = segment(ends.0, ends.1, ends.2, ends.3)
   var sampled = F64.infinity(), moved = outline
   for sample in 0..=400 {
     share = F64(sample) / 400.0
@@ -86,7 +83,7 @@ test "the quick estimate is never more than the distance to a wall" (seed: u64) 
   sweep = Sweep(outline, from, to)
   for _ in 0..50 {
     (x, y) = (rng.below(241) - 120, rng.below(241) - 120)
-    obstacle = wall(x, y, x + rng.below(21) - 10, y + rng.below(21) - 10)
+    obstacle = segment(x, y, x + rng.below(21) - 10, y + rng.below(21) - 10)
     expect sweep.distance_at_least(obstacle) <= sweep.distance_to_wall(obstacle) + 1e-9
   }
 }

@@ -2,18 +2,14 @@ import random
 import vectors { vec2 }
 import ./motion { Angle, Sweep, radians, reach }
 import ./route { Route }
-import ./samples { at, bend, box, item, post_by_the_bend, sofa_in }
+import ./samples { at, bend, item, post_by_the_bend, rectangle, segment, sofa_in }
 import ./survey { Shape, Survey }
-
-fn wall(x1: Int, y1: Int, x2: Int, y2: Int) -> Segment {
-  Segment { from: vec2(F64(x1), F64(y1)), to: vec2(F64(x2), F64(y2)) }
-}
 
 test "the collision test measures a gap, or an overlap" {
   table_top = Polygon.rectangle(200.0, 100.0)
-  expect gaps(table_top, [wall(-900, 0, 900, 0)], [at(0, 80), at(0, 50), at(0, 20)])
+  expect gaps(table_top, [segment(-900, 0, 900, 0)], [at(0, 80), at(0, 50), at(0, 20)])
     == [30.0, 0.0, -30.0]
-  expect gaps(table_top, [wall(-1, 0, 1, 0)], [at(0, 0)]) == [-50.0]
+  expect gaps(table_top, [segment(-1, 0, 1, 0)], [at(0, 0)]) == [-50.0]
   expect gaps(table_top, [], [at(0, 0)]) == [F64.infinity()]
 }
 
@@ -37,7 +33,7 @@ test "the collision test agrees with the route check" (
   ends: List<(Near, Near, Near, Near)>,
 ) {
   pose = at(place.0, place.1, place.2)
-  walls = [wall(40, 0, 40, 9)] + ends.first_items(3).map(((a, b, c, d)) => wall(a, b, c, d))
+  walls = [segment(40, 0, 40, 9)] + ends.first_items(3).map(((a, b, c, d)) => segment(a, b, c, d))
   gap = gaps(notched(), walls, [pose])[0]
   expect max(gap, 0.0).is_near(Sweep(notched(), pose, pose).distance_to(walls), 1e-6)
 }
@@ -47,7 +43,7 @@ test "an overlap is never overstated, since the search discards the poses around
   ends: (Near, Near, Near, Near),
   nudge: (Nudge, Nudge, Nudge),
 ) {
-  walls = [wall(ends.0, ends.1, ends.2, ends.3)]
+  walls = [segment(ends.0, ends.1, ends.2, ends.3)]
   pose = at(place.0, place.1, place.2)
   nudged = at(pose.x + nudge.0, pose.y + nudge.1, (pose.angle + 20 * nudge.2).floor_mod(3600))
   moved = F64(nudge.0).hypot(F64(nudge.1)) + reach(notched()) * radians(20 * nudge.2).abs()
@@ -88,14 +84,14 @@ test "the old planner finds a route wherever one straight push is safe, for any 
   var rng = random.new(seed)
   arm = 50 + rng.below(500)
   l_shape: Shape = [(0, 0), (900, 0), (900, arm), (arm, arm), (arm, 700), (0, 700)]
-  outline = each(l_shape, box(0, 0, 900, arm))
+  outline = each(l_shape, rectangle(0, 0, 900, arm))
   (x, y) = (rng.below(3000) - 1500, 1000 + rng.below(1000))
   var plan = Survey {
     ..bend(),
     walls: [],
     corridor_centers: [],
     start: survey.Start { x: 0, y: 0, angle: survey.Degrees(rng.below(360)) },
-    destination: box(x - 600, y - 600, x + 600, y + 600),
+    destination: rectangle(x - 600, y - 600, x + 600, y + 600),
   }
 
   desk = survey.Item { name: "desk", outline, height: 700 }
@@ -104,7 +100,7 @@ test "the old planner finds a route wherever one straight push is safe, for any 
   for _ in 0..200 {
     (left, low) = (x + rng.below(1200) - 600, y + rng.below(1200) - 600)
     (right, high) = (left + rng.below(400), low + rng.below(400) - 200)
-    if push.distance_to([wall(left, low, right, high)]) >= 1.0 {
+    if push.distance_to([segment(left, low, right, high)]) >= 1.0 {
       plan.walls.push([(left, low), (right, high)])
     }
   }

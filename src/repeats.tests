@@ -25,7 +25,9 @@ fn sofa() -> Item { item(2000, 700, 600) }
 
 // The chest only gets under this on its side.
 fn hatch() -> Survey {
-  bend(low_ceilings: [survey.LowCeiling { height: 450, area: samples.box(3000, 0, 3100, 1000) }])
+  bend(low_ceilings: [
+    survey.LowCeiling { height: 450, area: samples.rectangle(3000, 0, 3100, 1000) },
+  ])
 }
 
 test "an item isn't sent along a route that uses a side or an end that it mustn't be on" {

@@ -1,4 +1,4 @@
-import ./samples { at, bend, box, item, on_end, on_end_from_side, on_side, sofa_in }
+import ./samples { at, bend, item, on_end, on_end_from_side, on_side, rectangle, sofa_in }
 import ./survey { Face, Item, LowCeiling }
 
 fn tipped_round_the_bend() -> List<Pose> {
@@ -45,12 +45,12 @@ test "tipping needs a ceiling above the diagonal, and not just above the length"
 }
 
 test "a low ceiling stops what's as tall as it, whether it's crossed or is overhead" {
-  lintel = LowCeiling { height: 2000, area: box(3000, 0, 3010, 1000) }
+  lintel = LowCeiling { height: 2000, area: rectangle(3000, 0, 3010, 1000) }
   expect Route.checked(sofa_in(bend(2400, [lintel])), tipped_round_the_bend()) fails :hits_ceiling(
     2
   )
 
-  all_over = LowCeiling { height: 2050, area: box(-100, -100, 5100, 5100) }
+  all_over = LowCeiling { height: 2050, area: rectangle(-100, -100, 5100, 5100) }
   expect Route.checked(
     sofa_in(bend(2400, [all_over])),
     tipped_round_the_bend(),

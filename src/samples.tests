@@ -1,10 +1,15 @@
-// Floor plans and items that several modules' tests use.
+// Floor plans, items and poses that several modules' tests use.
+import ./geometry { Segment }
 import ./job { Job }
-import ./motion { Angle, Pose }
+import ./motion { Angle, Pose, Stance }
 import ./survey { Item, LowCeiling, Shape, Start, Survey }
 
-pub fn box(left: Int, bottom: Int, right: Int, top: Int) -> Shape {
+pub fn rectangle(left: Int, bottom: Int, right: Int, top: Int) -> Shape {
   [(left, bottom), (right, bottom), (right, top), (left, top)]
+}
+
+pub fn segment(x1: Int, y1: Int, x2: Int, y2: Int) -> Segment {
+  Segment { from: survey.point((x1, y1)), to: survey.point((x2, y2)) }
 }
 
 pub fn item(length: Int, depth: Int, height: Int, upright: Bool = false) -> Item {
@@ -21,6 +26,18 @@ pub fn on_end_from_side(x: Int, y: Int, angle: Angle = 0) -> Pose {
   Pose { x, y, angle, stance: :on_end_from_side }
 }
 
+// The stances that a route goes through, in order.
+pub fn stances(poses: [Pose]) -> List<Stance> {
+  var used = poses.map(pose => pose.stance)
+  used.dedup()
+  used
+}
+
+pub const flat: List<Stance> = [:flat]
+pub const rolled: List<Stance> = [:flat, :on_side, :flat]
+pub const tipped: List<Stance> = [:flat, :on_end, :flat]
+pub const rolled_and_tipped: List<Stance> = [:flat, :on_side, :on_end_from_side, :on_side, :flat]
+
 // A corridor 1000 wide, which runs east to x = 5000 and then north to y = 5000.
 pub fn bend(ceiling: Int = 2400, low_ceilings: List<LowCeiling> = []) -> Survey {
   Survey {
@@ -29,7 +46,7 @@ pub fn bend(ceiling: Int = 2400, low_ceilings: List<LowCeiling> = []) -> Survey 
     low_ceilings,
     corridor_centers: [(4500, 500)],
     start: Start { x: 1500, y: 500 },
-    destination: box(4000, 2000, 5000, 5000),
+    destination: rectangle(4000, 2000, 5000, 5000),
     items: [item(800, 400, 500)],
   }
 }
@@ -48,9 +65,9 @@ pub fn narrow_bend() -> Survey {
       [(4000, 800), (4000, 4000), (2500, 4000), (2500, 8000), (6500, 8000), (6500, 4000)],
       [(6500, 4000), (5000, 4000), (5000, 0), (0, 0)],
     ],
-    low_ceilings: [LowCeiling { height: 1800, area: box(0, 0, 200, 800) }],
+    low_ceilings: [LowCeiling { height: 1800, area: rectangle(0, 0, 200, 800) }],
     start: Start { x: -1750, y: 400 },
-    destination: box(2500, 4000, 6500, 8000),
+    destination: rectangle(2500, 4000, 6500, 8000),
     items: [item(800, 400, 500)],
   }
 }
@@ -69,7 +86,7 @@ pub fn doorway(width: Int) -> Survey {
       [(2000, 0), (4000, 0), (4000, 2000), (2000, 2000)],
     ],
     start: Start { x: 900, y: 1200, angle: 33 },
-    destination: box(2000, 0, 4000, 2000),
+    destination: rectangle(2000, 0, 4000, 2000),
     items: [item(800, 400, 500)],
   }
 }
@@ -87,7 +104,7 @@ pub fn recess(spare: Int, depth: Int, door: Int, door_y: Int = -1200) -> Survey 
       )
     }) + [[(wall, -2000), (wall, door_y - door / 2)], [(wall, 2000), (wall, door_y + door / 2)]],
     start: Start { x: 0, y: 0 },
-    destination: box(wall, -2000, end, 2000),
+    destination: rectangle(wall, -2000, end, 2000),
     items: [item(700, 600, 400)],
   }
 }

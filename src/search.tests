@@ -2,7 +2,10 @@ import random
 import ./geometry { Segment }
 import ./motion { Sweep }
 import ./route { Route }
-import ./samples { at, bend, box, doorway, item, narrow_bend, sofa_in }
+import ./samples {
+  at, bend, doorway, flat, item, narrow_bend, rectangle, rolled, rolled_and_tipped, sofa_in,
+  stances,
+}
 import ./survey { Item, LowCeiling, Shape, Start, Survey }
 
 fn has_route(plan: Survey, carried: Item) -> Bool {
@@ -36,9 +39,12 @@ test "an L hooks through a door that's narrower than its bounds" {
 
 test "a ceiling that's too low is an obstacle to go around" {
   chest = item(400, 300, 500, upright: true)
-  expect has_route(bend(2400, [LowCeiling { height: 500, area: box(3000, 0, 3100, 600) }]), chest)
+  expect has_route(
+    bend(2400, [LowCeiling { height: 500, area: rectangle(3000, 0, 3100, 600) }]),
+    chest,
+  )
   expect not has_route(
-    bend(2400, [LowCeiling { height: 500, area: box(3000, 0, 3100, 800) }]),
+    bend(2400, [LowCeiling { height: 500, area: rectangle(3000, 0, 3100, 800) }]),
     chest,
   )
 }
@@ -50,8 +56,8 @@ test "a route may go around the outside of the plan" {
 
 test "a destination that's barely larger than the item is found, and a smaller one isn't" {
   chest = item(800, 400, 500, upright: true)
-  expect has_route(Survey { ..bend(), destination: box(4100, 3000, 4510, 3810) }, chest)
-  expect not has_route(Survey { ..bend(), destination: box(4100, 3000, 4490, 3810) }, chest)
+  expect has_route(Survey { ..bend(), destination: rectangle(4100, 3000, 4510, 3810) }, chest)
+  expect not has_route(Survey { ..bend(), destination: rectangle(4100, 3000, 4490, 3810) }, chest)
 }
 
 test "an item that doesn't fit where it starts isn't searched for" {
@@ -90,16 +96,17 @@ test "an item that goes flat with room to spare isn't tipped" {
 
 test "a sofa passes under a lintel before it's tipped, if there's floor to tip it on" {
   set_time_limit(120s)
-  expect tips(sofa_in(bend(2400, [LowCeiling { height: 1900, area: box(2600, 0, 2700, 1000) }])))
-    == 2
-  expect tips(sofa_in(bend(2400, [LowCeiling { height: 1900, area: box(0, 0, 3000, 1000) }])))
+  expect tips(sofa_in(bend(2400, [
+    LowCeiling { height: 1900, area: rectangle(2600, 0, 2700, 1000) },
+  ]))) == 2
+  expect tips(sofa_in(bend(2400, [LowCeiling { height: 1900, area: rectangle(0, 0, 3000, 1000) }])))
     is none
 }
 
 test "a sofa isn't carried on end under a lintel that's too low, whichever is listed first" {
   set_time_limit(120s)
-  high = LowCeiling { height: 2040, area: box(2600, 0, 2700, 1000) }
-  low = LowCeiling { height: 1981, area: box(4000, 1900, 5000, 2000) }
+  high = LowCeiling { height: 2040, area: rectangle(2600, 0, 2700, 1000) }
+  low = LowCeiling { height: 1981, area: rectangle(4000, 1900, 5000, 2000) }
   expect tips(sofa_in(bend(2400, [high, LowCeiling { ..low, height: 2010 }]))) == 2
   expect tips(sofa_in(bend(2400, each([[high, low], [low, high]])))) is none
 }
@@ -110,7 +117,7 @@ test "an L gets round a bend that its middle has to cut across" {
     ..bend(),
     walls: [[(0, 0), (4974, 0), (4974, 6000), (4000, 6000), (4000, 921), (0, 921), (0, 0)]],
     start: Start { x: 1500, y: 460, angle: 1.5 },
-    destination: box(4000, 3000, 4974, 6000),
+    destination: rectangle(4000, 3000, 4974, 6000),
   }
 
   outline: Shape = [(0, 0), (2014, 0), (2014, 300), (300, 300), (300, 733), (0, 733)]
@@ -133,7 +140,7 @@ fn Kind.item(self, edit rng: random.Rng) -> Item {
 
 test "no pose has more room than the search allows for its cell" (seed: u64) {
   var rng = random.new(seed)
-  shelf = LowCeiling { height: 450, area: box(2000, 0, 3000, 600) }
+  shelf = LowCeiling { height: 450, area: rectangle(2000, 0, 3000, 600) }
   work = Job(bend(2400, [shelf]), Item { ..each(Kind.all).item(edit rng), upright: false })
   pose = at(1800 + rng.below(1400), rng.below(1000), rng.below(3600))
   range = rng.below(150)
@@ -165,8 +172,8 @@ test "a route is found wherever one was left open" (seed: u64) {
   }
 
   last = walk[2]
-  plan.destination = box(last.x - 460, last.y - 460, last.x + 460, last.y + 460)
-  plan.walls.push(box(-1200, -1700, 2600, 1700) + [(-1200, -1700)])
+  plan.destination = rectangle(last.x - 460, last.y - 460, last.x + 460, last.y + 460)
+  plan.walls.push(rectangle(-1200, -1700, 2600, 1700) + [(-1200, -1700)])
   outline = carried.footprint()
   for _ in 0..60 {
     from = (rng.below(2400) - 500, rng.below(2000) - 1000)
@@ -181,8 +188,8 @@ test "a route is found wherever one was left open" (seed: u64) {
   expect has_route(plan, carried)
 }
 
-// The stances that the item goes through, in order.
-fn stances(work: Job, attempt: Attempt) -> List<Stance>? {
+// The stances of the route that one pass finds.
+fn stances_from(work: Job, attempt: Attempt) -> List<Stance>? {
   poses = match find_route(work, 10, [attempt]).outcome {
     :found(found) => found
     :missed(:no_way_seen) => return none
@@ -190,30 +197,27 @@ fn stances(work: Job, attempt: Attempt) -> List<Stance>? {
   }
 
   checked = Route.checked(work, poses) catch flaw { panic("unsafe: {flaw}") }
-  var used = checked.poses.map(pose => pose.stance)
-  used.dedup()
-  used
+  stances(checked.poses)
 }
 
 test "a table top goes through a door on its side, if it may and there's height to roll it" {
   set_time_limit(120s)
   top = item(1200, 800, 60)
-  expect stances(Job(doorway(600), top), :side_with_room) == [:flat, :on_side, :flat]
-  expect stances(Job(doorway(600), Item { ..top, never_on: [:side] }), :side_with_room) is none
-  expect stances(Job(Survey { ..doorway(600), ceiling: 802 }, top), :side_with_room) is none
+  expect stances_from(Job(doorway(600), top), :side_with_room) == rolled
+  expect stances_from(Job(doorway(600), Item { ..top, never_on: [:side] }), :side_with_room) is none
+  expect stances_from(Job(Survey { ..doorway(600), ceiling: 802 }, top), :side_with_room) is none
 }
 
 test "a sofa is stood on end from its side, and comes down the same way" {
   set_time_limit(120s)
   sofa = item(2000, 850, 600)
-  expect stances(Job(narrow_bend(), sofa), :both_with_room)
-    == [:flat, :on_side, :on_end_from_side, :on_side, :flat]
+  expect stances_from(Job(narrow_bend(), sofa), :both_with_room) == rolled_and_tipped
   never_on = [each(survey.Face.all)]
-  expect stances(Job(narrow_bend(), Item { ..sofa, never_on }), :both_with_room) is none
+  expect stances_from(Job(narrow_bend(), Item { ..sofa, never_on }), :both_with_room) is none
 }
 
 test "an attempt that decides how an item is carried takes 16 mm, and no less" {
   set_time_limit(120s)
-  expect stances(Job(doorway(632), item(900, 600, 700)), :flat_with_room) == [:flat]
-  expect stances(Job(doorway(631), item(900, 600, 700)), :flat_with_room) is none
+  expect stances_from(Job(doorway(632), item(900, 600, 700)), :flat_with_room) == flat
+  expect stances_from(Job(doorway(631), item(900, 600, 700)), :flat_with_room) is none
 }

@@ -1,5 +1,7 @@
 import random
-import ./samples { at, bend, box, item, narrow_bend, on_side, post_by_the_bend }
+import ./samples {
+  at, bend, flat, item, narrow_bend, on_side, post_by_the_bend, rectangle, rolled, stances, tipped,
+}
 import ./survey { Item, Shape, Start, Survey }
 
 test "the old module's route is kept when it's too tight for the search" {
@@ -9,7 +11,7 @@ test "the old module's route is kept when it's too tight for the search" {
     walls: [[(0, -1), (9000, 0), (9000, 601), (0, 600), (0, -1)]],
     corridor_centers: [],
     start: Start { x: 3600, y: 300 },
-    destination: box(4000, -100, 5600, 700),
+    destination: rectangle(4000, -100, 5600, 700),
   }
 
   work = Job(plan, item(800, 600, 500, upright: true))
@@ -40,7 +42,7 @@ test "a roomier route replaces the old module's" {
 }
 
 test "an item that starts in the destination needs no steps" {
-  work = Job(Survey { ..bend(), destination: box(1099, 299, 1901, 701) }, item(800, 400, 500))
+  work = Job(Survey { ..bend(), destination: rectangle(1099, 299, 1901, 701) }, item(800, 400, 500))
   expect search.find_route(work, 10).outcome is :found(poses)
     and tidy.tidied(work, poses) == [work.start]
   expect assess(work, 10).new_search is :found(chosen) and chosen.poses == [work.start]
@@ -48,7 +50,7 @@ test "an item that starts in the destination needs no steps" {
 
 // Both routes slide along a corridor, and each ends with the given clearance from its south wall.
 fn chosen_clearance(old_clearance: Int, new_clearance: Int) -> F64 {
-  work = Job(Survey { ..bend(), destination: box(2000, 0, 4000, 1000) }, item(800, 400, 500))
+  work = Job(Survey { ..bend(), destination: rectangle(2000, 0, 4000, 1000) }, item(800, 400, 500))
   fresh = Route.checked(work, [work.start, at(3000, 200 + new_clearance)])
   pushed: List<Pose> = [work.start, at(3000, 200 + old_clearance)]
   (new_way, old_way) = (Way.of(work, fresh.poses), Way.of(work, pushed))
@@ -114,7 +116,7 @@ test "the old module's push of a U around a post is kept, though the U's middle 
     walls: [[(0, -501), (9000, -500), (9000, 501), (0, 500), (0, -501)], [(5900, -99), (5900, 99)]],
     corridor_centers: [],
     start: Start { x: 3000, y: 0 },
-    destination: box(5490, -600, 6510, 600),
+    destination: rectangle(5490, -600, 6510, 600),
   }
 
   inside: Shape = [(1000, 200), (200, 200), (200, 800), (1000, 800)]
@@ -130,13 +132,23 @@ fn starting_on_side(plan: Survey, length: Int, depth: Int, height: Int) -> Job {
 }
 
 test "an item that can be rolled flat where it starts isn't eased off the wall first" {
-  plan = Survey { ..bend(), start: Start { x: 402, y: 500 }, destination: box(0, 0, 3000, 1000) }
+  plan = Survey {
+    ..bend(),
+    start: Start { x: 402, y: 500 },
+    destination: rectangle(0, 0, 3000, 1000),
+  }
+
   expect assess(starting_on_side(plan, 800, 400, 300), 10).new_search is :found(chosen)
     and chosen.poses == [on_side(402, 500), at(402, 500)]
 }
 
 test "an item that leans on a wall in the destination is slid out before it's rolled flat" {
-  plan = Survey { ..bend(), start: Start { x: 1500, y: 21 }, destination: box(0, 0, 3000, 1000) }
+  plan = Survey {
+    ..bend(),
+    start: Start { x: 1500, y: 21 },
+    destination: rectangle(0, 0, 3000, 1000),
+  }
+
   expect assess(starting_on_side(plan, 1200, 800, 40), 10).new_search is :found(chosen)
     and chosen.poses.all(pose => pose.stance is :flat | :on_side)
 }
@@ -195,7 +207,7 @@ test "an item that has 16 mm flat goes flat, however little the destination leav
     }),
     corridor_centers: [],
     start: Start { x: -2000, y: 0 },
-    destination: box(10000 - along, y - across, 10000 + along, y + across),
+    destination: rectangle(10000 - along, y - across, 10000 + along, y + across),
   }
 
   expect is_flat_with_room(assess(Job(plan, item(2 * half_length, 2 * half_depth, 400)), 10))
@@ -215,14 +227,15 @@ test "an item that has a little over 16 mm flat goes that way, however it's mark
   expect is_flat_with_room(assess(Job(bend(), marked), 10))
 }
 
-// The stances that the route uses besides flat, and its clearance to walls far from the origin.
-fn handled(work: Job, beyond: F64) -> (List<motion.Stance>, F64) {
+fn chosen_poses(work: Job) -> List<Pose> {
   :found(chosen) = assess(work, 10).new_search else panic("no route")
-  poses = chosen.poses
-  var stances = poses.map(pose => pose.stance).filter(stance => stance != :flat)
-  stances.dedup()
-  far_walls = work.walls.filter(wall => wall.from.length() > beyond and wall.to.length() > beyond)
-  (stances, tidy.tightest(Job { ..work, walls: far_walls }, poses))
+  chosen.poses
+}
+
+// A route's clearance to just the walls that are farther than `distance` from the origin.
+fn clearance_beyond(distance: F64, work: Job, poses: [Pose]) -> F64 {
+  walls = work.walls.filter(wall => wall.from.length() > distance and wall.to.length() > distance)
+  tidy.tightest(Job { ..work, walls }, poses)
 }
 
 // If the door is in line with the recess, the old module pushes the item through it flat.
@@ -234,21 +247,10 @@ test "how tight the start is makes no difference to how an item is carried" (see
   plan = samples.askew(samples.recess(spare, depth, door, door_y), [0, rng.below(360)][seed % 2])
   markings: List<List<survey.Face>> = [[], [:end], [:side]]
   never_on = markings[seed % 3]
-  expected: List<motion.Stance> = if door == 650 {
-    []
-  } else if never_on.has(:side) {
-    [:on_end]
-  } else {
-    [:on_side]
-  }
-
+  expected = if door == 650 { flat } else if never_on.has(:side) { tipped } else { rolled }
   work = Job(plan, Item { ..plan.items[0], never_on })
-  (stances, at_the_door) = handled(work, F64(depth + 1500))
-  expect stances == expected and at_the_door >= 15.999
-}
-
-fn stances_in(plan: Survey, carried: Item) -> List<motion.Stance> {
-  handled(Job(plan, carried), 0.0).0
+  poses = chosen_poses(work)
+  expect stances(poses) == expected and clearance_beyond(F64(depth + 1500), work, poses) >= 15.999
 }
 
 // This puts a room behind the passage, in place of its back wall.
@@ -268,7 +270,7 @@ fn open_behind(plan: Survey) -> Survey {
 test "an item goes on through a tight passage, though there's room sooner behind it" {
   set_time_limit(120s)
   plan = open_behind(samples.recess(15, 3000, 700))
-  expect stances_in(plan, plan.items[0]).is_empty()
+  expect stances(chosen_poses(Job(plan, plan.items[0]))) == flat
 }
 
 test "an item backs out of a tight passage that ends in a much tighter door" {
@@ -279,7 +281,7 @@ test "an item backs out of a tight passage that ends in a much tighter door" {
     walls: open.walls + [[(1150, 302), (1150, 315)], [(1150, -302), (1150, -315)]],
   }
 
-  expect stances_in(plan, plan.items[0]) == [:on_side]
+  expect stances(chosen_poses(Job(plan, plan.items[0]))) == rolled
 }
 
 test "the 16 mm count from the end of a tight passage that bends" {
@@ -297,7 +299,7 @@ test "the 16 mm count from the end of a tight passage that bends" {
     start: Start { x: -90, y: -1100 },
   }
 
-  expect stances_in(plan, item(600, 600, 400)) == [:on_side]
+  expect stances(chosen_poses(Job(plan, item(600, 600, 400)))) == rolled
 }
 
 test "an item that starts on its side in a recess has 16 mm once it's out" {
@@ -305,8 +307,8 @@ test "an item that starts on its side in a recess has 16 mm once it's out" {
 
   // On its side it has 3 mm at the door, and flat it has 103.
   work = starting_on_side(samples.recess(10, 700, 606), 700, 400, 600)
-  (stances, at_the_door) = handled(work, 2200.0)
-  expect stances == [:on_side] and at_the_door >= 15.999
+  poses = chosen_poses(work)
+  expect stances(poses) == [:on_side, :flat] and clearance_beyond(2200.0, work, poses) >= 15.999
 }
 
 test "an item that's stood on end to get out of a tight passage has 16 mm from there on" {
@@ -322,7 +324,7 @@ test "an item that's stood on end to get out of a tight passage has 16 mm from t
     ],
     corridor_centers: [],
     start: Start { x: 1000, y: 310 },
-    destination: box(1000, 2000, 4500, 4500),
+    destination: rectangle(1000, 2000, 4500, 4500),
   }
 
   work = Job(plan, Item { ..item(1500, 600, 100), never_on: [:side] })
@@ -341,7 +343,7 @@ test "the old module's route is kept if it leaves a wall at once, and not if it 
 }
 
 test "an early stop is only mentioned if it was on an easier way than that of the chosen route" {
-  work = Job(Survey { ..bend(), destination: box(2000, 0, 4000, 1000) }, item(800, 400, 500))
+  work = Job(Survey { ..bend(), destination: rectangle(2000, 0, 4000, 1000) }, item(800, 400, 500))
   (old_clearance, tried, expected) = each([
     (10, Way.flat, true),
     (10, Way.side_and_end, true),
