@@ -42,7 +42,7 @@ test "a tip that's close to a wall is moved as a whole" {
 }
 
 test "a long curve becomes a slide and a turn on the spot" {
-  work = Job(Survey { ..bend(), walls: [] }, item(800, 400, 500))
-  expect without_long_swings(work, [at(0, 0), at(5000, 100, 300)], 100.0)
+  work = Job(Survey { ..bend(), walls: [], start: Start { x: 0, y: 0 } }, item(800, 400, 500))
+  expect without_long_swings(work, [work.start, at(5000, 100, 300)], 100.0)
     == [at(0, 0), at(5000, 100), at(5000, 100, 300)]
 }
