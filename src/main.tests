@@ -1,7 +1,9 @@
 // These tests run the real main on a simulated machine.
+import json
 import sim
 import server/scenarios { CommandResult, run_command }
 import ./old_module { OldModule, Stop }
+import ./samples
 
 const hall = """
   \{
@@ -452,19 +454,9 @@ test "a repeat that starts on its side isn't turned down like one that's stuck f
   })
 }
 
-// A corridor that's 800 wide joins two rooms. The destination is a spot of 1520 by 780.
-fn marked_spot(bottom: Int, items: [Text]) -> Text {
-  top = bottom + 780
-  """
-    \{
-      "ceiling": 2400,
-      "walls": [[[0, 400], [8000, 400], [8000, 2000], [12000, 2000], [12000, -2000], [8000, -2000],
-        [8000, -400], [0, -400], [0, -2000], [-4000, -2000], [-4000, 2000], [0, 2000], [0, 400]]],
-      "start": \{"x": -2000, "y": 0},
-      "destination": [[9240, {bottom}], [10760, {bottom}], [10760, {top}], [9240, {top}]],
-      "items": [{items.join(", ")}]
-    }
-    """
+// A corridor that's 800 wide leads to a spot of 1520 by 780.
+fn for_a_spot(y: Int, items: [Text]) -> Text {
+  with_items(json.encode(samples.marked_spot(800, 1500, 760, margin: 10, y: y)), items)
 }
 
 test "a chest isn't stood on end for a destination that it barely fits" with scenarios {
@@ -480,11 +472,10 @@ test "a chest isn't stood on end for a destination that it barely fits" with sce
     """
   never_on_end = box("never on end", 1500, 760, 400, `, "never_on": ["end"]`)
   with_tool(() => {
-    expect run_command("-", input: marked_spot(-390, [chest]))
-      == CommandResult { stdout: one_slide }
+    expect run_command("-", input: for_a_spot(0, [chest])) == CommandResult { stdout: one_slide }
 
     // The old module can't reach a spot that isn't in line with the corridor.
-    expect run_command("--brief -", input: marked_spot(610, [chest, never_on_end]))
+    expect run_command("--brief -", input: for_a_spot(1000, [chest, never_on_end]))
       == CommandResult { stdout: carried("chest", "flat") + "\n" + carried("never on end", "flat") }
   })
 }
@@ -506,18 +497,8 @@ test "marking an item upright doesn't cost it room" with scenarios {
 
 // An item that's 600 deep starts in a recess with 15 mm on each side, a large room from the door.
 fn from_a_recess(door: Int, items: [Text]) -> Text {
-  jamb = door - 1500
-  """
-    \{
-      "ceiling": 2400,
-      "walls": [[[-400, -315], [300, -315], [300, -2000], [4000, -2000], [4000, -1500],
-        [4100, -1500], [4100, -2000], [8000, -2000], [8000, 2000], [4100, 2000], [4100, {jamb}],
-        [4000, {jamb}], [4000, 2000], [300, 2000], [300, 315], [-400, 315], [-400, -315]]],
-      "start": \{"x": 0, "y": 0},
-      "destination": [[4100, -2000], [8000, -2000], [8000, 2000], [4100, 2000]],
-      "items": [{items.join(", ")}]
-    }
-    """
+  plan = samples.recess(15, 650, door, door / 2 - 1500, across: 3700, thick: 100, beyond: 4000)
+  with_items(json.encode(plan), items)
 }
 
 test "a tight start doesn't get an item squeezed through a door" with scenarios {

@@ -2,7 +2,7 @@
 import ./geometry { Segment }
 import ./job { Job }
 import ./motion { Angle, Pose, Stance }
-import ./survey { Item, LowCeiling, Shape, Start, Survey }
+import ./survey { Item, LowCeiling, Shape, Start, Survey, Wall }
 
 pub fn rectangle(left: Int, bottom: Int, right: Int, top: Int) -> Shape {
   [(left, bottom), (right, bottom), (right, top), (left, top)]
@@ -91,21 +91,50 @@ pub fn doorway(width: Int) -> Survey {
   }
 }
 
+// A wall, and its mirror image across the x axis.
+fn both_sides(north: Wall) -> List<Wall> { [north, north.map(((x, y)) => (x, -y))] }
+
 // An item that's 700 by 600 starts in a passage with `spare` on each side, and leaves it after
-// `depth`. It crosses a room to a door whose middle is `door_y`. The passage is closed behind it.
-pub fn recess(spare: Int, depth: Int, door: Int, door_y: Int = -1200) -> Survey {
+// `depth`. The passage is closed behind it. It crosses a room that's `across` long, to a door whose
+// middle is `door_y`, in a wall that's `thick`. The room beyond ends `beyond` past the first.
+pub fn recess(
+  spare: Int,
+  depth: Int,
+  door: Int,
+  door_y: Int = -1200,
+  across: Int = 2500,
+  thick: Int = 0,
+  beyond: Int = 2000,
+) -> Survey {
   (side, mouth) = (300 + spare, depth - 350)
-  (wall, end) = (mouth + 2500, mouth + 4500)
+  (near, far, end) = (mouth + across, mouth + across + thick, mouth + across + beyond)
+  outer = both_sides([(-400, 0), (-400, side), (mouth, side), (mouth, 2000), (end, 2000), (end, 0)])
+  var jambs = List<Wall>()
+  for (foot, tip) in [(-2000, door_y - door / 2), (2000, door_y + door / 2)] {
+    face: Wall = [(near, foot), (near, tip)]
+    jambs.push(if thick == 0 { face } else { face + [(far, tip), (far, foot)] })
+  }
+
   Survey {
     ceiling: 2400,
-    walls: [1, -1].map(sign => {
-      [(-400, 0), (-400, side), (mouth, side), (mouth, 2000), (end, 2000), (end, 0)].map(
-        ((x, y)) => (x, sign * y)
-      )
-    }) + [[(wall, -2000), (wall, door_y - door / 2)], [(wall, 2000), (wall, door_y + door / 2)]],
+    walls: outer + jambs,
     start: Start { x: 0, y: 0 },
-    destination: rectangle(wall, -2000, end, 2000),
+    destination: rectangle(far, -2000, end, 2000),
     items: [item(700, 600, 400)],
+  }
+}
+
+// A long corridor joins two rooms. The destination is a spot in the second, which is `margin`
+// larger than the item all round, and whose middle is `y` from the corridor's line.
+pub fn marked_spot(corridor: Int, length: Int, depth: Int, margin: Int, y: Int) -> Survey {
+  (side, along, across) = (corridor / 2, length / 2 + margin, depth / 2 + margin)
+  first_room: Wall = [(-4000, 0), (-4000, 2000), (0, 2000), (0, side)]
+  Survey {
+    ceiling: 2400,
+    walls: both_sides(first_room + [(8000, side), (8000, 2000), (12000, 2000), (12000, 0)]),
+    start: Start { x: -2000, y: 0 },
+    destination: rectangle(10000 - along, y - across, 10000 + along, y + across),
+    items: [item(length, depth, 400)],
   }
 }
 

@@ -189,28 +189,10 @@ test "an item that has 16 mm flat goes flat, however little the destination leav
 ) {
   set_time_limit(120s)
   var rng = random.new(u64(seed))
-  (half_length, half_depth) = (600 + rng.below(200), 300 + rng.below(100))
-  (side, margin) = (half_depth + 17 + rng.below(10), 1 + rng.below(12))
-  (along, across, y) = (half_length + margin, half_depth + margin, each(0, 1000))
-  plan = Survey {
-    ..bend(),
-    walls: [1, -1].map(sign => {
-      [
-        (-4000, 0),
-        (-4000, 2000),
-        (0, 2000),
-        (0, side),
-        (8000, side),
-        (8000, 2000),
-        (12000, 2000),
-      ].map(((x, north)) => (x, sign * north))
-    }),
-    corridor_centers: [],
-    start: Start { x: -2000, y: 0 },
-    destination: rectangle(10000 - along, y - across, 10000 + along, y + across),
-  }
-
-  expect is_flat_with_room(assess(Job(plan, item(2 * half_length, 2 * half_depth, 400)), 10))
+  (length, depth) = (1200 + 2 * rng.below(200), 600 + 2 * rng.below(100))
+  (corridor, margin) = (depth + 34 + 2 * rng.below(10), 1 + rng.below(12))
+  plan = samples.marked_spot(corridor, length, depth, margin, y: each(0, 1000))
+  expect is_flat_with_room(assess(Job(plan, plan.items[0]), 10))
 }
 
 // The roomiest way round the bend leaves (2 * sqrt(2) * 1000 - length - 2 * depth) / 4.83.
