@@ -1,76 +1,18 @@
 // These tests run the real main on a simulated machine.
-import json
 import sim
 import server/scenarios { CommandResult, run_command }
 import ./old_module { OldModule, Stop }
-import ./samples
-
-const hall = """
-  \{
-    "ceiling": 2400,
-    "walls": [[[0, 0], [4000, 0], [4000, 4000], [3000, 4000], [3000, 1000], [0, 1000], [0, 0]]],
-    "corridor_centers": [[3500, 500]],
-    "start": \{"x": 1000, "y": 500},
-    "destination": [[3000, 2000], [4000, 2000], [4000, 4000], [3000, 4000]],
-    "items": [\{"name": "chest", "length": 600, "depth": 400, "height": 500}]
-  }
-  """
+import ./sample_entries {
+  both_found, brief_landing_report, carried, carried_flat, chest_report, no_route, not_asked,
+  rolled_flat, slid,
+}
+import ./sample_surveys {
+  behind_two_doors, box, cabinet, chairs_and_chests, closet, drawn, for_a_spot, from_a_recess, hall,
+  hall_with_first, hall_with_hatch, in_example_flat, landing, mattress, on_landing,
+}
 
 fn with_tool(scene: fn()) {
   scenarios.run(main, autostart: false, files: [("hall.json", hall)], scene)
-}
-
-const chest_report = """
-  chest
-    Old module: route found
-    New search: route found
-    Start at (1000, 500) pointing at 0°
-    1. Slide it 2500 mm to (3500, 500)
-    2. Turn it 90° left on the spot, to point at 90°
-    3. Slide it 2500 mm to (3500, 3000)
-    Tightest clearance: 139 mm, in step 2
-    Least headroom: 1900 mm, at the start
-
-  """
-
-test "a survey comes from a file or from standard input" with scenarios {
-  with_tool(() => {
-    expect run_command("hall.json") == CommandResult { stdout: chest_report }
-    expect run_command("-", input: hall) == CommandResult { stdout: chest_report }
-  })
-}
-
-test "the old module's route is called unsafe if it ignores a low ceiling" with scenarios {
-  hatch =
-    `"low_ceilings": [{"height": 400, "area": [[2000, 0], [2100, 0], [2100, 1000], [2000, 1000]]}],`
-  with_tool(() => {
-    expect run_command("-", input: hall.replace(`"start"`, hatch + `"start"`)) == CommandResult {
-      exit_code: 1,
-      stdout: "chest\n  Old module: unsafe route (it touches a ceiling in step 1)\n"
-        + "  New search: no route found\n",
-    }
-  })
-}
-
-test "an item goes on its side under a ceiling that's too low for it flat" with scenarios {
-  hatch =
-    `"low_ceilings": [{"height": 450, "area": [[2000, 0], [2100, 0], [2100, 1000], [2000, 1000]]}],`
-  with_tool(() => {
-    run = run_command("-", input: hall.replace(`"start"`, hatch + `"start"`))
-    expect run.exit_code == 0 and run.stdout.contains("Old module: unsafe route")
-    expect run.stdout.count("Roll it") == 2 and run.stdout.contains("Least headroom: 50 mm")
-  })
-}
-
-test "a survey that can't be used ends the command with 2" with scenarios {
-  with_tool(() => {
-    expect run_command("x")
-      == CommandResult { exit_code: 2, stderr: "sofa-fit: \"x\": no such file or folder\n" }
-    expect run_command("-", input: hall.replace("600", "-600")) == CommandResult {
-      exit_code: 2,
-      stderr: "sofa-fit: -: \"items[0].length\": must be 1 to 1000000\n",
-    }
-  })
 }
 
 // A crash in the C code reaches the program as a panic. Each operation crashes for the boxes whose
@@ -100,90 +42,73 @@ Crashing is OldModule {
   }
 }
 
-test "a search that panics loses neither the old module's route nor the later items"
-    with OldModule = Crashing { in_collision_test: [1400, 600] }, scenarios {
-  sim.allow_panics(2)
-  bench = `{"name": "bench", "length": 1400, "depth": 400, "height": 500}, `
+// ---- Reading a survey ----
+
+test "a survey comes from a file or from standard input" with scenarios {
   with_tool(() => {
-    run = run_command("-", input: hall.replace(`"items": [`, `"items": [` + bench))
-    expect run.exit_code == 1
-    expect run.stdout
-      == "bench\n  Old module: no route found\n"
-        + "  New search: no route found (the search broke down, so there may well be one)\n\n"
-        + chest_report
+    expect run_command("hall.json") == CommandResult { stdout: chest_report }
+    expect run_command("-", input: hall) == CommandResult { stdout: chest_report }
   })
 }
 
-const stool = `{"name": "stool", "length": 300, "depth": 300, "height": 500}, `
-
-test "a crash in the old planner loses neither the search's route nor the later items"
-    with OldModule = Crashing { in_planner: [300, 600] }, scenarios {
-  sim.allow_panics(2)
+test "a survey that can't be used ends the command with 2" with scenarios {
   with_tool(() => {
-    run = run_command("-", input: hall.replace(`"items": [`, `"items": [` + stool))
-    expect run.exit_code == 0
-    expect run.stdout.count("New search: route found") == 2
-    expect run.stdout.count("Old module: no route found (it broke down)") == 2
-  })
-}
-
-test "wherever the C code crashes, each item has a route unless both versions broke down on it"
-    with scenarios {
-  sim.allow_panics(4)
-  choices: List<List<Int>> = [[], [300], [600], [300, 600]]
-  (in_collision_test, in_planner) = (each(choices), each(choices))
-  with OldModule = Crashing { in_collision_test, in_planner } {
-    with_tool(() => {
-      run = run_command("-", input: hall.replace(`"items": [`, `"items": [` + stool))
-      routes = [300, 600].map(size => not (in_collision_test.has(size) and in_planner.has(size)))
-      expect run.stdout.split_text("\n\n").map(text => text.contains("search: route")) == routes
-      expect run.exit_code == if routes.has(false) { 1 } else { 0 }
-    })
-  }
-}
-
-// The crate has only 10 mm, so every way is tried. It's 980 long once it's on end from its side.
-test "a crash while rolling is tried doesn't lose the route that needs no roll"
-    with OldModule = Crashing { in_collision_test: [980], in_planner: [700] }, scenarios {
-  sim.allow_panics(2)
-  crate = hall.replace(`600, "depth": 400, "height": 500`, `700, "depth": 980, "height": 990`)
-  with_tool(() => {
-    run = run_command("-", input: crate)
-    expect run.exit_code == 0 and run.stdout.contains("New search: route found")
-  })
-}
-
-// A closet that's all destination, so an item that starts on its side only has to be rolled flat.
-fn closet(ceiling: Int, items: [Text]) -> Text {
-  corners = "[0, 0], [3000, 0], [3000, 1200], [0, 1200]"
-  """
-    \{
-      "ceiling": {ceiling},
-      "walls": [[{corners}, [0, 0]]],
-      "start": \{"x": 1500, "y": 600},
-      "destination": [{corners}],
-      "items": [{items.join(", ")}]
+    expect run_command("x")
+      == CommandResult { exit_code: 2, stderr: "sofa-fit: \"x\": no such file or folder\n" }
+    expect run_command("-", input: hall.replace("600", "-600")) == CommandResult {
+      exit_code: 2,
+      stderr: "sofa-fit: -: \"items[0].length\": must be 1 to 1000000\n",
     }
-    """
+  })
 }
 
-fn cabinet(depth: Int, height: Int) -> Text {
-  `{"name": "cabinet", "length": 2000, "starts_on_side": true, `
-    + "\"depth\": {depth}, \"height\": {height}}"
+test "a bad never_on or starts_on_side ends the command with 2, and is named" with scenarios {
+  (fields, named) = each([
+    (`"upright": true, "starts_on_side": true`, "starts_on_side"),
+    (`"never_on": ["side"], "starts_on_side": true`, "starts_on_side"),
+    (`"never_on": ["back"]`, "never_on"),
+  ])
+  with_tool(() => {
+    run = run_command("-", input: hall.replace(`"name"`, fields + `, "name"`))
+    expect run.exit_code == 2 and run.stdout == "" and run.stderr.contains(named)
+  })
 }
 
-const not_asked = "  Old module: no route found (it only carries items flat)\n"
+// ---- What an entry says ----
 
-fn rolled_flat(name: Str, clearance: Str, headroom: Str) -> Text {
-  """
-    {name}
-    {not_asked}  New search: route found
-      Start at (1500, 600) pointing at 0°, on its side
-      1. Roll it back flat, keeping its middle over (1500, 600)
-      Tightest clearance: {clearance} mm, in step 1
-      Least headroom: {headroom} mm, in step 1
+test "the old module's route is called unsafe if it ignores a low ceiling" with scenarios {
+  with_tool(() => {
+    expect run_command("-", input: hall_with_hatch(400)) == CommandResult {
+      exit_code: 1,
+      stdout: "chest\n  Old module: unsafe route (it touches a ceiling in step 1)\n"
+        + "  New search: no route found\n",
+    }
+  })
+}
 
-    """
+test "--brief says how each item is carried, in place of its steps" with scenarios {
+  with_tool(() => {
+    expect run_command("--brief -", input: landing)
+      == CommandResult { exit_code: 1, stdout: brief_landing_report }
+  })
+}
+
+test "the printed clearance still counts a tight start" with scenarios {
+  set_time_limit(120s)
+  with_tool(() => {
+    run = run_command("-", input: from_a_recess(604, [box("box", 700, 600, 400)]))
+    expect run.stdout.contains("Tightest clearance: 15 mm, at the start")
+  })
+}
+
+// ---- How an item is carried ----
+
+test "an item goes on its side under a ceiling that's too low for it flat" with scenarios {
+  with_tool(() => {
+    run = run_command("-", input: hall_with_hatch(450))
+    expect run.exit_code == 0 and run.stdout.contains("Old module: unsafe route")
+    expect run.stdout.count("Roll it") == 2 and run.stdout.contains("Least headroom: 50 mm")
+  })
 }
 
 test "an item that starts on its side in the destination is just rolled flat" with scenarios {
@@ -212,95 +137,57 @@ test "rolling flat needs a ceiling above the diagonal" with scenarios {
   })
 }
 
-test "a bad never_on or starts_on_side ends the command with 2, and is named" with scenarios {
-  (fields, named) = each([
-    (`"upright": true, "starts_on_side": true`, "starts_on_side"),
-    (`"never_on": ["side"], "starts_on_side": true`, "starts_on_side"),
-    (`"never_on": ["back"]`, "never_on"),
-  ])
-  with_tool(() => {
-    run = run_command("-", input: hall.replace(`"name"`, fields + `, "name"`))
-    expect run.exit_code == 2 and run.stdout == "" and run.stderr.contains(named)
-  })
-}
-
-const landing = """
-  \{
-    "ceiling": 2400,
-    "walls": [[[0, 0], [4000, 0], [4000, -1500], [8000, -1500], [8000, 2500], [4000, 2500],
-      [4000, 1000], [0, 1000], [0, 0]]],
-    "start": \{"x": 1500, "y": 500},
-    "destination": [[4000, -1500], [8000, -1500], [8000, 2500], [4000, 2500]],
-    "items": [
-      \{"name": "flat", "length": 2000, "depth": 1500, "height": 250, "starts_on_side": false},
-      \{"name": "on its side", "length": 2000, "depth": 1500, "height": 250, "starts_on_side": true},
-      \{"name": "chest", "length": 600, "depth": 400, "height": 500, "never_on": ["end", "side"]}
-    ]
-  }
-  """
-
-const brief_landing_report = """
-  flat
-    Old module: no route found
-    New search: no route found (it touches a wall at the start)
-
-  on its side
-    Old module: no route found (it only carries items flat)
-    New search: route found
-    Carried: on its side
-
-  chest
-    Old module: route found
-    New search: route found
-    Carried: flat
-
-  """
-
-test "--brief says how each item is carried, in place of its steps" with scenarios {
-  with_tool(() => {
-    expect run_command("--brief -", input: landing)
-      == CommandResult { exit_code: 1, stdout: brief_landing_report }
-  })
-}
-
-fn with_items(plan: Str, items: [Text]) -> Text {
-  plan.cut_text(`"items"`).0 + `"items": [` + items.join(", ") + "]}"
-}
-
-fn on_landing(items: [Text]) -> Text { with_items(landing, items) }
-
-fn box(name: Str, length: Int, depth: Int, height: Int, more: Str = "") -> Text {
-  "\{\"name\": \"{name}\", \"length\": {length}, \"depth\": {depth}, \"height\": {height}{more}}"
-}
-
-fn drawn(name: Str, outline: Str, height: Int) -> Text {
-  "\{\"name\": \"{name}\", \"outline\": [{outline}], \"height\": {height}}"
-}
-
-const both_found = "  Old module: route found\n  New search: route found\n"
-
-fn slid(name: Str, clearance: Int, headroom: Int) -> Text {
-  """
-    {name}
-    {both_found}  Start at (1500, 500) pointing at 0°
-      1. Slide it 4500 mm to (6000, 500)
-      Tightest clearance: {clearance} mm, at the start
-      Least headroom: {headroom} mm, at the start
+test "a chest isn't stood on end for a destination that it barely fits" with scenarios {
+  set_time_limit(120s)
+  chest = box("chest", 1500, 760, 400)
+  one_slide = """
+    chest
+    {both_found}  Start at (-2000, 0) pointing at 0°
+      1. Slide it 12000 mm to (10000, 0)
+      Tightest clearance: 20 mm, in step 1
+      Least headroom: 2000 mm, at the start
 
     """
+  never_on_end = box("never on end", 1500, 760, 400, `, "never_on": ["end"]`)
+  with_tool(() => {
+    expect run_command("-", input: for_a_spot(0, [chest])) == CommandResult { stdout: one_slide }
+
+    // The old module can't reach a spot that isn't in line with the corridor.
+    expect run_command("--brief -", input: for_a_spot(1000, [chest, never_on_end]))
+      == CommandResult { stdout: carried("chest", "flat") + "\n" + carried("never on end", "flat") }
+  })
 }
 
-fn carried_flat(name: Str) -> Text { "{name}\n{both_found}  Carried: flat\n" }
-
-fn chairs_and_chests() -> List<Text> {
-  [
-    box("dining chair", 450, 520, 950),
-    box("carver chair", 450, 520, 950),
-    box("chest", 600, 400, 500),
-    box("spare chair", 450, 520, 950),
-    box("toy chest", 600, 400, 500),
-  ]
+test "marking an item upright doesn't cost it room" with scenarios {
+  set_time_limit(120s)
+  (length, depth) = each([(1818, 450), (1628, 550)])
+  marks = each("", `, "upright": true`, `, "never_on": ["side", "end"]`)
+  surveyed = in_example_flat([box("piano", length, depth, 1250, marks)])
+  with_tool(() => {
+    run = run_command("-", input: surveyed)
+    expect run.exit_code == 0 and not run.stdout.contains("keeping its middle")
+    expect run.stdout.cut_text("Tightest clearance: ").1?.cut(' ').0.to_int() is some(clearance)
+      and clearance >= 16
+  })
 }
+
+test "a tight start doesn't get an item squeezed through a door" with scenarios {
+  set_time_limit(120s)
+  (door, marks, way) = each([
+    (604, `, "never_on": ["end"]`, "on its side"),
+    (604, "", "on its side"),
+    (604, `, "never_on": ["side"]`, "on end"),
+    (604, `, "upright": true`, "flat"),
+    (700, "", "flat"),
+    (700, `, "never_on": ["end"]`, "flat"),
+  ])
+  with_tool(() => {
+    expect run_command("--brief -", input: from_a_recess(door, [box("box", 700, 600, 400, marks)]))
+      == CommandResult { stdout: carried("box", way) }
+  })
+}
+
+// ---- --skip-repeats ----
 
 test "--skip-repeats names the first item of a size, and numbers count repeats" with scenarios {
   entries: List<Text> = [
@@ -382,28 +269,6 @@ test "a repeat of an item with no route has none, and isn't given the reason" wi
   })
 }
 
-test "a mistake in a repeat is refused as it is without --skip-repeats" with scenarios {
-  items = [box("chest", 600, 400, 500), box("toy chest", 600, 400, 500, `, "color": "red"`)]
-  with_tool(() => {
-    run = run_command("--skip-repeats -", input: on_landing(items))
-    expect run.exit_code == 2 and run.stdout == "" and run.stderr.contains("items[1]")
-    expect run == run_command("-", input: on_landing(items))
-  })
-}
-
-const two_doors: [u8] = embed "../examples/mattresses.json"
-
-fn no_route(name: Str, reason: Str = "") -> Text {
-  "{name}\n  Old module: no route found\n  New search: no route found{reason}\n"
-}
-
-// The entry, with --brief, of an item that only the search has a route for.
-fn carried(name: Str, way: Str) -> Text {
-  "{name}\n  Old module: no route found\n  New search: route found\n  Carried: {way}\n"
-}
-
-fn mattress(name: Str, more: Str = "") -> Text { box(name, 2000, 1500, 250, more) }
-
 test "a repeat that may go on its side isn't turned down like one that mayn't" with scenarios {
   set_time_limit(120s)
   items = [
@@ -423,7 +288,7 @@ test "a repeat that may go on its side isn't turned down like one that mayn't" w
     "second water bed\n  Same as item 5 (water bed): no route found\n",
   ]
   with_tool(() => {
-    expect run_command("--skip-repeats --brief -", input: with_items(two_doors.utf8_lossy(), items))
+    expect run_command("--skip-repeats --brief -", input: behind_two_doors(items))
       == CommandResult { exit_code: 1, stdout: entries.join("\n") }
   })
 }
@@ -454,73 +319,63 @@ test "a repeat that starts on its side isn't turned down like one that's stuck f
   })
 }
 
-// A corridor that's 800 wide leads to a spot of 1520 by 780.
-fn for_a_spot(y: Int, items: [Text]) -> Text {
-  with_items(json.encode(samples.marked_spot(800, 1500, 760, margin: 10, y: y)), items)
-}
-
-test "a chest isn't stood on end for a destination that it barely fits" with scenarios {
-  set_time_limit(120s)
-  chest = box("chest", 1500, 760, 400)
-  one_slide = """
-    chest
-    {both_found}  Start at (-2000, 0) pointing at 0°
-      1. Slide it 12000 mm to (10000, 0)
-      Tightest clearance: 20 mm, in step 1
-      Least headroom: 2000 mm, at the start
-
-    """
-  never_on_end = box("never on end", 1500, 760, 400, `, "never_on": ["end"]`)
+test "a mistake in a repeat is refused as it is without --skip-repeats" with scenarios {
+  items = [box("chest", 600, 400, 500), box("toy chest", 600, 400, 500, `, "color": "red"`)]
   with_tool(() => {
-    expect run_command("-", input: for_a_spot(0, [chest])) == CommandResult { stdout: one_slide }
-
-    // The old module can't reach a spot that isn't in line with the corridor.
-    expect run_command("--brief -", input: for_a_spot(1000, [chest, never_on_end]))
-      == CommandResult { stdout: carried("chest", "flat") + "\n" + carried("never on end", "flat") }
+    run = run_command("--skip-repeats -", input: on_landing(items))
+    expect run.exit_code == 2 and run.stdout == "" and run.stderr.contains("items[1]")
+    expect run == run_command("-", input: on_landing(items))
   })
 }
 
-const example_flat: [u8] = embed "../examples/flat.json"
+// ---- When a version breaks down ----
 
-test "marking an item upright doesn't cost it room" with scenarios {
-  set_time_limit(120s)
-  (length, depth) = each([(1818, 450), (1628, 550)])
-  marks = each("", `, "upright": true`, `, "never_on": ["side", "end"]`)
-  surveyed = with_items(example_flat.utf8_lossy(), [box("piano", length, depth, 1250, marks)])
+test "a search that panics loses neither the old module's route nor the later items"
+    with OldModule = Crashing { in_collision_test: [1400, 600] }, scenarios {
+  sim.allow_panics(2)
   with_tool(() => {
-    run = run_command("-", input: surveyed)
-    expect run.exit_code == 0 and not run.stdout.contains("keeping its middle")
-    expect run.stdout.cut_text("Tightest clearance: ").1?.cut(' ').0.to_int() is some(clearance)
-      and clearance >= 16
+    run = run_command("-", input: hall_with_first(box("bench", 1400, 400, 500)))
+    expect run.exit_code == 1
+    expect run.stdout
+      == "bench\n  Old module: no route found\n"
+        + "  New search: no route found (the search broke down, so there may well be one)\n\n"
+        + chest_report
   })
 }
 
-// An item that's 600 deep starts in a recess with 15 mm on each side, a large room from the door.
-fn from_a_recess(door: Int, items: [Text]) -> Text {
-  plan = samples.recess(15, 650, door, door / 2 - 1500, across: 3700, thick: 100, beyond: 4000)
-  with_items(json.encode(plan), items)
-}
-
-test "a tight start doesn't get an item squeezed through a door" with scenarios {
-  set_time_limit(120s)
-  (door, marks, way) = each([
-    (604, `, "never_on": ["end"]`, "on its side"),
-    (604, "", "on its side"),
-    (604, `, "never_on": ["side"]`, "on end"),
-    (604, `, "upright": true`, "flat"),
-    (700, "", "flat"),
-    (700, `, "never_on": ["end"]`, "flat"),
-  ])
+test "a crash in the old planner loses neither the search's route nor the later items"
+    with OldModule = Crashing { in_planner: [300, 600] }, scenarios {
+  sim.allow_panics(2)
   with_tool(() => {
-    expect run_command("--brief -", input: from_a_recess(door, [box("box", 700, 600, 400, marks)]))
-      == CommandResult { stdout: carried("box", way) }
+    run = run_command("-", input: hall_with_first(box("stool", 300, 300, 500)))
+    expect run.exit_code == 0
+    expect run.stdout.count("New search: route found") == 2
+    expect run.stdout.count("Old module: no route found (it broke down)") == 2
   })
 }
 
-test "the printed clearance still counts a tight start" with scenarios {
-  set_time_limit(120s)
+test "wherever the C code crashes, each item has a route unless both versions broke down on it"
+    with scenarios {
+  sim.allow_panics(4)
+  choices: List<List<Int>> = [[], [300], [600], [300, 600]]
+  (in_collision_test, in_planner) = (each(choices), each(choices))
+  with OldModule = Crashing { in_collision_test, in_planner } {
+    with_tool(() => {
+      run = run_command("-", input: hall_with_first(box("stool", 300, 300, 500)))
+      routes = [300, 600].map(size => not (in_collision_test.has(size) and in_planner.has(size)))
+      expect run.stdout.split_text("\n\n").map(text => text.contains("search: route")) == routes
+      expect run.exit_code == if routes.has(false) { 1 } else { 0 }
+    })
+  }
+}
+
+// The crate has only 10 mm, so every way is tried. It's 980 long once it's on end from its side.
+test "a crash while rolling is tried doesn't lose the route that needs no roll"
+    with OldModule = Crashing { in_collision_test: [980], in_planner: [700] }, scenarios {
+  sim.allow_panics(2)
+  crate = hall.replace(`600, "depth": 400, "height": 500`, `700, "depth": 980, "height": 990`)
   with_tool(() => {
-    run = run_command("-", input: from_a_recess(604, [box("box", 700, 600, 400)]))
-    expect run.stdout.contains("Tightest clearance: 15 mm, at the start")
+    run = run_command("-", input: crate)
+    expect run.exit_code == 0 and run.stdout.contains("New search: route found")
   })
 }
