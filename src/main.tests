@@ -1,14 +1,15 @@
 // These tests run the real main on a simulated machine.
 import sim
-import server/scenarios { CommandResult, run_command }
+import server/scenarios { CommandResult, run_command, write_file }
 import ./old_module { OldModule, Stop }
 import ./sample_entries {
   both_found, brief_landing_report, carried, carried_flat, chest_report, no_route, not_asked,
   rolled_flat, slid,
 }
 import ./sample_surveys {
-  behind_two_doors, box, cabinet, chairs_and_chests, closet, drawn, for_a_spot, from_a_recess, hall,
-  hall_with_first, hall_with_hatch, in_example_flat, landing, mattress, on_landing,
+  behind_two_doors, box, by_an_alcove, cabinet, chairs_and_chests, close_fit, closet, drawn,
+  for_a_spot, from_a_recess, hall, hall_with_first, hall_with_hatch, in_example_flat, landing,
+  mattress, on_landing, open_floor, right_hand_hall,
 }
 
 fn with_tool(scene: fn()) {
@@ -74,7 +75,64 @@ test "a bad never_on or starts_on_side ends the command with 2, and is named" wi
   })
 }
 
+test "a destination that crosses itself ends the command with 2, and is named" with scenarios {
+  bow_tie = on_landing([box("chest", 600, 400, 500)]).replace(
+    "[8000, -1500], [8000, 2500], [4000, 2500]]",
+    "[8000, 2500], [8000, -1500], [4000, 2500]]",
+  )
+  with_tool(() => {
+    run = run_command("-", input: bow_tie)
+    expect run.exit_code == 2 and run.stdout == "" and run.stderr.contains("destination")
+  })
+}
+
 // ---- What an entry says ----
+
+test "an entry gives a right turn, and the step that passes under a lintel" with scenarios {
+  lintel = "[3000, -1600], [4000, -1600], [4000, -1500], [3000, -1500]"
+  entry = """
+    chest
+    {both_found}  Start at (1000, -500) pointing at 0°
+      1. Slide it 2500 mm to (3500, -500)
+      2. Turn it 90° right on the spot, to point at 270°
+      3. Slide it 2500 mm to (3500, -3000)
+      Tightest clearance: 139 mm, in step 2
+      Least headroom: 1481 mm, in step 3
+
+    """
+  with_tool(() => {
+    write_file("hall.json", right_hand_hall(1981, lintel, [box("chest", 600, 400, 500)]))
+    expect run_command("hall.json") == CommandResult { stdout: entry }
+  })
+}
+
+test "an item that starts in a destination with no walls has no steps, and nothing in its way"
+    with scenarios {
+  entry = """
+    chest
+    {both_found}  Start at (0, 0) pointing at 337.5°
+      Tightest clearance: nothing is in the way
+      Least headroom: 1900 mm, at the start
+
+    """
+  with_tool(() => {
+    expect run_command("-", input: open_floor) == CommandResult { stdout: entry }
+  })
+}
+
+test "half a millimeter of clearance is printed as under 1 mm" with scenarios {
+  entry = """
+    crate
+    {both_found}  Start at (1000, 301) pointing at 0°
+      1. Slide it 4000 mm to (5000, 301)
+      Tightest clearance: under 1 mm, at the start
+      Least headroom: 1700 mm, at the start
+
+    """
+  with_tool(() => {
+    expect run_command("-", input: close_fit) == CommandResult { stdout: entry }
+  })
+}
 
 test "the old module's route is called unsafe if it ignores a low ceiling" with scenarios {
   with_tool(() => {
@@ -108,6 +166,25 @@ test "an item goes on its side under a ceiling that's too low for it flat" with 
     run = run_command("-", input: hall_with_hatch(450))
     expect run.exit_code == 0 and run.stdout.contains("Old module: unsafe route")
     expect run.stdout.count("Roll it") == 2 and run.stdout.contains("Least headroom: 50 mm")
+  })
+}
+
+test "a millimeter is enough to pass under a ceiling, flat or on its side" with scenarios {
+  hatch = "[2000, -1000], [2100, -1000], [2100, 0], [2000, 0]"
+  items = [
+    box("chest", 600, 400, 500),
+    box("slim chest", 600, 399, 500),
+    box("low chest", 600, 400, 399),
+  ]
+  unsafe = "  Old module: unsafe route (it touches a ceiling in step 1)\n"
+  entries: List<Text> = [
+    "chest\n{unsafe}  New search: no route found\n",
+    "slim chest\n{unsafe}  New search: route found\n  Carried: on its side\n",
+    carried_flat("low chest"),
+  ]
+  with_tool(() => {
+    expect run_command("--brief -", input: right_hand_hall(400, hatch, items))
+      == CommandResult { exit_code: 1, stdout: entries.join("\n") }
   })
 }
 
@@ -184,6 +261,19 @@ test "a tight start doesn't get an item squeezed through a door" with scenarios 
   with_tool(() => {
     expect run_command("--brief -", input: from_a_recess(door, [box("box", 700, 600, 400, marks)]))
       == CommandResult { stdout: carried("box", way) }
+  })
+}
+
+test "a tight end isn't excused, so only a stand that's bound for the whole room is rolled"
+    with scenarios {
+  set_time_limit(120s)
+  (destination, way) = each([
+    ("[8000, -310], [8900, -310], [8900, 310], [8000, 310]", "flat"),
+    ("[4100, -2000], [8000, -2000], [8000, 2000], [4100, 2000]", "on its side"),
+  ])
+  with_tool(() => {
+    expect run_command("--brief -", input: by_an_alcove(destination))
+      == CommandResult { stdout: carried("stand", way) }
   })
 }
 

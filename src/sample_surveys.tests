@@ -48,6 +48,56 @@ pub fn hall_with_hatch(height: Int) -> Text {
 
 pub fn hall_with_first(item: Str) -> Text { hall.replace(`"items": [`, `"items": [` + item + ", ") }
 
+// The hall's mirror image, with a low ceiling over some area.
+pub fn right_hand_hall(height: Int, area: Str, items: [Text]) -> Text {
+  """
+    \{
+      "ceiling": 2400,
+      "walls": [[[0, 0], [4000, 0], [4000, -4000], [3000, -4000], [3000, -1000], [0, -1000], [0, 0]]],
+      "low_ceilings": [\{"height": {height}, "area": [{area}]}],
+      "corridor_centers": [[3500, -500]],
+      "start": \{"x": 1000, "y": -500},
+      "destination": [[3000, -4000], [4000, -4000], [4000, -2000], [3000, -2000]],
+      "items": [{items.join(", ")}]
+    }
+    """
+}
+
+pub const open_floor = """
+  \{
+    "ceiling": 2400,
+    "walls": [],
+    "start": \{"x": 0, "y": 0, "angle": -22.5},
+    "destination": [[-1000, -1000], [1000, -1000], [1000, 1000], [-1000, 1000]],
+    "items": [\{"name": "chest", "length": 600, "depth": 400, "height": 500}]
+  }
+  """
+
+pub const close_fit = """
+  \{
+    "ceiling": 2400,
+    "walls": [[[0, 0], [6000, 0], [6000, 602], [0, 602], [0, 0]]],
+    "start": \{"x": 1000, "y": 301},
+    "destination": [[4000, 0], [6000, 0], [6000, 602], [4000, 602]],
+    "items": [\{"name": "crate", "length": 800, "depth": 601, "height": 700, "upright": true}]
+  }
+  """
+
+// A stand that's 600 deep has a door of 604 to pass, into a room with an alcove of 620.
+pub fn by_an_alcove(destination: Str) -> Text {
+  """
+    \{
+      "ceiling": 2400,
+      "walls": [[[0, -2000], [4000, -2000], [4000, -1500], [4100, -1500], [4100, -2000],
+        [8000, -2000], [8000, -310], [8900, -310], [8900, 310], [8000, 310], [8000, 2000],
+        [4100, 2000], [4100, -896], [4000, -896], [4000, 2000], [0, 2000], [0, -2000]]],
+      "start": \{"x": 1500, "y": 0},
+      "destination": [{destination}],
+      "items": [{box("stand", 700, 600, 400, `, "never_on": ["end"]`)}]
+    }
+    """
+}
+
 // A closet that's all destination, so an item that starts on its side only has to be rolled flat.
 pub fn closet(ceiling: Int, items: [Text]) -> Text {
   corners = "[0, 0], [3000, 0], [3000, 1200], [0, 1200]"

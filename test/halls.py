@@ -54,9 +54,10 @@ STOPPED_EARLY = (
 # At the default effort this goes on its side. A repeat's line doesn't carry the warning.
 survey = hall(30000, 20000, 1000, 686, {"length": 1700, "depth": 1000})
 assert STOPPED_EARLY + "  Start at" in entry(survey)
-assert entry({**survey, "items": survey["items"] * 2}, "--brief", "--skip-repeats") == (
-    f"item\n  Old module: no route found\n{STOPPED_EARLY}  Carried: on end\n\n"
-    "item\n  Same as item 1 (item): route found\n"
+boxes = [{**survey["items"][0], "name": name} for name in ["box", "second box"]]
+assert entry({**survey, "items": boxes}, "--brief", "--skip-repeats") == (
+    f"box\n  Old module: no route found\n{STOPPED_EARLY}  Carried: on end\n\n"
+    "second box\n  Same as item 1 (box): route found\n"
 )
 
 
