@@ -5,7 +5,7 @@ import ./job { Job }
 import ./lead_in
 import ./motion { Pose }
 import ./route { Route, is_safe }
-import ./search { Attempt, Effort, Outcome, room }
+import ./search { Effort, Outcome, Pass, room }
 import ./tidy
 import ./ways { Way }
 
@@ -13,8 +13,8 @@ spec fn is_sound(work: Job, outcome: Outcome) -> Bool {
   if outcome is :found(poses) { is_safe(work, poses) }
 }
 
-// `cut_short` has each way that the search was trying when it stopped early.
-pub data Choice { outcome: Outcome, cut_short: List<Way> }
+// `stopped_early` has each way that the search was trying when it stopped early.
+pub data Choice { outcome: Outcome, stopped_early: List<Way> }
 
 // A tidied route, in the easiest way that leaves room. `goes_flat` says that the old module has a
 // flat route with room, so that no other way is needed.
@@ -23,30 +23,30 @@ pub fn easiest_route(work: Job, effort: Effort, goes_flat: Bool = false) -> Choi
 
   // The search without rolls comes first and has cells of its own, so rolling can't cost a route.
   claim work.start.stance != :flat
-    or any search.find_route(asked, given, attempts) returned unrolled {
+    or any search.find_route(asked, given, passes) returned unrolled {
       identical(asked, work)
         and given == effort
-        and attempts == search.without_rolling
+        and passes == search.without_rolling
         and if unrolled.outcome is :found(_) { result.outcome is :found(_) }
     }
 
   // Every pass goes through the one function that notes whether it stopped early.
   claim never uses search.find_route except [make_passes]
 
-  var cut_short = List<Way>()
+  var stopped_early = List<Way>()
   if work.start.stance != :flat {
-    outcome = improve_on(work, effort, :missed(:no_way_seen), edit cut_short)
-    return Choice { outcome, cut_short }
+    outcome = improve_on(work, effort, :missed(:no_way_seen), edit stopped_early)
+    return Choice { outcome, stopped_early }
   }
 
-  known = make_passes(work, effort, search.without_rolling, touching, edit cut_short)
-  if goes_flat { return Choice { outcome: known, cut_short } }
+  known = make_passes(work, effort, search.without_rolling, touching, edit stopped_early)
+  if goes_flat { return Choice { outcome: known, stopped_early } }
   improved = tasks.isolated(() => {
-    var all_cut_short = cut_short
-    outcome = improve_on(work, effort, known, edit all_cut_short)
-    Choice { outcome, cut_short: all_cut_short }
+    var all_stopped_early = stopped_early
+    outcome = improve_on(work, effort, known, edit all_stopped_early)
+    Choice { outcome, stopped_early: all_stopped_early }
   }) catch tasks.StopReport(_) {
-    Choice { outcome: :missed(:broke_down), cut_short }
+    Choice { outcome: :missed(:broke_down), stopped_early }
   }
 
   if known is :found(_) and improved.outcome is :missed(_) {
@@ -57,7 +57,7 @@ pub fn easiest_route(work: Job, effort: Effort, goes_flat: Bool = false) -> Choi
 }
 
 // `known` is what the search found without rolling.
-fn improve_on(work: Job, effort: Effort, known: Outcome, edit cut_short: List<Way>) -> Outcome {
+fn improve_on(work: Job, effort: Effort, known: Outcome, edit stopped_early: List<Way>) -> Outcome {
   proved require is_sound(work, known)
   claim is_sound(work, result)
 
@@ -67,37 +67,40 @@ fn improve_on(work: Job, effort: Effort, known: Outcome, edit cut_short: List<Wa
 
   // From a tight start, it takes a route of some kind to show the way out.
   if is_tight {
-    best = rolled_if_need_be(work, effort, known, edit cut_short)
+    best = rolled_if_need_be(work, effort, known, edit stopped_early)
     var routes = List<List<Pose>>()
     if best is :found(poses) {
       if Way.of(work, poses) == :flat { return best }
       routes.push(poses)
     }
 
-    if wanted.has(:flat) and as_if_upright(work, effort, edit cut_short) is some(flat) {
+    if wanted.has(:flat) and as_if_upright(work, effort, edit stopped_early) is some(flat) {
       if Way.of(work, flat) == :flat { return :found(flat) }
       routes.push(flat)
     }
 
     // A pass that stopped early may have missed a way out, and so any of the ways with room.
-    if not cut_short.is_empty() { cut_short.extend(wanted) }
+    if not stopped_early.is_empty() { stopped_early.extend(wanted) }
     leads = lead_in.ways_out(work, routes)
   }
 
   for way in wanted {
     if best is :found(poses) and not way.is_easier_than(Way.of(work, poses)) { break }
-    if with_room(work, effort, way, leads, edit cut_short) is some(poses) { return :found(poses) }
+    if with_room(work, effort, way, leads, edit stopped_early) is some(poses) {
+      return :found(poses)
+    }
 
     // Being free to tip mustn't cost an item a flat route. From a tight start, this was tried
     // above.
-    if way == :flat and cut_short.has(:flat) and not is_tight {
-      if as_if_upright(work, effort, edit cut_short) is some(flat) and Way.of(work, flat) == :flat {
+    if way == :flat and stopped_early.has(:flat) and not is_tight {
+      if as_if_upright(work, effort, edit stopped_early) is some(flat)
+          and Way.of(work, flat) == :flat {
         return :found(flat)
       }
     }
   }
 
-  if is_tight { best } else { rolled_if_need_be(work, effort, known, edit cut_short) }
+  if is_tight { best } else { rolled_if_need_be(work, effort, known, edit stopped_early) }
 }
 
 // Looks for one way with 16 mm, from the end of each lead-in in turn.
@@ -106,15 +109,15 @@ fn with_room(
   effort: Effort,
   way: Way,
   leads: [List<Pose>],
-  edit cut_short: List<Way>,
+  edit stopped_early: List<Way>,
 ) -> List<Pose>? {
   claim if result is some(poses) { is_safe(work, poses) }
 
   var onward = copy work
   for lead in leads {
-    if not lead.all(pose => way.attempt.allows(pose.stance)) { continue }
+    if not lead.all(pose => way.pass.allows(pose.stance)) { continue }
     onward.start = lead_in.end_of(lead)
-    :found(rest) = make_passes(onward, effort, [way.attempt], room, edit cut_short) else continue
+    :found(rest) = make_passes(onward, effort, [way.pass], room, edit stopped_early) else continue
     return joined(work, lead, rest, way)
   }
 
@@ -136,52 +139,53 @@ fn rolled_if_need_be(
   work: Job,
   effort: Effort,
   known: Outcome,
-  edit cut_short: List<Way>,
+  edit stopped_early: List<Way>,
 ) -> Outcome {
   proved require is_sound(work, known)
   claim is_sound(work, result)
 
   if known is :found(_) or not search.can_roll(work) { return known }
-  make_passes(work, effort, [:tight_rolled, :last_rolled], touching, edit cut_short)
+  make_passes(work, effort, [:tight_rolled, :last_rolled], touching, edit stopped_early)
 }
 
 // What the first passes would find if the item couldn't be tipped, unless that's how they ran.
 // They then spend all their effort on going flat, and get farther.
-fn as_if_upright(work: Job, effort: Effort, edit cut_short: List<Way>) -> List<Pose>? {
+fn as_if_upright(work: Job, effort: Effort, edit stopped_early: List<Way>) -> List<Pose>? {
   claim if result is some(poses) { is_safe(work, poses) }
 
   if not search.can_tip(work) { return none }
   upright = Job { ..work, may_go_on_end: false }
-  :found(poses) =
-    make_passes(upright, effort, search.without_rolling, touching, edit cut_short) else return none
+  :found(poses) = make_passes(upright, effort, search.without_rolling, touching, edit stopped_early)
+    else return none
   poses
 }
 
 // If even 1 mm was too much to ask without rolling, there's no point in asking for 16.
 fn is_worth_trying(work: Job, known: Outcome, way: Way) -> Bool {
-  if way.attempt.may_tip and not work.may_go_on_end { return false }
-  if way.attempt.may_roll { search.can_roll(work) } else { known is not :missed(:no_way_seen) }
+  if way.pass.may_tip and not work.may_go_on_end { return false }
+  if way.pass.may_roll { search.can_roll(work) } else { known is not :missed(:no_way_seen) }
 }
 
 // Searches, and tidies the route without giving up `keep` millimeters.
 fn make_passes(
   work: Job,
   effort: Effort,
-  attempts: [Attempt],
+  passes: [Pass],
   keep: F64,
-  edit cut_short: List<Way>,
+  edit stopped_early: List<Way>,
 ) -> Outcome {
   claim is_sound(work, result)
   claim any search.find_route(asked, given, tried) returned searched {
     identical(asked, work)
       and given == effort
-      and tried == attempts
+      and tried == passes
       and (result is :found(_)) == (searched.outcome is :found(_))
-      and cut_short == old cut_short + searched.stopped_early.map(one => ways.sought_by(one))
+      and stopped_early
+        == old stopped_early + searched.stopped_early.map(one => ways.sought_by(one))
   }
 
-  searched = search.find_route(work, effort, attempts)
-  cut_short.append(searched.stopped_early.map(attempt => ways.sought_by(attempt)))
+  searched = search.find_route(work, effort, passes)
+  stopped_early.append(searched.stopped_early.map(pass => ways.sought_by(pass)))
   :found(poses) = searched.outcome else return searched.outcome
   rough = Route.checked(work, poses) catch _ { panic("the search's route is unsafe") }
   :found(tidy.tidied(work, rough.poses, keep))

@@ -103,7 +103,7 @@ fn miss_text(miss: Miss) -> Text {
   match miss {
     :blocked_start(flaw) => " ({flaw_text(flaw)})"
     :no_way_seen => ""
-    :out_of_effort => " (the search stopped early, and a higher --effort may find one)"
+    :stopped_early => " (the search stopped early, and a higher --effort may find one)"
     :broke_down => " (the search broke down, so there may well be one)"
   }
 }

@@ -12,34 +12,34 @@ import ./motion { Pose, Stance, reach }
 import ./route { Flaw }
 
 pub type Outcome = found(List<Pose>) | missed(Miss)
-pub type Miss = blocked_start(Flaw) | no_way_seen | out_of_effort | broke_down
+pub type Miss = blocked_start(Flaw) | no_way_seen | stopped_early | broke_down
 
-// An outcome only tells how the last attempt ended, so this lists each that ran out of effort.
-pub data Searched { outcome: Outcome, stopped_early: List<Attempt> = [] }
+// An outcome only tells how the last pass ended, so this lists each that stopped early.
+pub data Searched { outcome: Outcome, stopped_early: List<Pass> = [] }
 
-// Each unit lets an attempt work for roughly a second. It's counted, so that results repeat.
+// Each unit lets a pass work for roughly a second. It's counted, so that results repeat.
 pub type Effort = Int where 1 <= it <= 1_000_000
 const work_per_effort = 10_000_000
 const work_per_new_cell = 100
 
-// An attempt gives up only where no route has the wanted clearance and ends `inset` inside the
+// A pass gives up only where no route has the wanted clearance and ends `inset` inside the
 // destination. It settles for `enough`, and half the inset. A gap between what's wanted and what's
 // enough lets it stop splitting sooner, so only those that decide how an item is carried have none.
-pub table Attempt | wanted: F64 | enough: F64 | inset: F64 | may_roll: Bool | may_tip: Bool {
-  roomy           | 64.0        | 32.0        | 64.0       | false          | false
-  snug            | 16.0        | 8.0         | 16.0       | false          | false
-  tipped          | 16.0        | 8.0         | 16.0       | false          | true
-  tight           | 4.0         | 2.0         | 4.0        | false          | true
-  last            | 1.0         | 0.5         | 1.0        | false          | true
-  flat_with_room  | room        | room        | 1.0        | false          | false
-  side_with_room  | room        | room        | 1.0        | true           | false
-  end_with_room   | room        | room        | 1.0        | false          | true
-  both_with_room  | room        | room        | 1.0        | true           | true
-  tight_rolled    | 4.0         | 2.0         | 4.0        | true           | true
-  last_rolled     | 1.0         | 0.5         | 1.0        | true           | true
+pub table Pass   | wanted: F64 | enough: F64 | inset: F64 | may_roll: Bool | may_tip: Bool {
+  roomy          | 64.0        | 32.0        | 64.0       | false          | false
+  snug           | 16.0        | 8.0         | 16.0       | false          | false
+  tipped         | 16.0        | 8.0         | 16.0       | false          | true
+  tight          | 4.0         | 2.0         | 4.0        | false          | true
+  last           | 1.0         | 0.5         | 1.0        | false          | true
+  flat_with_room | room        | room        | 1.0        | false          | false
+  side_with_room | room        | room        | 1.0        | true           | false
+  end_with_room  | room        | room        | 1.0        | false          | true
+  both_with_room | room        | room        | 1.0        | true           | true
+  tight_rolled   | 4.0         | 2.0         | 4.0        | true           | true
+  last_rolled    | 1.0         | 0.5         | 1.0        | true           | true
 }
 
-pub fn Attempt.allows(self, stance: Stance) -> Bool {
+pub fn Pass.allows(self, stance: Stance) -> Bool {
   (@may_roll or stance is :flat | :on_end) and (@may_tip or stance is :flat | :on_side)
 }
 
@@ -47,7 +47,7 @@ pub fn Attempt.allows(self, stance: Stance) -> Bool {
 pub const room = 16.0 - touching
 
 // Tipping is hard work, so it's only tried once the item can't go flat with room to spare.
-pub const without_rolling: List<Attempt> = [:roomy, :snug, :tipped, :tight, :last]
+pub const without_rolling: List<Pass> = [:roomy, :snug, :tipped, :tight, :last]
 
 // A tip or a roll costs as much as carrying the item this many millimeters.
 const tip_cost = 2000.0
@@ -80,7 +80,7 @@ data Probe { pose: Pose, gaps: [F64; 7], middle_gaps: [F64; 7], inside: F64 }
 
 type Search {
   work: read Job,
-  probed: List<Phase>,  // all that any of its attempts can use
+  probed: List<Phase>,  // all that any of its passes can use
   reaches: List<F64>,   // for each phase
   // For each phase, how far the item extends all around its middle. An L may have a negative one.
   cores: List<F64>,
@@ -90,17 +90,15 @@ type Search {
   enough: F64 = 0.0,
   inset: F64 = 0.0,
   phases: List<Phase> = [],
-  // Moves that failed in this attempt, between cells that are too small to split.
+  // Moves that failed in this pass, between cells that are too small to split.
   barred: Set<(Node, Node)> = Set(),
 }
 
-// Where to search from. An attempt wants its clearance at the start too, so an item that's parked
+// Where to search from. A pass wants its clearance at the start too, so an item that's parked
 // by a wall is first eased off it.
 pub fn eased_start(work: Job) -> Pose {
   start = work.start
-  if work.clearance(start, start) >= Attempt.snug.wanted or work.is_delivered(start) {
-    return start
-  }
+  if work.clearance(start, start) >= Pass.snug.wanted or work.is_delivered(start) { return start }
 
   eased(work, start)
 }
@@ -113,7 +111,7 @@ pub fn eased(work: Job, start: Pose) -> Pose {
     for x in [start.x, start.x - size, start.x + size] {
       for y in [start.y, start.y - size, start.y + size] {
         slid = Pose { ..start, x, y }
-        gap = min(work.clearance(slid, slid), Attempt.roomy.wanted)
+        gap = min(work.clearance(slid, slid), Pass.roomy.wanted)
         if gap > most + 0.25 and work.clearance(start, slid) >= max(parked - touching, touching) {
           (best, most) = (slid, gap)
         }
@@ -124,26 +122,26 @@ pub fn eased(work: Job, start: Pose) -> Pose {
   best
 }
 
-// Makes the attempts in order, until one finds a route.
-pub fn find_route(work: Job, effort: Effort, attempts: [Attempt] = without_rolling) -> Searched {
-  require attempts.all(attempt => attempt.allows(work.start.stance)),
+// Makes the passes in order, until one finds a route.
+pub fn find_route(work: Job, effort: Effort, passes: [Pass] = without_rolling) -> Searched {
+  require passes.all(pass => pass.allows(work.start.stance)),
     "an item that starts on its side or on end has to be set flat"
 
-  claim every Search.run(_, attempt, _) returned ended {
-    if ended is :missed(:out_of_effort) { result.stopped_early.has(attempt) }
+  claim every Search.run(_, pass, _) returned ended {
+    if ended is :missed(:stopped_early) { result.stopped_early.has(pass) }
   }
 
   if route.step_flaw(work, 0, work.start, work.start) is some(flaw) {
     return Searched { outcome: :missed(:blocked_start(flaw)) }
   }
 
-  probed = phases_for(work, attempts.any(one => one.may_roll), attempts.any(one => one.may_tip))
+  probed = phases_for(work, passes.any(one => one.may_roll), passes.any(one => one.may_tip))
   var search = Search(work, probed), outcome = Outcome.missed(:no_way_seen)
-  var stopped_early = List<Attempt>()
-  for attempt in attempts {
-    outcome = search.run(attempt, effort)
+  var stopped_early = List<Pass>()
+  for pass in passes {
+    outcome = search.run(pass, effort)
     if outcome is :found(_) { break }
-    if outcome is :missed(:out_of_effort) { stopped_early.push(attempt) }
+    if outcome is :missed(:stopped_early) { stopped_early.push(pass) }
   }
 
   Searched { outcome, stopped_early }
@@ -185,17 +183,17 @@ fn Search.new(work: Job, take probed: List<Phase>) -> Search {
   // Beyond the plan, leave room to carry the item around the outside. A tip or a roll reaches as
   // far as the corners of the item's box, and nothing reaches farther.
   farthest = (start - bounds.low).max(bounds.high - start).max_abs_component()
-  range = farthest + reach(work.tipping.outline) + 2.0 * Attempt.roomy.wanted
+  range = farthest + reach(work.tipping.outline) + 2.0 * Pass.roomy.wanted
   partition = Partition(work.start, range.ceil().to_int() else panic("a plan's size is limited"))
   reaches = Phase.all.map(phase => reach(body_in(work, phase).outline))
   cores = Phase.all.map(phase => body_in(work, phase).outline.depth_of(vec2(0.0, 0.0)))
   Search { work, probed, reaches, cores, partition }
 }
 
-// The cells stay split from one attempt to the next.
-fn Search.run(edit self, attempt: Attempt, effort: Effort) -> Outcome {
-  (@wanted, @enough, @inset) = (attempt.wanted, attempt.enough, attempt.inset)
-  @phases = phases_for(@work, attempt.may_roll, attempt.may_tip)
+// The cells stay split from one pass to the next.
+fn Search.run(edit self, pass: Pass, effort: Effort) -> Outcome {
+  (@wanted, @enough, @inset) = (pass.wanted, pass.enough, pass.inset)
+  @phases = phases_for(@work, pass.may_roll, pass.may_tip)
   @barred.clear()
   var work_left = effort * work_per_effort
   while work_left > 0 {
@@ -211,7 +209,7 @@ fn Search.run(edit self, attempt: Attempt, effort: Effort) -> Outcome {
     @refine(tight, chain.visited / 16)
   }
 
-  :missed(:out_of_effort)
+  :missed(:stopped_early)
 }
 
 fn Search.probe_new_cells(edit self) {

@@ -189,8 +189,8 @@ test "a route is found wherever one was left open" (seed: u64) {
 }
 
 // The stances of the route that one pass finds.
-fn stances_from(work: Job, attempt: Attempt) -> List<Stance>? {
-  poses = match find_route(work, 10, [attempt]).outcome {
+fn stances_from(work: Job, pass: Pass) -> List<Stance>? {
+  poses = match find_route(work, 10, [pass]).outcome {
     :found(found) => found
     :missed(:no_way_seen) => return none
     :missed(miss) => panic("the search didn't finish: {miss}")
@@ -216,7 +216,7 @@ test "a sofa is stood on end from its side, and comes down the same way" {
   expect stances_from(Job(narrow_bend(), Item { ..sofa, never_on }), :both_with_room) is none
 }
 
-test "an attempt that decides how an item is carried takes 16 mm, and no less" {
+test "a pass that decides how an item is carried takes 16 mm, and no less" {
   set_time_limit(120s)
   expect stances_from(Job(doorway(632), item(900, 600, 700)), :flat_with_room) == flat
   expect stances_from(Job(doorway(631), item(900, 600, 700)), :flat_with_room) is none

@@ -23,11 +23,11 @@ data Findings {
   verdict: NewVerdict,
   new_way: Way? = none,
   old_way: Way? = none,
-  cut_short: List<Way> = [],
+  stopped_early: List<Way> = [],
 }
 
 fn Findings.may_have_missed_easier(self, chosen: Way?) -> Bool {
-  chosen is some(way) and @cut_short.any(tried => tried.is_easier_than(way))
+  chosen is some(way) and @stopped_early.any(tried => tried.is_easier_than(way))
 }
 
 // A route's clearance is 16 mm or more just when its start and each of its steps have them.
@@ -78,11 +78,11 @@ pub fn assess(work: Job, effort: Effort) -> Verdicts {
     result.new_search is :found(chosen) and Way.of(work, chosen.poses) == :flat
   }
 
-  // It's the chosen route that the ways left unfinished are compared with, whoever found it.
+  // It's the chosen route that the ways that stopped early are compared with, whoever found it.
   claim if result.new_search is :found(chosen) {
     any ask_search(_, _, _) returned searched {
       result.may_have_missed_easier
-        == any tried in searched.cut_short { tried.is_easier_than(Way.of(work, chosen.poses)) }
+        == any tried in searched.stopped_early { tried.is_easier_than(Way.of(work, chosen.poses)) }
     }
   }
 
@@ -98,7 +98,7 @@ pub fn assess(work: Job, effort: Effort) -> Verdicts {
 
   // The search was given the route that `decide` judged.
   prove if verdicts.old_module is :safe(known)
-      and (searched.verdict is :found(_) or searched.cut_short.size > 0) {
+      and (searched.verdict is :found(_) or searched.stopped_early.size > 0) {
     searched.old_way == Way.of(work, known.poses)
   }
 
@@ -124,7 +124,8 @@ fn ask_search(work: Job, effort: Effort, old_route: List<Pose>? = none) -> Findi
       and new_way.describes(work, fresh.poses)
   }
 
-  claim if old_route is some(poses) and (result.verdict is :found(_) or result.cut_short.size > 0) {
+  claim if old_route is some(poses)
+      and (result.verdict is :found(_) or result.stopped_early.size > 0) {
     result.old_way is some(old_way)
       and old_way == Way.of(work, poses)
       and old_way.describes(work, poses)
@@ -144,17 +145,18 @@ fn findings(work: Job, effort: Effort, old_route: List<Pose>?) -> Findings {
       and new_way.describes(work, fresh.poses)
   }
 
-  claim if old_route is some(poses) and (result.verdict is :found(_) or result.cut_short.size > 0) {
+  claim if old_route is some(poses)
+      and (result.verdict is :found(_) or result.stopped_early.size > 0) {
     result.old_way is some(old_way)
       and old_way == Way.of(work, poses)
       and old_way.describes(work, poses)
   }
 
   old_way = old_route.map(poses => Way.of(work, poses))
-  var cut_short = List<Way>()
-  verdict = search_verdict(work, effort, old_way == :flat, edit cut_short)
+  var stopped_early = List<Way>()
+  verdict = search_verdict(work, effort, old_way == :flat, edit stopped_early)
   new_way = if verdict is :found(fresh) { Way.of(work, fresh.poses) } else { none }
-  Findings { verdict, new_way, old_way, cut_short }
+  Findings { verdict, new_way, old_way, stopped_early }
 }
 
 // A crash in the C code is a panic in its caller, so this runs it in a task of its own.
@@ -164,7 +166,7 @@ fn search_verdict(
   work: Job,
   effort: Effort,
   goes_flat: Bool,
-  edit cut_short: List<Way>,
+  edit stopped_early: List<Way>,
 ) -> NewVerdict {
   claim if result is :found(fresh) { is_safe(work, fresh.poses) and is_measured(work, fresh) }
 
@@ -180,7 +182,7 @@ fn search_verdict(
   // The rest of the route is tidied by itself, so that it keeps more room than the start has.
   onward = Job { ..work, start: search.eased_start(work) }
   choice = handling.easiest_route(onward, effort, goes_flat)
-  cut_short = choice.cut_short
+  stopped_early = choice.stopped_early
   var poses = match take choice.outcome {
     :found(found) => found
     :missed(miss) => return :no_route(miss)

@@ -20,10 +20,10 @@ test "the old module's route is kept when it's too tight for the search" {
     and chosen.poses == [at(3600, 300), at(4800, 300)]
 }
 
-test "the old module's route is kept when the search runs out of effort" {
+test "the old module's route is kept when the search stops early" {
   work = Job(bend(), item(800, 400, 500))
   verdicts =
-    decide(work, old_module.propose_route(work), Findings { verdict: :no_route(:out_of_effort) })
+    decide(work, old_module.propose_route(work), Findings { verdict: :no_route(:stopped_early) })
   expect verdicts.new_search is :found(_)
 }
 
@@ -334,9 +334,9 @@ test "an early stop is only mentioned if it was on an easier way than that of th
   ])
   pushed: List<Pose> = [work.start, at(3000, 200 + old_clearance)]
   searched = Findings {
-    verdict: :no_route(:out_of_effort),
+    verdict: :no_route(:stopped_early),
     old_way: Way.of(work, pushed),
-    cut_short: [tried],
+    stopped_early: [tried],
   }
 
   expect decide(work, pushed, searched).may_have_missed_easier == expected

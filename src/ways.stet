@@ -2,11 +2,11 @@
 import ./job { Job }
 import ./lead_in
 import ./motion { Pose }
-import ./search { Attempt, room }
+import ./search { Pass, room }
 import ./tidy
 
-// `attempt` is the search's first pass that looks for just that way.
-pub table Way  | has_room: Bool | attempt: Attempt {
+// `pass` is the search's first pass that looks for just that way.
+pub table Way  | has_room: Bool | pass: Pass {
   flat         | true           | :flat_with_room
   side         | true           | :side_with_room
   end          | true           | :end_with_room
@@ -15,7 +15,7 @@ pub table Way  | has_room: Bool | attempt: Attempt {
   tight_rolled | false          | :tight_rolled
 }
 
-pub table sought_by(attempt: Attempt) -> Way {
+pub table sought_by(pass: Pass) -> Way {
   :roomy or :snug or :flat_with_room => :flat
   :side_with_room                    => :side
   :tipped or :end_with_room          => :end

@@ -78,10 +78,10 @@ def drawn_hall(seed):
 
 # If more effort finds an easier route, the first entry has to say that it might. One that's flat
 # with 16 mm can't be bettered, and at the default effort these boxes are searched to the end.
-cut_short = 0
+warned = 0
 for hasty, thorough in pool.map(lambda one: (entry(one), entry(one, effort=10)), map(drawn_hall, range(5))):
     assert STOPPED_EARLY not in thorough and (hardship(hasty) > 0 or STOPPED_EARLY not in hasty)
     if hardship(thorough) < hardship(hasty):
         assert STOPPED_EARLY in hasty
-        cut_short += 1
-assert cut_short > 0, "no case is cut short any more"
+        warned += 1
+assert warned > 0, "no case stops early any more"
