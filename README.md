@@ -178,4 +178,4 @@ The program checks that the search's own route is safe, and so is the slide that
 - A repeat isn't searched for, and its "Same as" line is worded as above.
 
 ## The code
-legacy/ is the old C module, which runs in a sandbox. It's a reconstruction from SPEC.md's description. src/search.stet proposes a route with its collision test, src/tidy.stet simplifies that, src/lead_in.stet gets out of a tight start, src/ways.stet ranks flat, side and end, src/handling.stet tries them in turn, src/route.stet checks the route, src/verdict.stet chooses between old and new, and src/repeats.stet decides which items share an entry.
+legacy/ is the old C module, which runs in a sandbox. It's a reconstruction from SPEC.md's description. src/search.stet proposes a route with its collision test, src/tidy.stet simplifies that, src/tight_start.stet gets out of a tight start, src/ways.stet ranks flat, side and end, src/handling.stet tries them in turn, src/route.stet checks the route, src/verdict.stet chooses between old and new, and src/repeats.stet decides which items share an entry.

@@ -1,7 +1,7 @@
-// Quick estimates of the room at single poses, by the old module's collision test.
+// Quick estimates of the clearance at single poses, by the old module's collision test.
 //
 // Each is optimistic in the same way: at a pose that moves no point of the item by more than d, the
-// real room is at most the estimate plus d. So one pose can rule out a whole cell.
+// real clearance is at most the estimate plus d. So one pose can rule out a whole cell.
 import ./geometry { Polygon, touching }
 import ./job { Body, Job }
 import ./motion { Pose }

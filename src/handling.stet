@@ -2,11 +2,11 @@
 import tasks
 import ./geometry { touching }
 import ./job { Job }
-import ./lead_in
 import ./motion { Pose }
 import ./route { Route, is_safe }
 import ./search { Effort, Outcome, Pass, room }
 import ./tidy
+import ./tight_start { LeadIn }
 import ./ways { Way }
 
 spec fn is_sound(work: Job, outcome: Outcome) -> Bool {
@@ -35,7 +35,7 @@ pub fn easiest_route(work: Job, effort: Effort, goes_flat: Bool = false) -> Choi
 
   var stopped_early = List<Way>()
   if work.start.stance != :flat {
-    outcome = improve_on(work, effort, :missed(:no_way_seen), edit stopped_early)
+    outcome = improve_on(work, effort, :missed(:no_route_seen), edit stopped_early)
     return Choice { outcome, stopped_early }
   }
 
@@ -62,10 +62,10 @@ fn improve_on(work: Job, effort: Effort, known: Outcome, edit stopped_early: Lis
   claim is_sound(work, result)
 
   wanted = Way.all.filter(way => way.has_room and is_worth_trying(work, known, way))
-  is_tight = not lead_in.has_room(work, work.start)
-  var best = known, leads: List<List<Pose>> = [[work.start]]
+  is_tight = not tight_start.has_room(work, work.start)
+  var best = known, lead_ins: List<LeadIn> = [[work.start]]
 
-  // From a tight start, it takes a route of some kind to show the way out.
+  // From a tight start, it takes a route of some kind to show the lead-ins.
   if is_tight {
     best = rolled_if_need_be(work, effort, known, edit stopped_early)
     var routes = List<List<Pose>>()
@@ -79,14 +79,14 @@ fn improve_on(work: Job, effort: Effort, known: Outcome, edit stopped_early: Lis
       routes.push(flat)
     }
 
-    // A pass that stopped early may have missed a way out, and so any of the ways with room.
+    // A pass that stopped early may have missed a lead-in, and so any of the ways with room.
     if not stopped_early.is_empty() { stopped_early.extend(wanted) }
-    leads = lead_in.ways_out(work, routes)
+    lead_ins = tight_start.lead_ins_along(work, routes)
   }
 
   for way in wanted {
     if best is :found(poses) and not way.is_easier_than(Way.of(work, poses)) { break }
-    if with_room(work, effort, way, leads, edit stopped_early) is some(poses) {
+    if with_room(work, effort, way, lead_ins, edit stopped_early) is some(poses) {
       return :found(poses)
     }
 
@@ -108,29 +108,29 @@ fn with_room(
   work: Job,
   effort: Effort,
   way: Way,
-  leads: [List<Pose>],
+  lead_ins: [LeadIn],
   edit stopped_early: List<Way>,
 ) -> List<Pose>? {
   claim if result is some(poses) { is_safe(work, poses) }
 
   var onward = copy work
-  for lead in leads {
-    if not lead.all(pose => way.pass.allows(pose.stance)) { continue }
-    onward.start = lead_in.end_of(lead)
+  for lead_in in lead_ins {
+    if not lead_in.all(pose => way.pass.allows(pose.stance)) { continue }
+    onward.start = tight_start.end_of(lead_in)
     :found(rest) = make_passes(onward, effort, [way.pass], room, edit stopped_early) else continue
-    return joined(work, lead, rest, way)
+    return joined(work, lead_in, rest, way)
   }
 
   none
 }
 
-// The rest was tidied by itself, so that it keeps more room than the lead-in has. Tidying the whole
-// often saves steps, but may lose that room.
-fn joined(work: Job, lead: [Pose], rest: [Pose], way: Way) -> List<Pose> {
+// The rest was tidied by itself, so that it keeps more clearance than the lead-in has. Tidying the
+// whole often saves steps, but may lose that clearance.
+fn joined(work: Job, lead_in: [Pose], rest: [Pose], way: Way) -> List<Pose> {
   claim is_safe(work, result)
 
-  whole = Route.checked(work, lead + rest[1..]) catch _ { panic("the lead-in is unsafe") }
-  if lead.size == 1 { return whole.poses }
+  whole = Route.checked(work, lead_in + rest[1..]) catch _ { panic("the lead-in is unsafe") }
+  if lead_in.size == 1 { return whole.poses }
   shorter = tidy.tidied(work, whole.poses, tidy.tightest(work, whole.poses))
   if way.is_easier_than(Way.of(work, shorter)) { whole.poses } else { shorter }
 }
@@ -163,7 +163,7 @@ fn as_if_upright(work: Job, effort: Effort, edit stopped_early: List<Way>) -> Li
 // If even 1 mm was too much to ask without rolling, there's no point in asking for 16.
 fn is_worth_trying(work: Job, known: Outcome, way: Way) -> Bool {
   if way.pass.may_tip and not work.may_go_on_end { return false }
-  if way.pass.may_roll { search.can_roll(work) } else { known is not :missed(:no_way_seen) }
+  if way.pass.may_roll { search.can_roll(work) } else { known is not :missed(:no_route_seen) }
 }
 
 // Searches, and tidies the route without giving up `keep` millimeters.

@@ -1,4 +1,4 @@
-// One item in one floor plan, and how much room it has as it moves.
+// One item in one floor plan, and how much clearance it has as it moves.
 import ./geometry { Point, Polygon, Segment, touching }
 import ./motion { Pose, Stance, Sweep, full_turn }
 import ./survey { Item, Survey }

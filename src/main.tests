@@ -36,10 +36,10 @@ Crashing is OldModule {
     walls: [F64],
     centers: [F64],
     start: Stop,
-    room: [F64],
+    destination: [F64],
   ) -> List<Stop> {
     crash_for(@in_planner, outline)
-    OldModule.pivot_route(outline, walls, centers, start, room)
+    OldModule.pivot_route(outline, walls, centers, start, destination)
   }
 }
 

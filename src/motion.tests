@@ -17,7 +17,7 @@ test "a slide through a thin wall hits it, though both ends are clear" {
   expect sweep.distance_to([segment(500, 8, 500, 100)]) == 3.0
 }
 
-test "a turn needs room for the diagonal" {
+test "a turn needs floor for the diagonal" {
   sweep = Sweep(Polygon.rectangle(800.0, 600.0), origin, Pose { ..origin, angle: 900 })
   expect sweep.distance_to([segment(-900, 499, 900, 499)]) == 0.0
   expect sweep.distance_to([segment(-900, 507, 900, 507)]).is_near(7.0, 1e-9)

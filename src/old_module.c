@@ -21,11 +21,12 @@ static F64List old_module_outline_gaps(F64Slice shape, F64Slice walls, F64Slice 
   return gaps;
 }
 
-static StopList old_module_pivot_route(F64Slice shape, F64Slice walls, F64Slice centers, Stop start, F64Slice room) {
+static StopList old_module_pivot_route(F64Slice shape, F64Slice walls, F64Slice centers, Stop start,
+                                       F64Slice destination) {
   size_t center_count = centers.size / 2;
   placement *route = stet_allocate((2 * center_count + 1) * sizeof *route);
   size_t size = pivot_route(as_outline(shape), as_walls(walls), (const vec *)centers.data, center_count,
-                            (placement){start.x, start.y, start.angle}, as_outline(room), route);
+                            (placement){start.x, start.y, start.angle}, as_outline(destination), route);
   StopList stops = {0};
   for (size_t i = 0; i < size; i++) {
     stet_push(&stops, (Stop){.x = route[i].x, .y = route[i].y, .angle = route[i].angle});

@@ -12,8 +12,13 @@ pub port OldModule {
     guarded claim result.size * 3 == poses.size
 
   // The list is empty if there's no route.
-  pivot_route(outline: [F64], walls: [F64], centers: [F64], start: Stop, room: [F64]) readonly
-    -> List<Stop>
+  pivot_route(
+    outline: [F64],
+    walls: [F64],
+    centers: [F64],
+    start: Stop,
+    destination: [F64],
+  ) readonly -> List<Stop>
 }
 
 fn flat_points(points: [Point]) -> List<F64> { points.flat_map(point => [point.x, point.y]) }

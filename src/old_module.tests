@@ -67,7 +67,7 @@ test "the old planner is given every corridor center, and the start's angle" {
     == [at(1500, 500, 1800), at(4500, 500, 1800), at(4500, 500, 900), at(4500, 3500, 900)]
 }
 
-test "the old planner finds nothing without a center to turn at, or room to turn there" {
+test "the old planner finds nothing without a center to turn at, or floor to turn there" {
   expect propose_route(Job(Survey { ..bend(), corridor_centers: [] }, item(800, 400, 500))) is none
   expect propose_route(Job(bend(), item(1400, 400, 500))) is none
   expect propose_route(sofa_in(bend())) is none

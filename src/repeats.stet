@@ -112,21 +112,21 @@ fn is_same_size(a: Item, b: Item) -> Bool {
   a.height == b.height and a.length == b.length and a.depth == b.depth and a.outline == b.outline
 }
 
-// An item of the same size may start another way, or have a side or an end ruled out.
+// An item of the same size may start in another stance, or have a side or an end ruled out.
 fn Original.suits(self, surveyed: Survey, item: Item) -> Bool {
   claim result == can_be_named(self, surveyed, item)
 
   if not is_same_size(@item, item) { return false }
-  :found(found) = @answer else return Ways.of(@item) == Ways.of(item)
+  :found(found) = @answer else return Marks.of(@item) == Marks.of(item)
   _ = Route.checked(Job(surveyed, item), found.poses) catch _ { return false }
   true
 }
 
 // All but its size that an item's answer depends on.
-data Ways { starts_on_side: Bool, side: Bool, end: Bool }
+data Marks { starts_on_side: Bool, side: Bool, end: Bool }
 
-fn Ways.of(item: Item) -> Ways {
-  Ways {
+fn Marks.of(item: Item) -> Marks {
+  Marks {
     starts_on_side: item.starts_on_side,
     side: item.may_go_on(:side),
     end: item.may_go_on(:end),

@@ -52,7 +52,7 @@ test "what's ruled out makes no difference if the route doesn't use it" {
   expect entries(hatch(), [chest(), never_on(:end, chest())]) == "route, as 1"
 }
 
-test "no route is only passed on to an item with the same start and allowed ways" {
+test "no route is only passed on to an item with the same marks" {
   set_time_limit(120s)
   expect entries(bend(1000), [sofa(), upright(sofa()), never_on(:end, sofa()), sofa()])
     == "none, none, none, as 1"

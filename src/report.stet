@@ -102,7 +102,7 @@ fn old_text(old_verdict: OldVerdict) -> Text {
 fn miss_text(miss: Miss) -> Text {
   match miss {
     :blocked_start(flaw) => " ({flaw_text(flaw)})"
-    :no_way_seen => ""
+    :no_route_seen => ""
     :stopped_early => " (the search stopped early, and a higher --effort may find one)"
     :broke_down => " (the search broke down, so there may well be one)"
   }

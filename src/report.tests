@@ -34,7 +34,7 @@ test tightest_text {
 }
 
 test new_text {
-  :no_route(:no_way_seen), false                  => "no route found"
+  :no_route(:no_route_seen), false                => "no route found"
   :no_route(:blocked_start(:hits_wall(0))), false => "no route found (it touches a wall at the start)"
   :no_route(:stopped_early), true                 => "no route found (the search stopped early, and a higher --effort may find one)"
 }

@@ -2,7 +2,7 @@
 //
 // Each round finds the cheapest chain of cells that might let the item through, and tries the moves
 // between their poses. If they're all clear, that's the route. Otherwise the cells around the moves
-// that failed are split, and the smaller cells either rule the spot out or show a way through it.
+// that failed are split, and the smaller cells either rule the spot out or show how to pass it.
 import vectors { vec2 }
 import ./cells { Partition }
 import ./gaps
@@ -12,7 +12,7 @@ import ./motion { Pose, Stance, reach }
 import ./route { Flaw }
 
 pub type Outcome = found(List<Pose>) | missed(Miss)
-pub type Miss = blocked_start(Flaw) | no_way_seen | stopped_early | broke_down
+pub type Miss = blocked_start(Flaw) | no_route_seen | stopped_early | broke_down
 
 // An outcome only tells how the last pass ended, so this lists each that stopped early.
 pub data Searched { outcome: Outcome, stopped_early: List<Pass> = [] }
@@ -26,7 +26,7 @@ const work_per_new_cell = 100
 // destination. It settles for `enough`, and half the inset. A gap between what's wanted and what's
 // enough lets it stop splitting sooner, so only those that decide how an item is carried have none.
 pub table Pass   | wanted: F64 | enough: F64 | inset: F64 | may_roll: Bool | may_tip: Bool {
-  roomy          | 64.0        | 32.0        | 64.0       | false          | false
+  wide           | 64.0        | 32.0        | 64.0       | false          | false
   snug           | 16.0        | 8.0         | 16.0       | false          | false
   tipped         | 16.0        | 8.0         | 16.0       | false          | true
   tight          | 4.0         | 2.0         | 4.0        | false          | true
@@ -43,11 +43,12 @@ pub fn Pass.allows(self, stance: Stance) -> Bool {
   (@may_roll or stance is :flat | :on_end) and (@may_tip or stance is :flat | :on_side)
 }
 
-// The 16 mm that decide how an item is carried, less an allowance for rounding.
+// The 16 mm that decide how an item is carried, less an allowance for rounding. In this program,
+// "room" is always this much clearance, and any other amount is just "clearance".
 pub const room = 16.0 - touching
 
-// Tipping is hard work, so it's only tried once the item can't go flat with room to spare.
-pub const without_rolling: List<Pass> = [:roomy, :snug, :tipped, :tight, :last]
+// Tipping is hard work, so it's only tried once the item can't go flat with 8 mm or more.
+pub const without_rolling: List<Pass> = [:wide, :snug, :tipped, :tight, :last]
 
 // A tip or a roll costs as much as carrying the item this many millimeters.
 const tip_cost = 2000.0
@@ -103,7 +104,8 @@ pub fn eased_start(work: Job) -> Pose {
   eased(work, start)
 }
 
-// The roomiest pose that's reached by a short slide that comes no nearer to anything.
+// The pose with the most clearance that's reached by a short slide that comes no nearer to
+// anything.
 pub fn eased(work: Job, start: Pose) -> Pose {
   parked = work.clearance(start, start)
   var best = start, most = parked
@@ -111,7 +113,7 @@ pub fn eased(work: Job, start: Pose) -> Pose {
     for x in [start.x, start.x - size, start.x + size] {
       for y in [start.y, start.y - size, start.y + size] {
         slid = Pose { ..start, x, y }
-        gap = min(work.clearance(slid, slid), Pass.roomy.wanted)
+        gap = min(work.clearance(slid, slid), Pass.wide.wanted)
         if gap > most + 0.25 and work.clearance(start, slid) >= max(parked - touching, touching) {
           (best, most) = (slid, gap)
         }
@@ -136,7 +138,7 @@ pub fn find_route(work: Job, effort: Effort, passes: [Pass] = without_rolling) -
   }
 
   probed = phases_for(work, passes.any(one => one.may_roll), passes.any(one => one.may_tip))
-  var search = Search(work, probed), outcome = Outcome.missed(:no_way_seen)
+  var search = Search(work, probed), outcome = Outcome.missed(:no_route_seen)
   var stopped_early = List<Pass>()
   for pass in passes {
     outcome = search.run(pass, effort)
@@ -180,10 +182,10 @@ fn Search.new(work: Job, take probed: List<Phase>) -> Search {
     for corner in low.area.corners { bounds = bounds.including(corner) }
   }
 
-  // Beyond the plan, leave room to carry the item around the outside. A tip or a roll reaches as
+  // Beyond the plan, leave space to carry the item around the outside. A tip or a roll reaches as
   // far as the corners of the item's box, and nothing reaches farther.
   farthest = (start - bounds.low).max(bounds.high - start).max_abs_component()
-  range = farthest + reach(work.tipping.outline) + 2.0 * Pass.roomy.wanted
+  range = farthest + reach(work.tipping.outline) + 2.0 * Pass.wide.wanted
   partition = Partition(work.start, range.ceil().to_int() else panic("a plan's size is limited"))
   reaches = Phase.all.map(phase => reach(body_in(work, phase).outline))
   cores = Phase.all.map(phase => body_in(work, phase).outline.depth_of(vec2(0.0, 0.0)))
@@ -200,7 +202,7 @@ fn Search.run(edit self, pass: Pass, effort: Effort) -> Outcome {
     new_cells = @partition.cells.size - @probes.size
     work_left -= @partition.cells.size * @phases.size + new_cells * work_per_new_cell
     @probe_new_cells()
-    chain = @cheapest_chain() else return :missed(:no_way_seen)
+    chain = @cheapest_chain() else return :missed(:no_route_seen)
     tight = @try_chain(chain.nodes) else return :found(
       chain.nodes.filter(node => node.phase.is_stance()).map(node => @pose(node))
     )
@@ -255,14 +257,14 @@ fn Search.is_cut(self, node: Node) -> Bool {
 
 // No pose in the cell has more clearance than this. A thin item barely overlaps a wall that it lies
 // along, so its own gap rules out little there, while its middle's rules out every angle at once.
-fn Search.most_room(self, node: Node) -> F64 {
+fn Search.most_clearance(self, node: Node) -> F64 {
   min(@gap(node) + @radius(node), @middle_gap(node) + @spread(node) - @cores[Int(node.phase)])
 }
 
 // The cost of each millimeter through a cell, or none if no pose in it has the wanted clearance.
-// It rises near walls, and steeply as the cell becomes less likely to have a way through.
+// It rises near walls, and steeply as the cell becomes less likely to let the item through.
 fn Search.toll(self, node: Node) -> F64? {
-  if @most_room(node) < @wanted { return none }
+  if @most_clearance(node) < @wanted { return none }
   gap = @gap(node)
   doubt = if gap < @wanted { (@wanted - gap) / @radius(node) } else { 0.0 }
 
@@ -292,11 +294,11 @@ fn Search.slot(self, node: Node) -> Size {
 }
 
 data Chain { nodes: List<Node>, visited: Size }
-data Lead { node: Node, estimate: F64 }
+data Candidate { node: Node, estimate: F64 }
 
 data Visit { toll: F64?, cost: F64 = F64.infinity(), previous: Node? = none, is_done: Bool = false }
 
-fn is_better(a: Lead, b: Lead) -> Bool { a.estimate < b.estimate }
+fn looks_cheaper(a: Candidate, b: Candidate) -> Bool { a.estimate < b.estimate }
 
 // An A* search from the start to any cell that might be in the destination. Its estimate is on the
 // high side, since a chain that's found soon is worth more than the very cheapest.
@@ -304,14 +306,14 @@ fn Search.cheapest_chain(self) -> Chain? {
   start_node = Node { cell: 0, phase: phase_in(@work.start.stance) }
   if @gap(start_node) < @enough { return none }
   goal = @work.destination.bounds()
-  var visits = List<Visit>(), leads = Heap<Lead>(), visited = 0
+  var visits = List<Visit>(), candidates = Heap<Candidate>(), visited = 0
   for cell in 0..@probes.size {
     for phase in @phases { visits.push(Visit { toll: @toll(Node { cell, phase }) }) }
   }
 
   visits[@slot(start_node)].cost = 0.0
-  leads.push(Lead { node: start_node, estimate: 0.0 }, is_better)
-  while leads.pop(is_better) is some(Lead { node, .. }) {
+  candidates.push(Candidate { node: start_node, estimate: 0.0 }, looks_cheaper)
+  while candidates.pop(looks_cheaper) is some(Candidate { node, .. }) {
     here = visits[@slot(node)]
     if here.is_done { continue }
     visits[@slot(node)].is_done = true
@@ -331,7 +333,7 @@ fn Search.cheapest_chain(self) -> Chain? {
       if there.is_done or cost >= there.cost or @barred.has((node, next)) { return }
       (there.cost, there.previous) = (cost, node)
       estimate = cost + 2.0 * goal.distance_to(@probes[next.cell].pose.position())
-      leads.push(Lead { node: next, estimate }, is_better)
+      candidates.push(Candidate { node: next, estimate }, looks_cheaper)
     })
   }
 
@@ -372,7 +374,7 @@ fn Search.refine(edit self, tight: [Node], quota: Size) {
       other = Node { ..node, cell }
       (gap, radius) = (@gap(other), @radius(other))
       is_doubtful =
-        @most_room(other) >= @wanted and (gap + radius / 5.0 < @enough or @is_cut(other))
+        @most_clearance(other) >= @wanted and (gap + radius / 5.0 < @enough or @is_cut(other))
       if is_doubtful and radius >= tight_radius / 2.0 and not seen.has(other) {
         seen.add(other)
         chosen.push((other, tight_radius))

@@ -12,7 +12,7 @@ fn has_route(plan: Survey, carried: Item) -> Bool {
   work = Job(plan, carried)
   match find_route(work, 10).outcome {
     :found(poses) => Route.checked(work, poses).poses.size > 0
-    :missed(:no_way_seen) => false
+    :missed(:no_route_seen) => false
     :missed(miss) => panic("the search didn't finish: {miss}")
   }
 }
@@ -138,7 +138,7 @@ fn Kind.item(self, edit rng: random.Rng) -> Item {
   }
 }
 
-test "no pose has more room than the search allows for its cell" (seed: u64) {
+test "no pose has more clearance than the search allows for its cell" (seed: u64) {
   var rng = random.new(seed)
   shelf = LowCeiling { height: 450, area: rectangle(2000, 0, 3000, 600) }
   work = Job(bend(2400, [shelf]), Item { ..each(Kind.all).item(edit rng), upright: false })
@@ -156,7 +156,7 @@ test "no pose has more room than the search allows for its cell" (seed: u64) {
       angle: (pose.angle + rng.below(900) - 450).floor_mod(3600),
     }
 
-    expect work.clearance(inside, inside) <= max(search.most_room(node), 0.0) + 1e-6
+    expect work.clearance(inside, inside) <= max(search.most_clearance(node), 0.0) + 1e-6
   }
 }
 
@@ -192,7 +192,7 @@ test "a route is found wherever one was left open" (seed: u64) {
 fn stances_from(work: Job, pass: Pass) -> List<Stance>? {
   poses = match find_route(work, 10, [pass]).outcome {
     :found(found) => found
-    :missed(:no_way_seen) => return none
+    :missed(:no_route_seen) => return none
     :missed(miss) => panic("the search didn't finish: {miss}")
   }
 

@@ -1,4 +1,4 @@
-// Turns the search's many small moves into a few that people can follow, with more room to spare.
+// Turns the search's many small moves into a few that people can follow, with more clearance.
 import ./geometry { touching }
 import ./job { Job }
 import ./motion { Motion, Pose, full_turn, radians, reach }
@@ -254,7 +254,7 @@ fn straighten(work: Job, edit stops: [Pose], least: F64) {
   }
 }
 
-// Nobody can follow a curve about a point that's far outside the item. So where there's room, this
+// Nobody can follow a curve about a point that's far outside the item. So where it can, this
 // replaces one with straight slides, and a turn on the spot or a much shorter swing.
 fn without_long_swings(work: Job, stops: [Pose], least: F64) -> List<Pose> {
   proved require all_allowed(work, stops), all_clear(work, stops), least >= touching
@@ -270,35 +270,35 @@ fn without_long_swings(work: Job, stops: [Pose], least: F64) -> List<Pose> {
     is_long = Motion.between(from, to) is :turn(pivot, _)
       and (pivot - from.position()).length() > 2.0 * reach(work.flat.outline)
     plain = if is_long { slide_and_turn(work, from, to, least) } else { none }
-    way = plain else [from, to]
-    for next in 1..way.size {
+    leg = plain else [from, to]
+    for next in 1..leg.size {
       invariant all_allowed(work, kept) and all_clear(work, kept)
-      invariant kept[kept.size - 1] == way[next - 1]
+      invariant kept[kept.size - 1] == leg[next - 1]
 
-      if way[next] != way[next - 1] { kept.push(way[next]) }
+      if leg[next] != leg[next - 1] { kept.push(leg[next]) }
     }
   }
 
   kept
 }
 
-// The turn takes up as few eighths of the way as it can, and is at one end if it can be.
+// The turn takes up as few eighths of the step as it can, and is at one end if it can be.
 fn slide_and_turn(work: Job, from: Pose, to: Pose, least: F64) -> List<Pose>? {
   proved require least >= touching
-  claim if result is some(way) {
-    way.size == 4
-      and way[0] == from
-      and way[3] == to
-      and all_clear(work, way)
-      and way[1].stance == from.stance
-      and way[2].stance == from.stance
+  claim if result is some(stops) {
+    stops.size == 4
+      and stops[0] == from
+      and stops[3] == to
+      and all_clear(work, stops)
+      and stops[1].stance == from.stance
+      and stops[2].stance == from.stance
   }
 
   enough = max(least, tightest(work, [from, to]) / 2.0)
   for length in 0..=3 {
     for begin in [8 - length, 0, 1, 2, 3, 4, 5] {
-      before = part_way(from, to, begin)
-      after = Pose { ..part_way(from, to, begin + length), angle: to.angle }
+      before = slid_toward(from, to, begin)
+      after = Pose { ..slid_toward(from, to, begin + length), angle: to.angle }
       stops: List<Pose> = [from, before, after, to]
       if tightest(work, stops) >= enough { return stops }
     }
@@ -307,7 +307,7 @@ fn slide_and_turn(work: Job, from: Pose, to: Pose, least: F64) -> List<Pose>? {
   none
 }
 
-fn part_way(from: Pose, to: Pose, eighths: Int) -> Pose {
+fn slid_toward(from: Pose, to: Pose, eighths: Int) -> Pose {
   Pose {
     ..from,
     x: from.x + (to.x - from.x) * eighths / 8,

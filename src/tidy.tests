@@ -15,7 +15,7 @@ test "a wandering walk becomes one slide" {
   expect tidied(work, walk) == [work.start, at(4500, 2600, 900)]
 }
 
-test "the search's moves round a tight bend become a few steps, with most of the possible room" {
+test "the search's moves round a tight bend become a few steps, with most of the clearance" {
   set_time_limit(120s)
   work = Job(bend(), item(1500, 600, 500, upright: true))
   :found(poses) = search.find_route(work, 10).outcome else panic("it fits")

@@ -179,7 +179,7 @@ fn search_verdict(
     return :found(roll)
   }
 
-  // The rest of the route is tidied by itself, so that it keeps more room than the start has.
+  // The rest of the route is tidied by itself, so that it keeps more clearance than the start has.
   onward = Job { ..work, start: search.eased_start(work) }
   choice = handling.easiest_route(onward, effort, goes_flat)
   stopped_early = choice.stopped_early
@@ -217,7 +217,7 @@ fn decide(work: Job, old_proposal: List<Pose>?, searched: Findings) -> Verdicts 
   }
 
   claim if result.old_module is :safe(known)
-      and not (searched.verdict is :found(fresh) and is_better(searched, fresh, known)) {
+      and not (searched.verdict is :found(fresh) and replaces_old(searched, fresh, known)) {
     identical(result.new_search, NewVerdict.found(known))
       and result.may_have_missed_easier == searched.may_have_missed_easier(searched.old_way)
   } else {
@@ -230,7 +230,7 @@ fn decide(work: Job, old_proposal: List<Pose>?, searched: Findings) -> Verdicts 
 
   // The old module's pushes and turns are the easier to follow, so they win unless they're tighter.
   if old_verdict is :safe(known)
-      and not (new_verdict is :found(fresh) and is_better(searched, fresh, known)) {
+      and not (new_verdict is :found(fresh) and replaces_old(searched, fresh, known)) {
     (new_verdict, way) = (:found(known), searched.old_way)
   }
 
@@ -247,15 +247,15 @@ fn judge_old(work: Job, proposal: List<Pose>?) -> OldVerdict {
 }
 
 // A tight start is the tightest place on both routes, so their clearances can't tell them apart.
-fn is_better(searched: Findings, fresh: Route, known: Route) -> Bool {
+fn replaces_old(searched: Findings, fresh: Route, known: Route) -> Bool {
   if searched.old_way?.has_room == true {
-    return searched.new_way == :flat and is_roomier(fresh, known)
+    return searched.new_way == :flat and has_more_clearance(fresh, known)
   }
 
-  searched.new_way?.has_room == true or is_roomier(fresh, known)
+  searched.new_way?.has_room == true or has_more_clearance(fresh, known)
 }
 
-fn is_roomier(fresh: Route, known: Route) -> Bool {
+fn has_more_clearance(fresh: Route, known: Route) -> Bool {
   claim if result {
     not (fresh.clearance.millimeters < known.clearance.millimeters)
   }

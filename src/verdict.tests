@@ -15,7 +15,7 @@ test "the old module's route is kept when it's too tight for the search" {
   }
 
   work = Job(plan, item(800, 600, 500, upright: true))
-  expect search.find_route(work, 10).outcome == :missed(:no_way_seen)
+  expect search.find_route(work, 10).outcome == :missed(:no_route_seen)
   expect assess(work, 10).new_search is :found(chosen)
     and chosen.poses == [at(3600, 300), at(4800, 300)]
 }
@@ -30,12 +30,12 @@ test "the old module's route is kept when the search stops early" {
 test "the old module's unsafe route is never passed on" {
   work = Job(post_by_the_bend(), item(800, 400, 500))
   verdicts =
-    decide(work, old_module.propose_route(work), Findings { verdict: :no_route(:no_way_seen) })
+    decide(work, old_module.propose_route(work), Findings { verdict: :no_route(:no_route_seen) })
   expect verdicts.old_module is :unsafe(:hits_wall(2)) and verdicts.new_search is :no_route(_)
   expect assess(work, 10).new_search is :found(_)
 }
 
-test "a roomier route replaces the old module's" {
+test "a route with more clearance replaces the old module's" {
   verdicts = assess(Job(bend(), item(800, 580, 500, upright: true)), 10)
   expect verdicts.old_module is :safe(known) and known.clearance.millimeters < 6.0
   expect verdicts.new_search is :found(chosen) and chosen.clearance.millimeters > 50.0
@@ -85,9 +85,7 @@ test "an item isn't stood on end just because it starts near a wall" {
 }
 
 // How near an item stands to the walls at the start says nothing about the rest of its way.
-test "wherever an item is parked, it goes flat and with room to spare once it's under way" (
-  seed: u64,
-) {
+test "wherever an item is parked, it goes flat and well clear once it's under way" (seed: u64) {
   set_time_limit(120s)
   var rng = random.new(seed)
   (length, depth) = (500 + rng.below(900), 300 + rng.below(200))
@@ -162,8 +160,8 @@ test "an item that starts on its side can go on end from there" {
     and chosen.poses.any(pose => pose.stance == :on_end_from_side)
 }
 
-// The search without rolls finds less room than the old module here, and a further pass finds 18
-// mm.
+// The search without rolls finds less clearance than the old module here, and a further pass finds
+// 18 mm.
 test "no other way is tried for an item that the old module carries flat with 16 mm" {
   set_time_limit(120s)
   jambs: List<survey.Wall> = [[(4000, 1800), (4236, 1800)], [(5000, 1800), (4764, 1800)]]
@@ -195,7 +193,7 @@ test "an item that has 16 mm flat goes flat, however little the destination leav
   expect is_flat_with_room(assess(Job(plan, plan.items[0]), 10))
 }
 
-// The roomiest way round the bend leaves (2 * sqrt(2) * 1000 - length - 2 * depth) / 4.83.
+// The widest route round the bend leaves (2 * sqrt(2) * 1000 - length - 2 * depth) / 4.83.
 test "an item that has a little over 16 mm flat goes that way, however it's marked" {
   set_time_limit(120s)
   (depth, spare) = (each(450, 510, 570, 633), each(19, 22))
@@ -238,7 +236,7 @@ test "how tight the start is makes no difference to how an item is carried" (see
 // This puts a room behind the passage, in place of its back wall.
 fn open_behind(plan: Survey) -> Survey {
   (north, south) = (copy plan.walls[0][1..], copy plan.walls[1][1..])
-  room: survey.Wall = [
+  behind: survey.Wall = [
     north[0],
     (-400, 1500),
     (-3000, 1500),
@@ -246,7 +244,7 @@ fn open_behind(plan: Survey) -> Survey {
     (-400, -1500),
     south[0],
   ]
-  Survey { ..plan, walls: plan.walls[2..] + [north, south, room] }
+  Survey { ..plan, walls: plan.walls[2..] + [north, south, behind] }
 }
 
 test "an item goes on through a tight passage, though there's room sooner behind it" {

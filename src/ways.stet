@@ -1,9 +1,9 @@
 // The ways to carry an item, from the easiest to the hardest.
 import ./job { Job }
-import ./lead_in
 import ./motion { Pose }
 import ./search { Pass, room }
 import ./tidy
+import ./tight_start
 
 // `pass` is the search's first pass that looks for just that way.
 pub table Way  | has_room: Bool | pass: Pass {
@@ -16,12 +16,12 @@ pub table Way  | has_room: Bool | pass: Pass {
 }
 
 pub table sought_by(pass: Pass) -> Way {
-  :roomy or :snug or :flat_with_room => :flat
-  :side_with_room                    => :side
-  :tipped or :end_with_room          => :end
-  :both_with_room                    => :side_and_end
-  :tight or :last                    => :tight
-  :tight_rolled or :last_rolled      => :tight_rolled
+  :wide or :snug or :flat_with_room => :flat
+  :side_with_room                   => :side
+  :tipped or :end_with_room         => :end
+  :both_with_room                   => :side_and_end
+  :tight or :last                   => :tight
+  :tight_rolled or :last_rolled     => :tight_rolled
 }
 
 pub fn Way.is_easier_than(self, other: Way) -> Bool { Int(self) < Int(other) }
@@ -40,7 +40,7 @@ pub fn Way.of(work: Job, poses: [Pose]) -> Way {
 
   uses_side = poses.any(pose => pose.stance is :on_side | :on_end_from_side)
   uses_end = poses.any(pose => pose.stance is :on_end | :on_end_from_side)
-  match (lead_in.keeps_room(work, poses), uses_side, uses_end) {
+  match (tight_start.keeps_room(work, poses), uses_side, uses_end) {
     (true, false, false) => :flat
     (true, true, false) => :side
     (true, false, true) => :end

@@ -6,14 +6,17 @@ import ./motion { Pose, reach }
 import ./search { room }
 import ./tidy
 
-// How often a way out is looked for, in millimeters of travel.
+// The poses that lead from the start to one where the item has room.
+pub type LeadIn = List<Pose>
+
+// How often a route is probed for room, in millimeters of travel.
 const stride = 64.0
 
 // How far an item may go between where it could have room and where it does. That covers a stride
 // and the longest easing slide.
 const grace = 256.0
 
-// A way out that's over twice as tight as another is a squeeze, which the start doesn't excuse.
+// A lead-in that's over twice as tight as another is a squeeze, which the start doesn't excuse.
 const squeeze = 0.5
 
 pub fn has_room(work: Job, pose: Pose) -> Bool { work.clearance(pose, pose) >= room }
@@ -32,7 +35,7 @@ pub fn keeps_room(work: Job, poses: [Pose]) -> Bool {
 
   tightest = tidy.tightest(work, poses)
   if has_room(work, work.start) { return tightest >= room }
-  if tightest < squeeze * roomiest(work, slides_out(work)) { return false }
+  if tightest < squeeze * most_clearance(work, slides_out(work)) { return false }
   places = places_along(work, poses)
   chance = places.first_where(place => room_near(work, place.pose) is not none) else return false
   for place in places {
@@ -46,50 +49,50 @@ pub fn keeps_room(work: Job, poses: [Pose]) -> Bool {
   true
 }
 
-// The roomiest way to each place where the item can first have room, along one of some safe routes
-// or straight out. Those that end nearest to where the first route gets out come first.
-pub fn ways_out(work: Job, routes: [List<Pose>]) -> List<List<Pose>> {
-  var leads = routes.filter_map(poses => along(work, poses))
-  first = end_of(leads.first() else return []).position()
-  leads.append(slides_out(work))
-  least = squeeze * roomiest(work, leads)
-  var kept = List<List<Pose>>()
-  for lead in leads.sorted_by(lead => -tidy.tightest(work, lead)) {
-    is_new = not kept.any(other => is_one_move(work, end_of(other), end_of(lead)))
-    if is_new and tidy.tightest(work, lead) >= least { kept.push(lead) }
+// The widest lead-in to each place where the item can first have room, along one of some safe
+// routes or straight out. Those that end nearest to where the first route gets out come first.
+pub fn lead_ins_along(work: Job, routes: [List<Pose>]) -> List<LeadIn> {
+  var lead_ins = routes.filter_map(poses => along(work, poses))
+  first = end_of(lead_ins.first() else return []).position()
+  lead_ins.append(slides_out(work))
+  least = squeeze * most_clearance(work, lead_ins)
+  var kept = List<LeadIn>()
+  for lead_in in lead_ins.sorted_by(lead_in => -tidy.tightest(work, lead_in)) {
+    is_new = not kept.any(other => is_one_move(work, end_of(other), end_of(lead_in)))
+    if is_new and tidy.tightest(work, lead_in) >= least { kept.push(lead_in) }
   }
 
-  kept.sorted_by(lead => (end_of(lead).position() - first).length())
+  kept.sorted_by(lead_in => (end_of(lead_in).position() - first).length())
 }
 
-pub fn end_of(lead: [Pose]) -> Pose { lead[lead.size - 1] }
+pub fn end_of(lead_in: [Pose]) -> Pose { lead_in[lead_in.size - 1] }
 
 fn is_one_move(work: Job, from: Pose, to: Pose) -> Bool {
   from.stance == to.stance and work.clearance(from, to) >= room
 }
 
-fn roomiest(work: Job, leads: [List<Pose>]) -> F64 {
+fn most_clearance(work: Job, lead_ins: [LeadIn]) -> F64 {
   var most = 0.0
-  for lead in leads { most = max(most, tidy.tightest(work, lead)) }
+  for lead_in in lead_ins { most = max(most, tidy.tightest(work, lead_in)) }
   most
 }
 
 // The route as far as it has to be followed. Rounding can take a place in the middle of a step
 // nearer to a wall than the step goes.
-fn along(work: Job, poses: [Pose]) -> List<Pose>? {
+fn along(work: Job, poses: [Pose]) -> LeadIn? {
   for place in places_along(work, poses) {
     free = room_near(work, place.pose) else continue
-    var lead = poses[..place.step] + [place.pose, free]
-    lead.dedup()
+    var lead_in = poses[..place.step] + [place.pose, free]
+    lead_in.dedup()
     least = max(squeeze * tidy.tightest(work, poses[..=place.step]), touching)
-    if tidy.tightest(work, lead) >= least { return lead }
+    if tidy.tightest(work, lead_in) >= least { return lead_in }
   }
 
   none
 }
 
 // Forward, backward and to each side. Each slide ends at a wall, or at the latest beyond the plan.
-fn slides_out(work: Job) -> List<List<Pose>> {
+fn slides_out(work: Job) -> List<LeadIn> {
   start = work.start
   [vec2(1.0, 0.0), vec2(-1.0, 0.0), vec2(0.0, 1.0), vec2(0.0, -1.0)].filter_map(direction => {
     var travel = stride
