@@ -61,7 +61,7 @@ fn improve_on(work: Job, effort: Effort, known: Outcome, edit stopped_early: Lis
   proved require is_sound(work, known)
   claim is_sound(work, result)
 
-  wanted = Way.all.filter(way => way.has_room and is_worth_trying(work, known, way))
+  wanted = search.with_room.filter(pass => is_worth_trying(work, known, pass))
   is_tight = not tight_start.has_room(work, work.start)
   var best = known, lead_ins: List<LeadIn> = [[work.start]]
 
@@ -74,19 +74,24 @@ fn improve_on(work: Job, effort: Effort, known: Outcome, edit stopped_early: Lis
       routes.push(poses)
     }
 
-    if wanted.has(:flat) and as_if_upright(work, effort, edit stopped_early) is some(flat) {
+    if wanted.has(:flat_with_room)
+        and as_if_upright(work, effort, edit stopped_early) is some(flat) {
       if Way.of(work, flat) == :flat { return :found(flat) }
       routes.push(flat)
     }
 
     // A pass that stopped early may have missed a lead-in, and so any of the ways with room.
-    if not stopped_early.is_empty() { stopped_early.extend(wanted) }
+    if not stopped_early.is_empty() {
+      stopped_early.append(wanted.map(pass => ways.sought_by(pass)))
+    }
+
     lead_ins = tight_start.lead_ins_along(work, routes)
   }
 
-  for way in wanted {
+  for pass in wanted {
+    way = ways.sought_by(pass)
     if best is :found(poses) and not way.is_easier_than(Way.of(work, poses)) { break }
-    if with_room(work, effort, way, lead_ins, edit stopped_early) is some(poses) {
+    if with_room(work, effort, pass, lead_ins, edit stopped_early) is some(poses) {
       return :found(poses)
     }
 
@@ -107,7 +112,7 @@ fn improve_on(work: Job, effort: Effort, known: Outcome, edit stopped_early: Lis
 fn with_room(
   work: Job,
   effort: Effort,
-  way: Way,
+  pass: Pass,
   lead_ins: [LeadIn],
   edit stopped_early: List<Way>,
 ) -> List<Pose>? {
@@ -115,10 +120,10 @@ fn with_room(
 
   var onward = copy work
   for lead_in in lead_ins {
-    if not lead_in.all(pose => way.pass.allows(pose.stance)) { continue }
+    if not lead_in.all(pose => pass.allows(pose.stance)) { continue }
     onward.start = tight_start.end_of(lead_in)
-    :found(rest) = make_passes(onward, effort, [way.pass], room, edit stopped_early) else continue
-    return joined(work, lead_in, rest, way)
+    :found(rest) = make_passes(onward, effort, [pass], room, edit stopped_early) else continue
+    return joined(work, lead_in, rest, ways.sought_by(pass))
   }
 
   none
@@ -145,7 +150,7 @@ fn rolled_if_need_be(
   claim is_sound(work, result)
 
   if known is :found(_) or not search.can_roll(work) { return known }
-  make_passes(work, effort, [:tight_rolled, :last_rolled], touching, edit stopped_early)
+  make_passes(work, effort, search.with_rolling, touching, edit stopped_early)
 }
 
 // What the first passes would find if the item couldn't be tipped, unless that's how they ran.
@@ -161,9 +166,9 @@ fn as_if_upright(work: Job, effort: Effort, edit stopped_early: List<Way>) -> Li
 }
 
 // If even 1 mm was too much to ask without rolling, there's no point in asking for 16.
-fn is_worth_trying(work: Job, known: Outcome, way: Way) -> Bool {
-  if way.pass.may_tip and not work.may_go_on_end { return false }
-  if way.pass.may_roll { search.can_roll(work) } else { known is not :missed(:no_route_seen) }
+fn is_worth_trying(work: Job, known: Outcome, pass: Pass) -> Bool {
+  if pass.may_tip and not work.may_go_on_end { return false }
+  if pass.may_roll { search.can_roll(work) } else { known is not :missed(:no_route_seen) }
 }
 
 // Searches, and tidies the route without giving up `keep` millimeters.

@@ -4,6 +4,7 @@ import ./repeats { Entry }
 import ./route { Flaw, Route, Tightest }
 import ./search { Miss }
 import ./verdict { NewVerdict, OldVerdict, Verdicts }
+import ./ways { Faces }
 
 fn degrees(tenths: Int) -> Text { "{F64(tenths) / 10.0}°" }
 
@@ -77,11 +78,9 @@ fn route_lines(found: Route) -> List<Text> {
   lines
 }
 
-// Every way that's used counts, even if it's only at the start.
-fn ways_text(poses: [Pose]) -> Str {
-  uses_side = poses.any(pose => pose.stance == :on_side)
-  uses_end = poses.any(pose => pose.stance is :on_end | :on_end_from_side)
-  match (uses_side, uses_end) {
+fn carried_text(poses: [Pose]) -> Str {
+  faces = Faces.used_by(poses)
+  match (faces.side, faces.end) {
     (false, false) => "flat"
     (true, false) => "on its side"
     (false, true) => "on end"
@@ -127,7 +126,7 @@ fn item_text(name: Str, verdicts: Verdicts, is_brief: Bool) -> Text {
   ]
   if verdicts.new_search is :found(found) {
     if is_brief {
-      lines.push("Carried: {ways_text(found.poses)}")
+      lines.push("Carried: {carried_text(found.poses)}")
     } else {
       lines.append(route_lines(found))
     }

@@ -18,7 +18,7 @@ test "rolls, and tips from the side, have their own words" {
   expect step_text(end, side) == "Lower it onto its side, keeping its middle over (1, 2)"
 }
 
-test ways_text {
+test carried_text {
   [at(0, 0), at(5, 0)]                              => "flat"
   [on_side(0, 0), at(0, 0)]                         => "on its side"
   [at(0, 0), on_end(0, 0), at(0, 0)]                => "on end"

@@ -50,6 +50,17 @@ pub const room = 16.0 - touching
 // Tipping is hard work, so it's only tried once the item can't go flat with 8 mm or more.
 pub const without_rolling: List<Pass> = [:wide, :snug, :tipped, :tight, :last]
 
+// One pass for each way that has room, from the easiest to the hardest.
+pub const with_room: List<Pass> = [
+  :flat_with_room,
+  :side_with_room,
+  :end_with_room,
+  :both_with_room,
+]
+
+// For an item that only fits if it's rolled, however tight that is.
+pub const with_rolling: List<Pass> = [:tight_rolled, :last_rolled]
+
 // A tip or a roll costs as much as carrying the item this many millimeters.
 const tip_cost = 2000.0
 

@@ -5,16 +5,16 @@ import ./search { Pass, room }
 import ./tidy
 import ./tight_start
 
-// `pass` is the search's first pass that looks for just that way.
-pub table Way  | has_room: Bool | pass: Pass {
-  flat         | true           | :flat_with_room
-  side         | true           | :side_with_room
-  end          | true           | :end_with_room
-  side_and_end | true           | :both_with_room
-  tight        | false          | :tight
-  tight_rolled | false          | :tight_rolled
+pub table Way  | has_room: Bool {
+  flat         | true
+  side         | true
+  end          | true
+  side_and_end | true
+  tight        | false
+  tight_rolled | false
 }
 
+// The way that a pass looks for, and that it may have missed if it stops early.
 pub table sought_by(pass: Pass) -> Way {
   :wide or :snug or :flat_with_room => :flat
   :side_with_room                   => :side
@@ -25,6 +25,16 @@ pub table sought_by(pass: Pass) -> Way {
 }
 
 pub fn Way.is_easier_than(self, other: Way) -> Bool { Int(self) < Int(other) }
+
+// Which faces a route puts the item on, even if that's only at the start.
+pub data Faces { side: Bool, end: Bool }
+
+pub fn Faces.used_by(poses: [Pose]) -> Faces {
+  Faces {
+    side: poses.any(pose => pose.stance is :on_side | :on_end_from_side),
+    end: poses.any(pose => pose.stance is :on_end | :on_end_from_side),
+  }
+}
 
 // What a way says in plain terms. From a tight start, that leaves open whether it has room.
 pub spec fn Way.describes(self, work: Job, poses: [Pose]) -> Bool {
@@ -38,9 +48,8 @@ pub spec fn Way.describes(self, work: Job, poses: [Pose]) -> Bool {
 pub fn Way.of(work: Job, poses: [Pose]) -> Way {
   claim result.describes(work, poses)
 
-  uses_side = poses.any(pose => pose.stance is :on_side | :on_end_from_side)
-  uses_end = poses.any(pose => pose.stance is :on_end | :on_end_from_side)
-  match (tight_start.keeps_room(work, poses), uses_side, uses_end) {
+  faces = Faces.used_by(poses)
+  match (tight_start.keeps_room(work, poses), faces.side, faces.end) {
     (true, false, false) => :flat
     (true, true, false) => :side
     (true, false, true) => :end
