@@ -1,4 +1,8 @@
 // Chooses how an item is carried: flat, then on its side, then on end, and then whatever fits.
+//
+// An item that starts flat first gets the passes without rolling, which are all that most need.
+// Then `from_open_start` or `from_tight_start` looks for an easier way. They make the same passes,
+// but a tight start needs them in another order, so each gives its own from top to bottom.
 import tasks
 import ./geometry { touching }
 import ./job { Job }
@@ -7,10 +11,10 @@ import ./route { Route, is_safe }
 import ./search { Effort, Outcome, Pass, room }
 import ./tidy
 import ./tight_start { LeadIn }
-import ./ways { Way }
+import ./ways { Way, sought_by }
 
-spec fn is_sound(work: Job, outcome: Outcome) -> Bool {
-  if outcome is :found(poses) { is_safe(work, poses) }
+spec fn is_sound(work: Job, outcome: Outcome?) -> Bool {
+  if outcome is some(:found(poses)) { is_safe(work, poses) }
 }
 
 // `stopped_early` has each way that the search was trying when it stopped early.
@@ -23,11 +27,11 @@ pub fn easiest_route(work: Job, effort: Effort, goes_flat: Bool = false) -> Choi
 
   // The search without rolls comes first and has cells of its own, so rolling can't cost a route.
   claim work.start.stance != :flat
-    or any search.find_route(asked, given, passes) returned unrolled {
+    or any search.find_route(asked, given, passes) returned searched {
       identical(asked, work)
         and given == effort
         and passes == search.without_rolling
-        and if unrolled.outcome is :found(_) { result.outcome is :found(_) }
+        and if searched.outcome is :found(_) { result.outcome is :found(_) }
     }
 
   // Every pass goes through the one function that notes whether it stopped early.
@@ -35,81 +39,130 @@ pub fn easiest_route(work: Job, effort: Effort, goes_flat: Bool = false) -> Choi
 
   var stopped_early = List<Way>()
   if work.start.stance != :flat {
-    outcome = improve_on(work, effort, :missed(:no_route_seen), edit stopped_early)
+    outcome = improve_on(work, effort, none, edit stopped_early)
     return Choice { outcome, stopped_early }
   }
 
-  known = make_passes(work, effort, search.without_rolling, touching, edit stopped_early)
-  if goes_flat { return Choice { outcome: known, stopped_early } }
+  unrolled = make_passes(work, effort, search.without_rolling, touching, edit stopped_early)
+  if goes_flat { return Choice { outcome: unrolled, stopped_early } }
+
+  // A panic from here on mustn't lose the route that's already been found.
   improved = tasks.isolated(() => {
     var all_stopped_early = stopped_early
-    outcome = improve_on(work, effort, known, edit all_stopped_early)
+    outcome = improve_on(work, effort, unrolled, edit all_stopped_early)
     Choice { outcome, stopped_early: all_stopped_early }
   }) catch tasks.StopReport(_) {
     Choice { outcome: :missed(:broke_down), stopped_early }
   }
 
-  if known is :found(_) and improved.outcome is :missed(_) {
-    Choice { ..improved, outcome: known }
+  if unrolled is :found(_) and improved.outcome is :missed(_) {
+    Choice { ..improved, outcome: unrolled }
   } else {
     improved
   }
 }
 
-// `known` is what the search found without rolling.
-fn improve_on(work: Job, effort: Effort, known: Outcome, edit stopped_early: List<Way>) -> Outcome {
-  proved require is_sound(work, known)
+// `unrolled` is how the passes without rolling ended. An item that starts on its side had none.
+fn improve_on(
+  work: Job,
+  effort: Effort,
+  unrolled: Outcome?,
+  edit stopped_early: List<Way>,
+) -> Outcome {
+  proved require is_sound(work, unrolled)
   claim is_sound(work, result)
 
-  wanted = search.with_room.filter(pass => is_worth_trying(work, known, pass))
-  is_tight = not tight_start.has_room(work, work.start)
-  var best = known, lead_ins: List<LeadIn> = [[work.start]]
-
-  // From a tight start, it takes a route of some kind to show the lead-ins.
-  if is_tight {
-    best = rolled_if_need_be(work, effort, known, edit stopped_early)
-    var routes = List<List<Pose>>()
-    if best is :found(poses) {
-      if Way.of(work, poses) == :flat { return best }
-      routes.push(poses)
-    }
-
-    if wanted.has(:flat_with_room)
-        and as_if_upright(work, effort, edit stopped_early) is some(flat) {
-      if Way.of(work, flat) == :flat { return :found(flat) }
-      routes.push(flat)
-    }
-
-    // A pass that stopped early may have missed a lead-in, and so any of the ways with room.
-    if not stopped_early.is_empty() {
-      stopped_early.append(wanted.map(pass => ways.sought_by(pass)))
-    }
-
-    lead_ins = tight_start.lead_ins_along(work, routes)
+  if tight_start.has_room(work, work.start) {
+    from_open_start(work, effort, unrolled, edit stopped_early)
+  } else {
+    from_tight_start(work, effort, unrolled, edit stopped_early)
   }
+}
 
-  for pass in wanted {
-    way = ways.sought_by(pass)
-    if best is :found(poses) and not way.is_easier_than(Way.of(work, poses)) { break }
-    if with_room(work, effort, pass, lead_ins, edit stopped_early) is some(poses) {
+// Each way is tried with 16 mm. A tighter route is the last resort, so it's looked for last.
+fn from_open_start(
+  work: Job,
+  effort: Effort,
+  unrolled: Outcome?,
+  edit stopped_early: List<Way>,
+) -> Outcome {
+  proved require is_sound(work, unrolled)
+  claim is_sound(work, result)
+
+  for pass in easier_than(way_found(work, unrolled), worth_making(work, unrolled)) {
+    if route_with_room(work, effort, pass, [[work.start]], edit stopped_early) is some(poses) {
       return :found(poses)
     }
 
-    // Being free to tip mustn't cost an item a flat route. From a tight start, this was tried
-    // above.
-    if way == :flat and stopped_early.has(:flat) and not is_tight {
-      if as_if_upright(work, effort, edit stopped_early) is some(flat)
-          and Way.of(work, flat) == :flat {
-        return :found(flat)
-      }
+    // Being free to tip mustn't cost an item a flat route that an upright one would get.
+    if pass == :flat_with_room and stopped_early.has(:flat) {
+      poses = as_if_upright(work, effort, edit stopped_early) else continue
+      if Way.of(work, poses) == :flat { return :found(poses) }
     }
   }
 
-  if is_tight { best } else { rolled_if_need_be(work, effort, known, edit stopped_early) }
+  last_resort(work, effort, unrolled, edit stopped_early)
+}
+
+// No pass can ask for 16 mm until the item is out, and it takes a route to show where that is. So
+// the tighter routes are looked for first, and then each way is tried from where they get out.
+fn from_tight_start(
+  work: Job,
+  effort: Effort,
+  unrolled: Outcome?,
+  edit stopped_early: List<Way>,
+) -> Outcome {
+  proved require is_sound(work, unrolled)
+  claim is_sound(work, result)
+
+  fallback = last_resort(work, effort, unrolled, edit stopped_early)
+  fallback_way = way_found(work, fallback)
+  if fallback_way == :flat { return fallback }
+  var routes = List<List<Pose>>()
+  if fallback is :found(poses) { routes.push(poses) }
+
+  // The fallback may tip the item to get it out, so this looks for a lead-in that's flat too.
+  passes = worth_making(work, unrolled)
+  if passes.has(:flat_with_room)
+      and as_if_upright(work, effort, edit stopped_early) is some(poses) {
+    if Way.of(work, poses) == :flat { return :found(poses) }
+    routes.push(poses)
+  }
+
+  // A pass that stopped early may have missed a lead-in, and so any of the ways with room.
+  if not stopped_early.is_empty() { stopped_early.append(passes.map(pass => sought_by(pass))) }
+
+  lead_ins = tight_start.lead_ins_along(work, routes)
+  for pass in easier_than(fallback_way, passes) {
+    if route_with_room(work, effort, pass, lead_ins, edit stopped_early) is some(poses) {
+      return :found(poses)
+    }
+  }
+
+  fallback
+}
+
+// The passes that ask for 16 mm and could get them. One that doesn't roll is no use to an item that
+// starts on its side, or for which even 1 mm was too much to ask without rolling.
+fn worth_making(work: Job, unrolled: Outcome?) -> List<Pass> {
+  needs_rolling = unrolled is none or unrolled is some(:missed(:no_route_seen))
+  search.with_room.filter(pass => {
+    if pass.may_tip and not work.may_go_on_end { return false }
+    if pass.may_roll { search.can_roll(work) } else { not needs_rolling }
+  })
+}
+
+fn way_found(work: Job, outcome: Outcome?) -> Way? {
+  if outcome is some(:found(poses)) { Way.of(work, poses) } else { none }
+}
+
+// The passes that would improve on the way that's been found, if one has.
+fn easier_than(found: Way?, passes: [Pass]) -> List<Pass> {
+  passes.filter(pass => if found is some(way) { sought_by(pass).is_easier_than(way) } else { true })
 }
 
 // Looks for one way with 16 mm, from the end of each lead-in in turn.
-fn with_room(
+fn route_with_room(
   work: Job,
   effort: Effort,
   pass: Pass,
@@ -123,7 +176,7 @@ fn with_room(
     if not lead_in.all(pose => pass.allows(pose.stance)) { continue }
     onward.start = tight_start.end_of(lead_in)
     :found(rest) = make_passes(onward, effort, [pass], room, edit stopped_early) else continue
-    return joined(work, lead_in, rest, ways.sought_by(pass))
+    return joined(work, lead_in, rest, sought_by(pass))
   }
 
   none
@@ -140,16 +193,20 @@ fn joined(work: Job, lead_in: [Pose], rest: [Pose], way: Way) -> List<Pose> {
   if way.is_easier_than(Way.of(work, shorter)) { whole.poses } else { shorter }
 }
 
-fn rolled_if_need_be(
+// Any route, however tight. The item is only rolled for it if there's none without rolling.
+fn last_resort(
   work: Job,
   effort: Effort,
-  known: Outcome,
+  unrolled: Outcome?,
   edit stopped_early: List<Way>,
 ) -> Outcome {
-  proved require is_sound(work, known)
+  proved require is_sound(work, unrolled)
   claim is_sound(work, result)
 
-  if known is :found(_) or not search.can_roll(work) { return known }
+  if unrolled is some(outcome) and (outcome is :found(_) or not search.can_roll(work)) {
+    return outcome
+  }
+
   make_passes(work, effort, search.with_rolling, touching, edit stopped_early)
 }
 
@@ -163,12 +220,6 @@ fn as_if_upright(work: Job, effort: Effort, edit stopped_early: List<Way>) -> Li
   :found(poses) = make_passes(upright, effort, search.without_rolling, touching, edit stopped_early)
     else return none
   poses
-}
-
-// If even 1 mm was too much to ask without rolling, there's no point in asking for 16.
-fn is_worth_trying(work: Job, known: Outcome, pass: Pass) -> Bool {
-  if pass.may_tip and not work.may_go_on_end { return false }
-  if pass.may_roll { search.can_roll(work) } else { known is not :missed(:no_route_seen) }
 }
 
 // Searches, and tidies the route without giving up `keep` millimeters.
@@ -185,12 +236,11 @@ fn make_passes(
       and given == effort
       and tried == passes
       and (result is :found(_)) == (searched.outcome is :found(_))
-      and stopped_early
-        == old stopped_early + searched.stopped_early.map(one => ways.sought_by(one))
+      and stopped_early == old stopped_early + searched.stopped_early.map(one => sought_by(one))
   }
 
   searched = search.find_route(work, effort, passes)
-  stopped_early.append(searched.stopped_early.map(pass => ways.sought_by(pass)))
+  stopped_early.append(searched.stopped_early.map(pass => sought_by(pass)))
   :found(poses) = searched.outcome else return searched.outcome
   rough = Route.checked(work, poses) catch _ { panic("the search's route is unsafe") }
   :found(tidy.tidied(work, rough.poses, keep))
