@@ -106,35 +106,6 @@ type Search {
   barred: Set<(Node, Node)> = Set(),
 }
 
-// Where to search from. A pass wants its clearance at the start too, so an item that's parked
-// by a wall is first eased off it.
-pub fn eased_start(work: Job) -> Pose {
-  start = work.start
-  if work.clearance(start, start) >= Pass.snug.wanted or work.is_delivered(start) { return start }
-
-  eased(work, start)
-}
-
-// The pose with the most clearance that's reached by a short slide that comes no nearer to
-// anything.
-pub fn eased(work: Job, start: Pose) -> Pose {
-  parked = work.clearance(start, start)
-  var best = start, most = parked
-  for size in [1, 2, 4, 8, 16, 32, 64, 128] {
-    for x in [start.x, start.x - size, start.x + size] {
-      for y in [start.y, start.y - size, start.y + size] {
-        slid = Pose { ..start, x, y }
-        gap = min(work.clearance(slid, slid), Pass.wide.wanted)
-        if gap > most + 0.25 and work.clearance(start, slid) >= max(parked - touching, touching) {
-          (best, most) = (slid, gap)
-        }
-      }
-    }
-  }
-
-  best
-}
-
 // Makes the passes in order, until one finds a route.
 pub fn find_route(work: Job, effort: Effort, passes: [Pass] = without_rolling) -> Searched {
   require passes.all(pass => pass.allows(work.start.stance)),

@@ -1,9 +1,15 @@
 // How an item gets from a tight start to where it can first have 16 mm, which count from there on.
+//
+// There are three parts, in the order that they're used:
+// 1. `eased_start` slides the item off a wall, which is all that most tight starts need.
+// 2. If it's still tight, as in a recess, `lead_ins_along` finds where the search can go on from.
+// 3. `keeps_room` judges whether a finished route, old or new, has the 16 mm once it's out.
+// The passes that are made in between are in `handling.from_tight_start`.
 import vectors { vec2 }
 import ./geometry { touching }
 import ./job { Job }
 import ./motion { Pose, reach }
-import ./search { room }
+import ./search { Pass, room }
 import ./tidy
 
 // The poses that lead from the start to one where the item has room.
@@ -21,11 +27,60 @@ const squeeze = 0.5
 
 pub fn has_room(work: Job, pose: Pose) -> Bool { work.clearance(pose, pose) >= room }
 
+// Where to search from. A pass wants its clearance at the start too, so an item that's parked by a
+// wall is first eased off it.
+//
+// This asks for the snug pass's full 16 mm, where `has_room` allows 0.001 mm less for rounding. So
+// the two differ only for a start between 15.999 and 16 mm, such as an exact 16 that's measured at
+// an angle. That start is eased, since the snug pass could rule it out, but it isn't a tight one.
+pub fn eased_start(work: Job) -> Pose {
+  start = work.start
+  if work.clearance(start, start) >= Pass.snug.wanted or work.is_delivered(start) { return start }
+
+  eased(work, start)
+}
+
+// The pose with the most clearance that's reached by a short slide that comes no nearer to
+// anything.
+fn eased(work: Job, start: Pose) -> Pose {
+  parked = work.clearance(start, start)
+  var best = start, most = parked
+  for size in [1, 2, 4, 8, 16, 32, 64, 128] {
+    for x in [start.x, start.x - size, start.x + size] {
+      for y in [start.y, start.y - size, start.y + size] {
+        slid = Pose { ..start, x, y }
+        gap = min(work.clearance(slid, slid), Pass.wide.wanted)
+        if gap > most + 0.25 and work.clearance(start, slid) >= max(parked - touching, touching) {
+          (best, most) = (slid, gap)
+        }
+      }
+    }
+  }
+
+  best
+}
+
 // A pose with room, at most one short slide away.
 fn room_near(work: Job, pose: Pose) -> Pose? {
   if has_room(work, pose) { return pose }
-  eased = search.eased(work, pose)
+  eased = eased(work, pose)
   if has_room(work, eased) { eased } else { none }
+}
+
+// The widest lead-in to each place where the item can first have room, along one of some safe
+// routes or straight out. Those that end nearest to where the first route gets out come first.
+pub fn lead_ins_along(work: Job, routes: [List<Pose>]) -> List<LeadIn> {
+  var lead_ins = routes.filter_map(poses => along(work, poses))
+  first = end_of(lead_ins.first() else return []).position()
+  lead_ins.append(slides_out(work))
+  least = squeeze * most_clearance(work, lead_ins)
+  var kept = List<LeadIn>()
+  for lead_in in lead_ins.sorted_by(lead_in => -tidy.tightest(work, lead_in)) {
+    is_new = not kept.any(other => is_one_move(work, end_of(other), end_of(lead_in)))
+    if is_new and tidy.tightest(work, lead_in) >= least { kept.push(lead_in) }
+  }
+
+  kept.sorted_by(lead_in => (end_of(lead_in).position() - first).length())
 }
 
 // Whether a route has 16 mm from where the item can first have them. One that scrapes along a wall
@@ -47,22 +102,6 @@ pub fn keeps_room(work: Job, poses: [Pose]) -> Bool {
   }
 
   true
-}
-
-// The widest lead-in to each place where the item can first have room, along one of some safe
-// routes or straight out. Those that end nearest to where the first route gets out come first.
-pub fn lead_ins_along(work: Job, routes: [List<Pose>]) -> List<LeadIn> {
-  var lead_ins = routes.filter_map(poses => along(work, poses))
-  first = end_of(lead_ins.first() else return []).position()
-  lead_ins.append(slides_out(work))
-  least = squeeze * most_clearance(work, lead_ins)
-  var kept = List<LeadIn>()
-  for lead_in in lead_ins.sorted_by(lead_in => -tidy.tightest(work, lead_in)) {
-    is_new = not kept.any(other => is_one_move(work, end_of(other), end_of(lead_in)))
-    if is_new and tidy.tightest(work, lead_in) >= least { kept.push(lead_in) }
-  }
-
-  kept.sorted_by(lead_in => (end_of(lead_in).position() - first).length())
 }
 
 pub fn end_of(lead_in: [Pose]) -> Pose { lead_in[lead_in.size - 1] }

@@ -7,6 +7,7 @@ import ./old_module
 import ./route { Flaw, Route, is_safe }
 import ./search { Effort, Miss }
 import ./tidy
+import ./tight_start
 import ./ways { Way }
 
 pub type OldVerdict = safe(Route) | unsafe(Flaw) | no_route | only_carries_flat | broke_down
@@ -180,7 +181,7 @@ fn search_verdict(
   }
 
   // The rest of the route is tidied by itself, so that it keeps more clearance than the start has.
-  onward = Job { ..work, start: search.eased_start(work) }
+  onward = Job { ..work, start: tight_start.eased_start(work) }
   choice = handling.easiest_route(onward, effort, goes_flat)
   stopped_early = choice.stopped_early
   var poses = match take choice.outcome {
