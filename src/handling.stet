@@ -8,21 +8,57 @@ import ./geometry { touching }
 import ./job { Job }
 import ./motion { Pose }
 import ./route { Route, is_safe }
-import ./search { Effort, Outcome, Pass, room }
+import ./search { Effort, Miss, Outcome, Pass, room }
 import ./tidy
 import ./tight_start { LeadIn }
-import ./ways { Way, sought_by }
+import ./ways { RankedRoute, Way, sought_by }
 
 spec fn is_sound(work: Job, outcome: Outcome?) -> Bool {
   if outcome is some(:found(poses)) { is_safe(work, poses) }
 }
 
+pub type Answer = found(RankedRoute) | missed(Miss)
+
 // `stopped_early` has each way that the search was trying when it stopped early.
-pub data Choice { outcome: Outcome, stopped_early: List<Way> }
+pub data Findings { answer: Answer, stopped_early: List<Way> = [] }
 
 // A tidied route, in the easiest way that leaves room. `goes_flat` says that the old module has a
 // flat route with room, so that no other way is needed.
-pub fn easiest_route(work: Job, effort: Effort, goes_flat: Bool = false) -> Choice {
+pub fn easiest_route(work: Job, effort: Effort, goes_flat: Bool = false) -> Findings {
+  claim if result.answer is :found(fresh) { fresh.is_true_to(work) }
+
+  // An item that only has to be rolled flat isn't moved first, however tight that is.
+  claim if work.start.stance == :on_side and is_safe(work, roll_in_place(work)) {
+    result.answer is :found(fresh) and fresh.route.poses == roll_in_place(work)
+  }
+
+  if work.start.stance == :on_side and if_safe(work, roll_in_place(work)) is some(roll) {
+    return Findings { answer: :found(RankedRoute.of(work, roll)) }
+  }
+
+  // The rest of the route is tidied by itself, so that it keeps more clearance than the start has.
+  onward = Job { ..work, start: tight_start.eased_start(work) }
+  Choice { outcome, stopped_early } = try_each_way(onward, effort, goes_flat)
+  var poses = match take outcome {
+    :found(found) => found
+    :missed(miss) => return Findings { answer: :missed(miss), stopped_early }
+  }
+
+  if onward.start != work.start { poses.insert(0, work.start) }
+  whole = if_safe(work, poses) else panic("the slide from the start is unsafe")
+  Findings { answer: :found(RankedRoute.of(work, whole)), stopped_early }
+}
+
+fn roll_in_place(work: Job) -> [Pose; 2] { [work.start, Pose { ..work.start, stance: :flat }] }
+
+fn if_safe(work: Job, poses: [Pose]) -> Route? {
+  Route.checked(work, poses) catch _ { return none }
+}
+
+// The findings from the eased start, before the slide to it is put back.
+data Choice { outcome: Outcome, stopped_early: List<Way> }
+
+fn try_each_way(work: Job, effort: Effort, goes_flat: Bool) -> Choice {
   claim if result.outcome is :found(poses) { is_safe(work, poses) }
 
   // The search without rolls comes first and has cells of its own, so rolling can't cost a route.

@@ -6,8 +6,8 @@ import ./samples {
 import ./survey { Item, Survey }
 
 fn chosen(work: Job) -> Route {
-  :found(poses) = easiest_route(work, 10).outcome else panic("no route")
-  Route.checked(work, poses) catch flaw { panic("unsafe: {flaw}") }
+  :found(ranked) = easiest_route(work, 10).answer else panic("no route")
+  Route.checked(work, ranked.route.poses) catch flaw { panic("unsafe: {flaw}") }
 }
 
 fn chosen_stances(work: Job) -> List<Stance> { stances(chosen(work).poses) }
@@ -64,5 +64,5 @@ test "a flat route with room to spare is the one that's found without rolling" {
   destination = each([rectangle(2000, 0, 4000, 2000), rectangle(2500, 500, 3406, 1066)])
   work = Job(Survey { ..doorway(632), destination }, item(900, 560, 200))
   :found(poses) = search.find_route(work, 10).outcome else panic("it fits")
-  expect easiest_route(work, 10).outcome == :found(tidy.tidied(work, poses))
+  expect chosen(work).poses == tidy.tidied(work, poses)
 }

@@ -1,14 +1,13 @@
 // What each version says about an item, and which route the surveyor gets.
 import tasks
-import ./handling
+import ./handling { Findings }
 import ./job { Job }
 import ./motion { Pose }
 import ./old_module
 import ./route { Flaw, Route, is_safe }
 import ./search { Effort, Miss }
 import ./tidy
-import ./tight_start
-import ./ways { Way }
+import ./ways { RankedRoute, Way }
 
 pub type OldVerdict = safe(Route) | unsafe(Flaw) | no_route | only_carries_flat | broke_down
 
@@ -18,25 +17,8 @@ pub type NewVerdict = found(Route) | no_route(Miss)
 // `may_have_missed_easier` says that the search stopped early on an easier way than the route's.
 pub data Verdicts { old_module: OldVerdict, new_search: NewVerdict, may_have_missed_easier: Bool }
 
-// What the search found, and the way that each version's safe route carries the item. The ways are
-// worked out in the search's task, so that a panic there can't lose the old module's route.
-data Findings {
-  verdict: NewVerdict,
-  new_way: Way? = none,
-  old_way: Way? = none,
-  stopped_early: List<Way> = [],
-}
-
-fn Findings.may_have_missed_easier(self, chosen: Way?) -> Bool {
-  chosen is some(way) and @stopped_early.any(tried => tried.is_easier_than(way))
-}
-
-// A route's clearance is 16 mm or more just when its start and each of its steps have them.
-spec fn is_measured(work: Job, checked_route: Route) -> Bool {
-  (checked_route.clearance.millimeters >= search.room)
-    == (work.clearance(work.start, work.start) >= search.room
-      and tidy.keeps(work, checked_route.poses, search.room))
-}
+// The part of the verdicts that depends on the search.
+data Decision { verdict: NewVerdict, may_have_missed_easier: Bool = false }
 
 pub fn assess(work: Job, effort: Effort) -> Verdicts {
   claim if result.new_search is :found(chosen) { is_safe(work, chosen.poses) }
@@ -79,183 +61,106 @@ pub fn assess(work: Job, effort: Effort) -> Verdicts {
     result.new_search is :found(chosen) and Way.of(work, chosen.poses) == :flat
   }
 
-  // It's the chosen route that the ways that stopped early are compared with, whoever found it.
-  claim if result.new_search is :found(chosen) {
-    any ask_search(_, _, _) returned searched {
+  // It's the chosen route that's compared with the ways that stopped early, whoever found it.
+  claim if ask_search(_, _, _) failed {
+    not result.may_have_missed_easier
+  } else if result.new_search is :found(chosen) {
+    any handling.easiest_route(_, _, _) returned findings {
       result.may_have_missed_easier
-        == any tried in searched.stopped_early { tried.is_easier_than(Way.of(work, chosen.poses)) }
+        == any tried in findings.stopped_early { tried.is_easier_than(Way.of(work, chosen.poses)) }
     }
   }
 
-  if work.start.stance != :flat { return search_alone(work, effort, :only_carries_flat) }
-
-  proposal = ask_old_module(work) catch tasks.StopReport(_) {
-    return search_alone(work, effort, :broke_down)
+  old_verdict: OldVerdict = if work.start.stance == :flat {
+    judge_old(work, ask_old_module(work)) catch tasks.StopReport(_) { :broke_down }
+  } else {
+    :only_carries_flat
   }
 
-  old_route = if judge_old(work, proposal) is :safe(_) { proposal } else { none }
-  searched = ask_search(work, effort, old_route)
-  verdicts = decide(work, proposal, searched)
-
-  // The search was given the route that `decide` judged.
-  prove if verdicts.old_module is :safe(known)
-      and (searched.verdict is :found(_) or searched.stopped_early.size > 0) {
-    searched.old_way == Way.of(work, known.poses)
+  decision = ask_search(work, effort, old_verdict) catch tasks.StopReport(_) {
+    without_search(old_verdict)
   }
 
-  verdicts
-}
-
-fn search_alone(work: Job, effort: Effort, old_verdict: OldVerdict) -> Verdicts {
-  searched = ask_search(work, effort)
   Verdicts {
     old_module: old_verdict,
-    new_search: searched.verdict,
-    may_have_missed_easier: searched.may_have_missed_easier(searched.new_way),
+    new_search: decision.verdict,
+    may_have_missed_easier: decision.may_have_missed_easier,
   }
-}
-
-// A panic in the search is logged, and costs neither the old module's route nor the later items.
-fn ask_search(work: Job, effort: Effort, old_route: List<Pose>? = none) -> Findings {
-  claim if result.verdict is :found(fresh) {
-    is_safe(work, fresh.poses)
-      and is_measured(work, fresh)
-      and result.new_way is some(new_way)
-      and new_way == Way.of(work, fresh.poses)
-      and new_way.describes(work, fresh.poses)
-  }
-
-  claim if old_route is some(poses)
-      and (result.verdict is :found(_) or result.stopped_early.size > 0) {
-    result.old_way is some(old_way)
-      and old_way == Way.of(work, poses)
-      and old_way.describes(work, poses)
-  }
-
-  tasks.isolated(() => findings(work, effort, old_route)) catch tasks.StopReport(_) {
-    Findings { verdict: :no_route(:broke_down) }
-  }
-}
-
-fn findings(work: Job, effort: Effort, old_route: List<Pose>?) -> Findings {
-  claim if result.verdict is :found(fresh) {
-    is_safe(work, fresh.poses)
-      and is_measured(work, fresh)
-      and result.new_way is some(new_way)
-      and new_way == Way.of(work, fresh.poses)
-      and new_way.describes(work, fresh.poses)
-  }
-
-  claim if old_route is some(poses)
-      and (result.verdict is :found(_) or result.stopped_early.size > 0) {
-    result.old_way is some(old_way)
-      and old_way == Way.of(work, poses)
-      and old_way.describes(work, poses)
-  }
-
-  old_way = old_route.map(poses => Way.of(work, poses))
-  var stopped_early = List<Way>()
-  verdict = search_verdict(work, effort, old_way == :flat, edit stopped_early)
-  new_way = if verdict is :found(fresh) { Way.of(work, fresh.poses) } else { none }
-  Findings { verdict, new_way, old_way, stopped_early }
 }
 
 // A crash in the C code is a panic in its caller, so this runs it in a task of its own.
 fn ask_old_module(work: Job) -> List<Pose>? { tasks.isolated(() => old_module.propose_route(work)) }
 
-fn search_verdict(
-  work: Job,
-  effort: Effort,
-  goes_flat: Bool,
-  edit stopped_early: List<Way>,
-) -> NewVerdict {
-  claim if result is :found(fresh) { is_safe(work, fresh.poses) and is_measured(work, fresh) }
-
-  // An item that only has to be rolled flat isn't moved first, however tight that is.
-  claim if work.start.stance == :on_side and is_safe(work, roll_in_place(work)) {
-    result is :found(fresh) and fresh.poses == roll_in_place(work)
-  }
-
-  if work.start.stance == :on_side and checked(work, roll_in_place(work)) is some(roll) {
-    return :found(roll)
-  }
-
-  // The rest of the route is tidied by itself, so that it keeps more clearance than the start has.
-  onward = Job { ..work, start: tight_start.eased_start(work) }
-  choice = handling.easiest_route(onward, effort, goes_flat)
-  stopped_early = choice.stopped_early
-  var poses = match take choice.outcome {
-    :found(found) => found
-    :missed(miss) => return :no_route(miss)
-  }
-
-  if onward.start != work.start { poses.insert(0, work.start) }
-  :found(Route.checked(work, poses) catch _ { panic("the slide from the start is unsafe") })
-}
-
-fn roll_in_place(work: Job) -> [Pose; 2] { [work.start, Pose { ..work.start, stance: :flat }] }
-
-fn checked(work: Job, poses: [Pose]) -> Route? {
-  Route.checked(work, poses) catch _ { return none }
-}
-
-fn decide(work: Job, old_proposal: List<Pose>?, searched: Findings) -> Verdicts {
-  proved require if searched.verdict is :found(fresh) { is_safe(work, fresh.poses) }
-
-  claim never panics
-  claim (result.old_module is :safe(_)) == (old_proposal is some(poses) and is_safe(work, poses))
-  claim (result.new_search is :found(_))
-    == (result.old_module is :safe(_) or searched.verdict is :found(_))
-  claim if result.new_search is :found(chosen) { is_safe(work, chosen.poses) }
-
-  // A piano is never tipped.
-  claim if result.new_search is :found(chosen) {
-    every pose in chosen.poses { work.allows(pose.stance) }
-  }
-
-  claim if result.old_module is :safe(known) {
-    is_measured(work, known) and old_proposal == known.poses
-  }
-
-  claim if result.old_module is :safe(known)
-      and not (searched.verdict is :found(fresh) and replaces_old(searched, fresh, known)) {
-    identical(result.new_search, NewVerdict.found(known))
-      and result.may_have_missed_easier == searched.may_have_missed_easier(searched.old_way)
-  } else {
-    identical(result.new_search, searched.verdict)
-      and result.may_have_missed_easier == searched.may_have_missed_easier(searched.new_way)
-  }
-
-  old_verdict = judge_old(work, old_proposal)
-  var new_verdict = searched.verdict, way = searched.new_way
-
-  // The old module's pushes and turns are the easier to follow, so they win unless they're tighter.
-  if old_verdict is :safe(known)
-      and not (new_verdict is :found(fresh) and replaces_old(searched, fresh, known)) {
-    (new_verdict, way) = (:found(known), searched.old_way)
-  }
-
-  Verdicts {
-    old_module: old_verdict,
-    new_search: new_verdict,
-    may_have_missed_easier: searched.may_have_missed_easier(way),
-  }
-}
-
 fn judge_old(work: Job, proposal: List<Pose>?) -> OldVerdict {
+  claim never panics
+  claim (result is :safe(_)) == (proposal is some(poses) and is_safe(work, poses))
+  claim if result is :safe(known) { ways.is_measured(work, known) and proposal == known.poses }
+
   poses = proposal else return :no_route
   :safe(Route.checked(work, poses) catch flaw { return :unsafe(flaw) })
 }
 
-// A tight start is the tightest place on both routes, so their clearances can't tell them apart.
-fn replaces_old(searched: Findings, fresh: Route, known: Route) -> Bool {
-  if searched.old_way?.has_room == true {
-    return searched.new_way == :flat and has_more_clearance(fresh, known)
-  }
-
-  searched.new_way?.has_room == true or has_more_clearance(fresh, known)
+// A panic in this task is logged, and costs neither the old module's route nor the later items.
+// Ranking a route could panic too, which is why the old one is only ranked in here.
+fn ask_search(work: Job, effort: Effort, old_verdict: OldVerdict) -> Decision {
+  tasks.isolated(() => {
+    known = if old_verdict is :safe(found) { RankedRoute.of(work, found) } else { none }
+    decide(known, handling.easiest_route(work, effort, goes_flat: known?.way == :flat))
+  })
 }
 
+fn without_search(old_verdict: OldVerdict) -> Decision {
+  claim never panics
+
+  Decision {
+    verdict: if old_verdict is :safe(known) { :found(known) } else { :no_route(:broke_down) },
+  }
+}
+
+// Chooses between the old module's safe route, if it has one, and what the search found.
+fn decide(known: RankedRoute?, findings: Findings) -> Decision {
+  claim never panics
+  claim (result.verdict is :found(_)) == (known is not none or findings.answer is :found(_))
+  claim if known is some(kept)
+      and not (findings.answer is :found(fresh) and replaces_old(fresh, kept)) {
+    identical(result, giving(kept, findings.stopped_early))
+  } else {
+    match findings.answer {
+      :found(fresh) => identical(result, giving(fresh, findings.stopped_early))
+      :missed(miss) => identical(result, Decision { verdict: :no_route(miss) })
+    }
+  }
+
+  if known is some(kept) and not (findings.answer is :found(fresh) and replaces_old(fresh, kept)) {
+    return giving(kept, findings.stopped_early)
+  }
+
+  match findings.answer {
+    :found(fresh) => giving(fresh, findings.stopped_early)
+    :missed(miss) => Decision { verdict: :no_route(miss) }
+  }
+}
+
+fn giving(chosen: RankedRoute, stopped_early: [Way]) -> Decision {
+  Decision {
+    verdict: :found(chosen.route),
+    may_have_missed_easier: stopped_early.any(tried => tried.is_easier_than(chosen.way)),
+  }
+}
+
+// The old module's pushes and turns are the easier to follow, so the search's route has to earn its
+// place. If the old one has room, the search's has to be flat with room, and have more clearance.
+// If it hasn't, either room or more clearance is enough. Clearance alone can't settle that, since a
+// tight start is the tightest place on both routes.
+fn replaces_old(fresh: RankedRoute, known: RankedRoute) -> Bool {
+  if known.way.has_room {
+    fresh.way == :flat and has_more_clearance(fresh.route, known.route)
+  } else {
+    fresh.way.has_room or has_more_clearance(fresh.route, known.route)
+  }
+}
+
+// A gain only counts if it's over 1 mm, and the old route's clearance isn't ample already.
 fn has_more_clearance(fresh: Route, known: Route) -> Bool {
   claim if result {
     not (fresh.clearance.millimeters < known.clearance.millimeters)

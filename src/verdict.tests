@@ -4,6 +4,10 @@ import ./samples {
 }
 import ./survey { Item, Shape, Start, Survey }
 
+fn ranked(work: Job, poses: [Pose]) -> RankedRoute {
+  RankedRoute.of(work, Route.checked(work, poses) catch flaw { panic("unsafe: {flaw}") })
+}
+
 test "the old module's route is kept when it's too tight for the search" {
   // The corridor is 601 wide and slightly askew, which leaves less than half a millimeter.
   plan = Survey {
@@ -22,17 +26,21 @@ test "the old module's route is kept when it's too tight for the search" {
 
 test "the old module's route is kept when the search stops early" {
   work = Job(bend(), item(800, 400, 500))
-  verdicts =
-    decide(work, old_module.propose_route(work), Findings { verdict: :no_route(:stopped_early) })
-  expect verdicts.new_search is :found(_)
+  known = ranked(work, old_module.propose_route(work) else panic("it has a route"))
+  expect decide(known, Findings { answer: :missed(:stopped_early) }).verdict is :found(_)
 }
 
 test "the old module's unsafe route is never passed on" {
   work = Job(post_by_the_bend(), item(800, 400, 500))
-  verdicts =
-    decide(work, old_module.propose_route(work), Findings { verdict: :no_route(:no_route_seen) })
-  expect verdicts.old_module is :unsafe(:hits_wall(2)) and verdicts.new_search is :no_route(_)
+  old_verdict = judge_old(work, old_module.propose_route(work))
+  expect old_verdict is :unsafe(:hits_wall(2))
+    and without_search(old_verdict).verdict is :no_route(_)
   expect assess(work, 10).new_search is :found(_)
+
+  // An upright chest is too tall for the hatch, which the old module ignores.
+  hatch = survey.LowCeiling { height: 450, area: rectangle(3000, 0, 3100, 1000) }
+  verdicts = assess(Job(bend(2400, [hatch]), item(800, 400, 500, upright: true)), 10)
+  expect verdicts.old_module is :unsafe(_) and verdicts.new_search is :no_route(:no_route_seen)
 }
 
 test "a route with more clearance replaces the old module's" {
@@ -51,11 +59,10 @@ test "an item that starts in the destination needs no steps" {
 // Both routes slide along a corridor, and each ends with the given clearance from its south wall.
 fn chosen_clearance(old_clearance: Int, new_clearance: Int) -> F64 {
   work = Job(Survey { ..bend(), destination: rectangle(2000, 0, 4000, 1000) }, item(800, 400, 500))
-  fresh = Route.checked(work, [work.start, at(3000, 200 + new_clearance)])
-  pushed: List<Pose> = [work.start, at(3000, 200 + old_clearance)]
-  (new_way, old_way) = (Way.of(work, fresh.poses), Way.of(work, pushed))
-  verdicts = decide(work, pushed, Findings { verdict: :found(fresh), new_way, old_way })
-  :found(chosen) = verdicts.new_search else panic("both are safe")
+  fresh = ranked(work, [work.start, at(3000, 200 + new_clearance)])
+  known = ranked(work, [work.start, at(3000, 200 + old_clearance)])
+  :found(chosen) =
+    decide(known, Findings { answer: :found(fresh) }).verdict else panic("both are safe")
   chosen.clearance.millimeters
 }
 
@@ -318,7 +325,7 @@ test "the old module's route is kept if it leaves a wall at once, and not if it 
   plan = Survey { ..bend(), start: Start { x: 1500, y: 205 } }
   work = Job(plan, item(600, 400, 500))
   pushed: List<Pose> = [work.start, first_stop, at(4500, 500), at(4500, 3500)]
-  expect decide(work, pushed, ask_search(work, 10, pushed)).new_search is :found(chosen)
+  expect ask_search(work, 10, judge_old(work, pushed)).verdict is :found(chosen)
     and (chosen.poses == pushed) == is_kept
 }
 
@@ -330,12 +337,7 @@ test "an early stop is only mentioned if it was on an easier way than that of th
     (10, Way.tight, false),
     (16, Way.flat, false),
   ])
-  pushed: List<Pose> = [work.start, at(3000, 200 + old_clearance)]
-  searched = Findings {
-    verdict: :no_route(:stopped_early),
-    old_way: Way.of(work, pushed),
-    stopped_early: [tried],
-  }
-
-  expect decide(work, pushed, searched).may_have_missed_easier == expected
+  known = ranked(work, [work.start, at(3000, 200 + old_clearance)])
+  findings = Findings { answer: :missed(:stopped_early), stopped_early: [tried] }
+  expect decide(known, findings).may_have_missed_easier == expected
 }

@@ -1,6 +1,7 @@
 // The ways to carry an item, from the easiest to the hardest.
 import ./job { Job }
 import ./motion { Pose }
+import ./route { Route, is_safe }
 import ./search { Pass, room }
 import ./tidy
 import ./tight_start
@@ -57,4 +58,25 @@ pub fn Way.of(work: Job, poses: [Pose]) -> Way {
     (false, false, _) => :tight
     (false, true, _) => :tight_rolled
   }
+}
+
+pub data RankedRoute { route: Route, way: Way }
+
+pub fn RankedRoute.of(work: Job, take checked: Route) -> RankedRoute {
+  way = Way.of(work, checked.poses)
+  RankedRoute { route: checked, way }
+}
+
+// A route's clearance is 16 mm or more just when its start and each of its steps have them.
+pub spec fn is_measured(work: Job, checked: Route) -> Bool {
+  (checked.clearance.millimeters >= room)
+    == (work.clearance(work.start, work.start) >= room and tidy.keeps(work, checked.poses, room))
+}
+
+// The route is safe for this job, and its clearance and its way are its own.
+pub spec fn RankedRoute.is_true_to(self, work: Job) -> Bool {
+  is_safe(work, @route.poses)
+    and is_measured(work, @route)
+    and @way == Way.of(work, @route.poses)
+    and @way.describes(work, @route.poses)
 }
