@@ -225,7 +225,7 @@ fn joined(work: Job, lead_in: [Pose], rest: [Pose], way: Way) -> List<Pose> {
 
   whole = Route.checked(work, lead_in + rest[1..]) catch _ { panic("the lead-in is unsafe") }
   if lead_in.size == 1 { return whole.poses }
-  shorter = tidy.tidied(work, whole.poses, tidy.tightest(work, whole.poses))
+  shorter = tidy.tidied(work, whole.poses, tidy.capped_step_clearance(work, whole.poses))
   if way.is_easier_than(Way.of(work, shorter)) { whole.poses } else { shorter }
 }
 

@@ -76,6 +76,8 @@ table Phase         | from: Stance      | to: Stance {
   on_end_from_side  | :on_end_from_side | :on_end_from_side
 }
 
+const phase_count = Phase.all.size
+
 fn Phase.is_stance(self) -> Bool { @from == @to }
 
 table phase_in(stance: Stance) -> Phase {
@@ -88,7 +90,8 @@ table phase_in(stance: Stance) -> Phase {
 data Node { cell: Size, phase: Phase }
 
 // What's known about a cell's own pose. Each phase has a gap for the item, and one for its middle.
-data Probe { pose: Pose, gaps: [F64; 7], middle_gaps: [F64; 7], inside: F64 }
+// They're arrays, and not lists, so that a cell needs no allocation of its own.
+data Probe { pose: Pose, gaps: [F64; phase_count], middle_gaps: [F64; phase_count], inside: F64 }
 
 type Search {
   work: read Job,
@@ -189,8 +192,7 @@ fn Search.run(edit self, pass: Pass, effort: Effort) -> Outcome {
       chain.nodes.filter(node => node.phase.is_stance()).map(node => @pose(node))
     )
 
-    // Splitting in proportion to what a round costs keeps the number of rounds small.
-    @refine(tight, chain.visited / 16)
+    @refine(tight, chain.visited / visits_per_split)
   }
 
   :missed(:stopped_early)
@@ -200,7 +202,7 @@ fn Search.probe_new_cells(edit self) {
   poses = @partition.cells[@probes.size..].map(cell => cell.pose())
   inside = gaps.inside_destination(@work, poses)
   first = @probes.size
-  blocked = [-F64.infinity(); 7]
+  blocked = [-F64.infinity(); phase_count]
   for index, pose in poses {
     @probes.push(Probe { pose, gaps: blocked, middle_gaps: blocked, inside: inside[index] })
   }
@@ -243,6 +245,23 @@ fn Search.most_clearance(self, node: Node) -> F64 {
   min(@gap(node) + @radius(node), @middle_gap(node) + @spread(node) - @cores[Int(node.phase)])
 }
 
+// The toll's weights don't decide what fits, but only which chains are tried first. They're
+// rules of thumb, and changing one changes the steps that are printed.
+//
+// A millimeter of open floor costs 1. Nearness adds 2 at a gap of 16 mm and about 0.5 at 100, which
+// draws a chain to the middle of a corridor. The softening keeps that under 4 right by a wall.
+const nearness_toll = 64.0
+const nearness_softening = 16.0
+
+// Doubt runs from 0, if the cell's own pose has the wanted clearance, to 1 if only its farthest one
+// could. It weighs this much so that a long detour through clear cells is tried before any
+// splitting.
+const doubt_toll = 20.0
+
+// A cut cell with this spread, which is about a small room's, adds 1. One with a tenth of it
+// adds 100.
+const cut_spread = 2000.0
+
 // The cost of each millimeter through a cell, or none if no pose in it has the wanted clearance.
 // It rises near walls, and steeply as the cell becomes less likely to let the item through.
 fn Search.toll(self, node: Node) -> F64? {
@@ -251,8 +270,8 @@ fn Search.toll(self, node: Node) -> F64? {
   doubt = if gap < @wanted { (@wanted - gap) / @radius(node) } else { 0.0 }
 
   // The smaller a cut cell is, the likelier it's solid wall, and the sooner the doors are tried.
-  cut = if @is_cut(node) { (2000.0 / @spread(node)).powi(2) } else { 0.0 }
-  1.0 + 64.0 / (max(gap, @wanted) + 16.0) + 20.0 * doubt + cut
+  cut = if @is_cut(node) { (cut_spread / @spread(node)).powi(2) } else { 0.0 }
+  1.0 + nearness_toll / (max(gap, @wanted) + nearness_softening) + doubt_toll * doubt + cut
 }
 
 // Calls `visit` with each node that's one move away, and the length of that move.
@@ -345,6 +364,19 @@ fn Search.is_clear(self, from: Node, to: Node) -> Bool {
     and @work.clearance(@pose(from, beside: to.phase), @pose(to, beside: from.phase)) >= @enough
 }
 
+// Like the toll's weights, these three only steer where the effort goes.
+//
+// Splitting in proportion to what a round costs keeps the number of rounds small.
+const visits_per_split = 16
+
+// A cell's gap only makes it doubtful if it's short by over a fifth of the radius. Any other cell
+// most likely has a clear pose, and can wait until a chain fails in it.
+const doubtful_divisor = 5.0
+
+// A cell that's under half the tight one's radius has been looked at more closely already, so it's
+// left alone. Otherwise the quota would go on ever smaller cells at one spot.
+const size_ratio = 2.0
+
 // Splits the tight cells. While there's quota left, it spreads from them to cells of about their
 // size that are doubtful too, since those are where the next chains would try to squeeze through.
 fn Search.refine(edit self, tight: [Node], quota: Size) {
@@ -355,9 +387,9 @@ fn Search.refine(edit self, tight: [Node], quota: Size) {
     for cell in @partition.neighbors[node.cell] {
       other = Node { ..node, cell }
       (gap, radius) = (@gap(other), @radius(other))
-      is_doubtful =
-        @most_clearance(other) >= @wanted and (gap + radius / 5.0 < @enough or @is_cut(other))
-      if is_doubtful and radius >= tight_radius / 2.0 and not seen.has(other) {
+      is_doubtful = @most_clearance(other) >= @wanted
+        and (gap + radius / doubtful_divisor < @enough or @is_cut(other))
+      if is_doubtful and radius >= tight_radius / size_ratio and not seen.has(other) {
         seen.add(other)
         chosen.push((other, tight_radius))
       }

@@ -75,24 +75,29 @@ pub fn tidied(work: Job, poses: [Pose], keep: F64 = touching) -> List<Pose> {
   for _ in 0..3 {
     invariant is_clear_plan(work, stops)
 
-    stops = shortened(work, stops, tightest(work, stops))
+    stops = shortened(work, stops, capped_step_clearance(work, stops))
     widen(work, edit stops)
   }
 
-  var least = max(tightest(work, stops) * (1.0 - give), touching)
+  var least = max(capped_step_clearance(work, stops) * (1.0 - give), touching)
   if keep > least { least = keep }
   stops = shortened(work, stops, least)
   merge(work, edit stops, least)
   widen(work, edit stops)
   straighten(work, edit stops, least)
-  without_long_swings(work, shortened(work, stops, tightest(work, stops)), least)
+  without_long_swings(work, shortened(work, stops, capped_step_clearance(work, stops)), least)
 }
 
 pub spec fn keeps(work: Job, stops: [Pose], gap: F64) -> Bool {
   every at in 1..stops.size { work.clearance(stops[at - 1], stops[at]) >= gap }
 }
 
-pub fn tightest(work: Job, stops: [Pose]) -> F64 {
+// The least clearance in any step, but no more than `ample`, so that tidying stops once it has that
+// much. It's for comparing routes, and `Route.clearance` is the figure to print.
+//
+// The start isn't measured by itself, since callers also pass parts of routes, and a step includes
+// the pose that it begins at. So a list of one pose gives `ample`, however tight that pose is.
+pub fn capped_step_clearance(work: Job, stops: [Pose]) -> F64 {
   claim (result >= touching) == all_clear(work, stops)
   claim (result >= room) == keeps(work, stops, room)
 
@@ -141,7 +146,7 @@ fn try_moving(work: Job, edit stops: [Pose], at: Size, to: Pose, least: F64) -> 
   var moved = copy stops[first - 1..min(end + 1, stops.size)]
   for edit stop in moved[1..1 + end - first] { stop = Pose { ..to, stance: stop.stance } }
   if end == stops.size and not work.is_delivered(moved[moved.size - 1]) { return none }
-  clearance = tightest(work, moved)
+  clearance = capped_step_clearance(work, moved)
   if not (clearance > least and clearance >= touching) { return none }
   stops[first - 1..first - 1 + moved.size].copy_from(moved)
   clearance
@@ -160,13 +165,13 @@ fn spot_of(stops: [Pose], at: Size) -> (Size, Size) {
   (first, end)
 }
 
-fn tightest_around(work: Job, stops: [Pose], at: Size) -> F64 {
+fn capped_clearance_around(work: Job, stops: [Pose], at: Size) -> F64 {
   claim if at > 0 and result >= touching {
     at < stops.size and is_clear(work, stops[at - 1], stops[at])
   }
 
   (first, end) = spot_of(stops, at)
-  tightest(work, stops[max(first - 1, 0)..min(end + 1, stops.size)])
+  capped_step_clearance(work, stops[max(first - 1, 0)..min(end + 1, stops.size)])
 }
 
 fn widen(work: Job, edit stops: [Pose]) {
@@ -182,7 +187,7 @@ fn widen_stop(work: Job, edit stops: [Pose], at: Size) {
   claim is_no_worse(work, stops, old stops)
 
   millimeters_per_tenth = reach(work.flat.outline) * radians(1)
-  var clearance = tightest_around(work, stops, at), size = 128
+  var clearance = capped_clearance_around(work, stops, at), size = 128
   while size > 0 and clearance < ample {
     before = clearance
     tenths = (F64(size) / millimeters_per_tenth).to_int_clamped(1, full_turn / 8)
@@ -226,7 +231,8 @@ fn merge(work: Job, edit stops: List<Pose>, least: F64) {
         widen_stop(work, edit fewer, beside)
       }
 
-      if min(tightest_around(work, fewer, at - 1), tightest_around(work, fewer, at)) >= least {
+      if min(capped_clearance_around(work, fewer, at - 1), capped_clearance_around(work, fewer, at))
+          >= least {
         stops = fewer
         continue
       }
@@ -246,7 +252,7 @@ fn straighten(work: Job, edit stops: [Pose], least: F64) {
 
     stop = stops[at]
     if stop.stance != stops[at - 1].stance { continue }
-    enough = max(least, tightest_around(work, stops, at) * (1.0 - give))
+    enough = max(least, capped_clearance_around(work, stops, at) * (1.0 - give))
     rounded = [900, 50, 10].map(unit => ((stop.angle + unit / 2) / unit * unit) % full_turn)
     for angle in [stops[at - 1].angle] + rounded {
       if try_moving(work, edit stops, at, Pose { ..stop, angle }, enough) is not none { break }
@@ -294,13 +300,13 @@ fn slide_and_turn(work: Job, from: Pose, to: Pose, least: F64) -> List<Pose>? {
       and stops[2].stance == from.stance
   }
 
-  enough = max(least, tightest(work, [from, to]) / 2.0)
+  enough = max(least, capped_step_clearance(work, [from, to]) / 2.0)
   for length in 0..=3 {
     for begin in [8 - length, 0, 1, 2, 3, 4, 5] {
       before = slid_toward(from, to, begin)
       after = Pose { ..slid_toward(from, to, begin + length), angle: to.angle }
       stops: List<Pose> = [from, before, after, to]
-      if tightest(work, stops) >= enough { return stops }
+      if capped_step_clearance(work, stops) >= enough { return stops }
     }
   }
 

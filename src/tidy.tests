@@ -46,3 +46,10 @@ test "a long curve becomes a slide and a turn on the spot" {
   expect without_long_swings(work, [work.start, at(5000, 100, 300)], 100.0)
     == [at(0, 0), at(5000, 100), at(5000, 100, 300)]
 }
+
+test "the clearance that tidying works with stops at 100 mm, and only measures steps" {
+  work = Job(bend(), item(800, 400, 500))
+  expect capped_step_clearance(work, [at(1500, 500), at(2000, 500)]) == 100.0
+  expect capped_step_clearance(work, [at(1500, 205), at(2000, 500)]) == 5.0
+  expect capped_step_clearance(work, [at(1500, 205)]) == 100.0
+}

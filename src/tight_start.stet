@@ -75,9 +75,9 @@ pub fn lead_ins_along(work: Job, routes: [List<Pose>]) -> List<LeadIn> {
   lead_ins.append(slides_out(work))
   least = squeeze * most_clearance(work, lead_ins)
   var kept = List<LeadIn>()
-  for lead_in in lead_ins.sorted_by(lead_in => -tidy.tightest(work, lead_in)) {
+  for lead_in in lead_ins.sorted_by(lead_in => -tidy.capped_step_clearance(work, lead_in)) {
     is_new = not kept.any(other => is_one_move(work, end_of(other), end_of(lead_in)))
-    if is_new and tidy.tightest(work, lead_in) >= least { kept.push(lead_in) }
+    if is_new and tidy.capped_step_clearance(work, lead_in) >= least { kept.push(lead_in) }
   }
 
   kept.sorted_by(lead_in => (end_of(lead_in).position() - first).length())
@@ -88,14 +88,14 @@ pub fn lead_ins_along(work: Job, routes: [List<Pose>]) -> List<LeadIn> {
 pub fn keeps_room(work: Job, poses: [Pose]) -> Bool {
   claim if has_room(work, work.start) { result == tidy.keeps(work, poses, room) }
 
-  tightest = tidy.tightest(work, poses)
+  tightest = tidy.capped_step_clearance(work, poses)
   if has_room(work, work.start) { return tightest >= room }
   if tightest < squeeze * most_clearance(work, slides_out(work)) { return false }
   places = places_along(work, poses)
   chance = places.first_where(place => room_near(work, place.pose) is not none) else return false
   for place in places {
     if has_room(work, place.pose) {
-      return tidy.tightest(work, [place.pose] + poses[place.step..]) >= room
+      return tidy.capped_step_clearance(work, [place.pose] + poses[place.step..]) >= room
     }
 
     if place.travel > chance.travel + grace { return false }
@@ -112,7 +112,7 @@ fn is_one_move(work: Job, from: Pose, to: Pose) -> Bool {
 
 fn most_clearance(work: Job, lead_ins: [LeadIn]) -> F64 {
   var most = 0.0
-  for lead_in in lead_ins { most = max(most, tidy.tightest(work, lead_in)) }
+  for lead_in in lead_ins { most = max(most, tidy.capped_step_clearance(work, lead_in)) }
   most
 }
 
@@ -123,8 +123,8 @@ fn along(work: Job, poses: [Pose]) -> LeadIn? {
     free = room_near(work, place.pose) else continue
     var lead_in = poses[..place.step] + [place.pose, free]
     lead_in.dedup()
-    least = max(squeeze * tidy.tightest(work, poses[..=place.step]), touching)
-    if tidy.tightest(work, lead_in) >= least { return lead_in }
+    least = max(squeeze * tidy.capped_step_clearance(work, poses[..=place.step]), touching)
+    if tidy.capped_step_clearance(work, lead_in) >= least { return lead_in }
   }
 
   none

@@ -222,7 +222,7 @@ fn chosen_poses(work: Job) -> List<Pose> {
 // A route's clearance to just the walls that are farther than `distance` from the origin.
 fn clearance_beyond(distance: F64, work: Job, poses: [Pose]) -> F64 {
   walls = work.walls.filter(wall => wall.from.length() > distance and wall.to.length() > distance)
-  tidy.tightest(Job { ..work, walls }, poses)
+  tidy.capped_step_clearance(Job { ..work, walls }, poses)
 }
 
 // If the door is in line with the recess, the old module pushes the item through it flat.
@@ -316,7 +316,7 @@ test "an item that's stood on end to get out of a tight passage has 16 mm from t
 
   work = Job(plan, Item { ..item(1500, 600, 100), never_on: [:side] })
   :found(chosen) = assess(work, 10).new_search else panic("it fits on end")
-  at_the_gap = tidy.tightest(Job { ..work, walls: work.walls[..2] }, chosen.poses)
+  at_the_gap = tidy.capped_step_clearance(Job { ..work, walls: work.walls[..2] }, chosen.poses)
   expect Way.of(work, chosen.poses) == :end and at_the_gap >= 15.999
 }
 
