@@ -67,11 +67,7 @@ pub fn Repeats.enter(edit self, surveyed: Survey, item: Item, effort: Effort) ->
     :same_as(_) => identical(@originals, old @originals)
   }
 
-  claim if result is :same_as(named) {
-    named.number < @entered
-      and measures_alike(named.item, item)
-      and any original in @originals { identical(original, named) }
-  }
+  claim if result is :same_as(named) { named.number < @entered }
 
   // The earliest entry that can be named is, and an item is only searched for if there's none.
   claim if result is :same_as(named) {
