@@ -178,4 +178,16 @@ The program checks that the search's own route is safe, and so is the slide that
 - A repeat isn't searched for, and its "Same as" line is worded as above.
 
 ## The code
-legacy/ is the old C module, which runs in a sandbox. It's a reconstruction from SPEC.md's description. src/search.stet proposes a route with its collision test, src/tidy.stet simplifies that, src/tight_start.stet gets out of a tight start, src/ways.stet ranks flat, side and end, src/handling.stet tries them in turn, src/route.stet checks the route, src/verdict.stet chooses between old and new, and src/repeats.stet decides which items share an entry.
+legacy/ is the old C module, which runs in a sandbox. It's a reconstruction from SPEC.md's description. [NOTES.md](NOTES.md) has the rules that must always hold, and the finer ones that this page leaves out.
+
+To follow an item through the program, read these in order:
+- src/repeats.stet decides which items share an entry.
+- src/verdict.stet asks both versions, and chooses between their routes.
+- src/handling.stet says which passes are made, in what order, and why.
+- src/ways.stet ranks flat, side and end, and src/tight_start.stet gets an item out of a tight start.
+- src/search.stet makes the passes with the old module's collision test, and src/tidy.stet simplifies the route that they find.
+- src/route.stet checks every route, and src/report.stet words the entry.
+
+The code uses a few words in just one sense. A *pass* is one run of the search, and a *way* is a rank in the order above. *Room* is the 16 mm, and any other amount is *clearance*. A *lead-in* takes an item from a tight start to where it has room.
+
+A change has to pass `stet prove --thorough` and `stet test --thorough --scripts`.

@@ -1,8 +1,9 @@
 // Chooses how an item is carried: flat, then on its side, then on end, and then whatever fits.
 //
-// An item that starts flat first gets the passes without rolling, which are all that most need.
-// Then `from_open_start` or `from_tight_start` looks for an easier way. They make the same passes,
-// but a tight start needs them in another order, so each gives its own from top to bottom.
+// 1. `easiest_route` rolls the item flat if that's all it needs, and otherwise eases it off a wall.
+// 2. `try_each_way` makes the passes without rolling, if it starts flat. Most items need no more.
+// 3. `from_open_start` or `from_tight_start` looks for an easier way. They draw on the same passes,
+//    but a tight start needs them in another order, so each gives its own from top to bottom.
 import tasks
 import ./geometry { touching }
 import ./job { Job }

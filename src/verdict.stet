@@ -35,7 +35,7 @@ pub fn assess(work: Job, effort: Effort) -> Verdicts {
         }
     }
 
-  // It has no less clearance, unless that's on the way out of a tight start, and gains the 16 mm.
+  // It has no less clearance, unless that's in leaving a tight start, and gains the 16 mm.
   claim if result.old_module is :safe(known) {
     result.new_search is :found(chosen)
       and if chosen.clearance.millimeters < known.clearance.millimeters {
