@@ -258,8 +258,8 @@ const nearness_softening = 16.0
 // splitting.
 const doubt_toll = 20.0
 
-// A cut cell with this spread, which is about a small room's, adds 1. One with a tenth of it
-// adds 100.
+// A cut cell with this spread is large enough to hold a door too, and adds just 1. One with a tenth
+// of it adds 100.
 const cut_spread = 2000.0
 
 // The cost of each millimeter through a cell, or none if no pose in it has the wanted clearance.

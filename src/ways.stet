@@ -63,6 +63,10 @@ pub fn Way.of(work: Job, poses: [Pose]) -> Way {
 pub data RankedRoute { route: Route, way: Way }
 
 pub fn RankedRoute.of(work: Job, take checked: Route) -> RankedRoute {
+  claim identical(result.route, old checked)
+  claim result.way == Way.of(work, result.route.poses)
+    and result.way.describes(work, result.route.poses)
+
   way = Way.of(work, checked.poses)
   RankedRoute { route: checked, way }
 }
